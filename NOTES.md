@@ -1,0 +1,14 @@
+# Notes
+
+## Open questions
+- **What does a period cost?** SPEC.md doesn't say. Here a read pays for the links to the nearest copy, and a write pays once for each link that it needs to reach every copy. Storing a copy is free, and so is making one, so a large object moves as readily as a small one.
+- **Is a move one change or two?** Here it's one change of two steps, a copy and then a drop. The move lowers the cost, though its first step alone doesn't.
+- **May a link be free?** Here it must cost at least 1. No change across a free link strictly lowers the cost, so copies would be stuck behind it however much was read on the other side.
+- **What if a period ends before an object's steps are done?** Here it keeps those steps, since the user may be in the middle of one. It gets no new plan, and its counts for that period are discarded.
+
+## Rules that must always hold
+1. An object always has a copy, and its copies are one connected part of the tree, even between steps and when steps fail.
+2. I'm never told to drop a copy until I've confirmed the one that replaces it.
+3. Every change that's proposed lowers the cost of the period just observed, by exactly the saving that it predicts.
+4. If a copy, a drop or a move across one link would have saved anything, I'm given a plan.
+5. A call that's refused changes nothing, and a late or repeated answer is never taken for the answer to another step.
