@@ -1,0 +1,53 @@
+// The shape of a network, with numbers for its sites.
+//
+// Site 0 is the root, and every other site has a higher number than its parent. So a link can be
+// named by its higher end, and counting down visits children before their parents.
+
+pub type Site = Size
+
+// A free link would hold copies back for good, since no change across it could save anything.
+pub type LinkCost = Int where it >= 1
+
+// The root has no link above it, so its parent and its cost mean nothing.
+data Node { parent: Site, cost: LinkCost, neighbors: List<Site> }
+
+pub type Tree { nodes: List<Node> }
+  claim @nodes.size > 0
+  claim every site in 1..@nodes.size { @nodes[site].parent < site }
+  // Each site's neighbors are its parent and its children.
+  claim every site, node in @nodes {
+    every other in node.neighbors { are_linked(@nodes, site, other) }
+  }
+  claim every site, node in @nodes {
+    every other in 0..@nodes.size {
+      if are_linked(@nodes, site, other) { node.neighbors.has(other) }
+    }
+  }
+
+// Returns a tree that has only its root.
+pub fn Tree.new() -> Tree { Tree { nodes: [Node { parent: 0, cost: 1, neighbors: [] }] } }
+
+// Adds a child of `parent`, which gets the next number.
+pub fn Tree.add_site(edit self, parent: Site, cost: LinkCost) {
+  require parent < @size()
+
+  site = @nodes.size
+  @nodes[parent].neighbors.push(site)
+  @nodes.push(Node { parent, cost, neighbors: [parent] })
+}
+
+pub fn Tree.size(self) -> Size { @nodes.size }
+
+pub fn Tree.parent(self, site: Site) -> Site { @nodes[site].parent }
+
+pub fn Tree.neighbors(self, site: Site) -> [Site] { @nodes[site].neighbors }
+
+// Returns the cost of the link between a site and its parent.
+pub fn Tree.link_cost(self, site: Site) -> LinkCost { @nodes[site].cost }
+
+pub spec fn Tree.has_link(self, a: Int, b: Int) -> Bool { are_linked(@nodes, a, b) }
+
+spec fn are_linked(nodes: [Node], a: Int, b: Int) -> Bool {
+  (0 <= a < b < nodes.size and nodes[b].parent == a)
+    or (0 <= b < a < nodes.size and nodes[a].parent == b)
+}
