@@ -1,0 +1,115 @@
+// The sites that hold copies of one object.
+
+import ./tree { Site, Tree }
+
+pub type Region { pub readonly tree: Frozen<Tree>, pub readonly sites: Set<Site> }
+  claim @sites.size > 0
+  claim every site in @sites { site < @tree.size() }
+  // Every copy but the topmost has one at its parent, which is to say that they're connected.
+  claim every a in @sites {
+    every b in @sites {
+      if a < b { @sites.has(@tree.parent(b)) }
+    }
+  }
+
+// Returns none if the sites aren't one connected, nonempty part of the tree.
+pub fn Region.of(tree: Frozen<Tree>, sites: [Site]) -> Region? {
+  require sites.all(site => site < tree.size())
+
+  claim if result is some(region) {
+    every site: Site { region.has(site) == sites.has(site) }
+  }
+
+  top = try sites.min()
+  members = Set.of(sites)
+  if sites.any(site => site != top and not members.has(tree.parent(site))) { return none }
+  Region { tree, sites: members }
+}
+
+pub fn Region.has(self, site: Site) -> Bool { @sites.has(site) }
+
+// Whether a copy can be made at `site` from the one at its neighbor `anchor`.
+pub spec fn Region.can_add(self, site: Site, anchor: Site) -> Bool {
+  @tree.has_link(site, anchor) and @has(anchor) and not @has(site)
+}
+
+// Whether the copy at `site` is at an end of the region, joined to the rest by `anchor` alone.
+pub spec fn Region.can_remove(self, site: Site, anchor: Site) -> Bool {
+  @tree.has_link(site, anchor) and @has(anchor) and @has(site) and every other in @sites {
+    if @tree.has_link(site, other) { other == anchor }
+  }
+}
+
+// Returns the one neighbor of `site` that has a copy, or none if none or several do.
+pub fn Region.sole_neighbor(self, site: Site) -> Site? {
+  require @has(site)
+
+  claim if result is some(anchor) { @can_remove(site, anchor) }
+  claim every anchor: Site {
+    if @can_remove(site, anchor) { result == anchor }
+  }
+
+  neighbors = @tree.neighbors(site)
+  anchor = try neighbors.first_where(other => @has(other))
+  if neighbors.any(other => other != anchor and @has(other)) { none } else { anchor }
+}
+
+pub fn Region.add(edit self, site: Site) {
+  proved require any anchor in @sites { @can_add(site, anchor) }
+
+  claim identical(@tree, old @tree)
+  claim every other: Site { @has(other) == (other == site or (old self).has(other)) }
+
+  _ = @sites.add(site)
+}
+
+pub fn Region.remove(edit self, site: Site) {
+  proved require any anchor in @sites { @can_remove(site, anchor) }
+
+  claim identical(@tree, old @tree)
+  claim every other: Site { @has(other) == (other != site and (old self).has(other)) }
+
+  prove every anchor in @sites {
+    every other in @sites {
+      if @can_remove(site, anchor) and site < anchor and other != site { anchor <= other }
+    }
+  } by {
+    anchor_is_next_from_top(self, site, anchor, other)
+  }
+
+  _ = @sites.swap_remove(site)
+}
+
+// If an end's anchor is its child, then the end is the topmost copy, and the anchor takes its
+// place.
+proof fn anchor_is_next_from_top(region: Region, site: Site, anchor: Site, other: Site) {
+  require region.can_remove(site, anchor), site < anchor, region.has(other), other != site
+  decreases other
+
+  claim anchor <= other
+
+  parent = region.tree.parent(other)
+  if site < other and parent != site { anchor_is_next_from_top(region, site, anchor, parent) }
+}
+
+// Whether `site` is on the way from `a` to `b`. The higher number can't be the other's ancestor,
+// so the way leads through its parent.
+spec fn is_between(tree: Tree, a: Site, b: Site, site: Site) -> Bool {
+  decreases a + b
+
+  if site == a or site == b { return true }
+  if a == b or max(a, b) >= tree.size() { return false }
+  is_between(tree, min(a, b), tree.parent(max(a, b)), site)
+}
+
+// Every site on the way from one copy to another has a copy too.
+pub proof fn has_no_gaps(region: Region, a: Site, b: Site, site: Site) {
+  require region.has(a), region.has(b), is_between(region.tree, a, b, site)
+  decreases a + b
+
+  claim region.has(site)
+
+  if site != a and site != b {
+    has_no_gaps(region, min(a, b), region.tree.parent(max(a, b)), site)
+  }
+}

@@ -1,0 +1,24 @@
+import ./samples { five_sites }
+
+fn region_of(sites: [Site]) -> Region { Region.of(five_sites(), sites) else panic("has a gap") }
+
+expect Region.of(five_sites(), []) is none
+expect Region.of(five_sites(), [3, 4]) is none
+expect Region.of(five_sites(), [2, 1, 3]) is none
+expect region_of([4, 3, 1, 4]).sites == Set<Site>.of([1, 3, 4])
+
+test "only a copy at an end has a sole neighbor" {
+  region = region_of([0, 1, 3])
+  expect region.sole_neighbor(0) == 1 and region.sole_neighbor(3) == 1
+  expect region.sole_neighbor(1) is none
+  expect region_of([1]).sole_neighbor(1) is none
+}
+
+test "a region crosses the root by growing at one end and shrinking at the other" {
+  var region = region_of([1])
+  region.add(0)
+  region.add(2)
+  region.remove(1)
+  region.remove(0)
+  expect region.sites == Set<Site>.of([2])
+}
