@@ -51,3 +51,20 @@ spec fn are_linked(nodes: [Node], a: Int, b: Int) -> Bool {
   (0 <= a < b < nodes.size and nodes[b].parent == a)
     or (0 <= b < a < nodes.size and nodes[a].parent == b)
 }
+
+// Whether `site` is `ancestor` or one of its descendants.
+pub spec fn Tree.is_under(self, site: Int, ancestor: Int) -> Bool {
+  decreases max(site, 0)
+  claim if result { ancestor <= site }
+
+  site == ancestor or (0 < site < @nodes.size and @is_under(@nodes[site].parent, ancestor))
+}
+
+pub proof fn all_are_under_root(tree: Tree, site: Int) {
+  require 0 <= site < tree.size()
+  decreases site
+
+  claim tree.is_under(site, 0)
+
+  if site > 0 { all_are_under_root(tree, tree.parent(site)) }
+}

@@ -1,0 +1,96 @@
+// The reads and writes of one object in one period, and how many come from each side of a link.
+
+part demand_proof
+
+import ./tree { Site, Tree }
+
+// How many requests each site saw. A site that saw none has no entry.
+pub type Tally = Map<Site, Int>
+
+pub type Demand {
+  pub readonly reads: Tally = Map(),
+  pub readonly writes: Tally = Map(),
+  pub readonly total: Int = 0,
+}
+
+pub fn Demand.new() -> Demand { Demand {} }
+
+pub fn Demand.add(edit self, site: Site, reads: Int, writes: Int) {
+  require reads >= 0, writes >= 0
+
+  if reads > 0 { @reads.get_or_insert(site, 0) += reads }
+  if writes > 0 { @writes.get_or_insert(site, 0) += writes }
+  @total += reads + writes
+}
+
+// A tally that has been added up for every subtree, so that either side of a link takes one lookup.
+pub type Totals { under: List<Int> }
+
+pub fn Totals.of(tree: Tree, tally: Tally) -> Totals {
+  claim result.is_of(tree, tally)
+
+  var under = List.filled(tree.size(), 0)
+  for site, count in tally {
+    invariant under.size == tree.size()
+    invariant every at in 0..tree.size() {
+      under[at] == if _rest.has(at) { 0 } else { count_at(tally, at) }
+    }
+
+    under[site] = count
+  }
+
+  prove every at in 0..tree.size() { under[at] == gathered(tree, tally, tree.size(), at) } by {
+    nothing_gathered_yet(tree, tally, at)
+  }
+
+  for site in reverse 1..tree.size() {
+    invariant under.size == tree.size()
+    invariant every at in 0..tree.size() { under[at] == gathered(tree, tally, site, at) }
+
+    prove every at in 0..tree.size() {
+      gathered(tree, tally, site, at)
+        == gathered(tree, tally, site + 1, at)
+          + if at == tree.parent(site) { gathered(tree, tally, site + 1, site) } else { 0 }
+    } by {
+      gathers_one_more(tree, tally, site, at)
+    }
+
+    under[tree.parent(site)] += under[site]
+  }
+
+  prove every at in 0..tree.size() {
+    gathered(tree, tally, 1, at) == count_under(tree, tally, at)
+  } by {
+    all_gathered(tree, tally, at)
+  }
+
+  Totals { under }
+}
+
+// Returns the count for the sites on `site`'s side of its link to `neighbor`.
+pub fn Totals.on_side(self, site: Site, neighbor: Site) -> Int {
+  if site > neighbor { @under[site] } else { @under[0] - @under[neighbor] }
+}
+
+pub spec fn Totals.is_of(self, tree: Tree, tally: Tally) -> Bool {
+  @under.size == tree.size()
+    and every site in 0..tree.size() { @under[site] == count_under(tree, tally, site) }
+}
+
+// The count for the sites on `site`'s side of its link to `neighbor`.
+pub spec fn count_on_side(tree: Tree, tally: Tally, site: Int, neighbor: Int) -> Int {
+  if site > neighbor {
+    count_under(tree, tally, site)
+  } else {
+    count_under(tree, tally, 0) - count_under(tree, tally, neighbor)
+  }
+}
+
+pub spec fn count_under(tree: Tree, tally: Tally, ancestor: Int) -> Int {
+  opaque
+
+  range_list(0, tree.size())
+    .sum(site => if tree.is_under(site, ancestor) { count_at(tally, site) } else { 0 })
+}
+
+spec fn count_at(tally: Tally, site: Int) -> Int { tally.get(site) else 0 }
