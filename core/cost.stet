@@ -1,0 +1,117 @@
+// What a period costs, and what one change to a region saves.
+//
+// A read travels to the nearest copy. A write travels to every copy, and crosses each link once.
+
+part cost_proof
+
+import ./demand { Demand, Totals, count_on_side }
+import ./region { Region }
+import ./tree { Site, Tree }
+
+pub type Kind = expand | contract | move
+
+// A change works across one link. It gives `site` a copy, or in a contraction drops that copy. Its
+// neighbor `anchor` has a copy beforehand, and only loses it in a move.
+pub data Change { kind: Kind, site: Site, anchor: Site }
+
+// A period's demand, ready for pricing changes.
+pub type Traffic { tree: Frozen<Tree>, reads: Totals, writes: Totals }
+
+pub fn Traffic.of(tree: Frozen<Tree>, demand: Demand) -> Traffic {
+  claim result.is_of(tree, demand)
+
+  Traffic { tree, reads: Totals.of(tree, demand.reads), writes: Totals.of(tree, demand.writes) }
+}
+
+// Returns how much a change lowers the period's cost, which is negative if it raises it. Only the
+// traffic on its own link differs, so this doesn't depend on where the other copies are.
+pub fn Traffic.saving(self, change: Change) -> Int {
+  claim every demand: Demand {
+    if @is_of(@tree, demand) and @tree.has_link(change.site, change.anchor) {
+      result == saving_on_link(@tree, demand, change)
+    }
+  }
+
+  Change { kind, site, anchor } = change
+  site_reads = @reads.on_side(site, anchor)
+  site_writes = @writes.on_side(site, anchor)
+  anchor_reads = @reads.on_side(anchor, site)
+  anchor_writes = @writes.on_side(anchor, site)
+  fewer_crossings = match kind {
+    :expand => site_reads - anchor_writes
+    :contract => anchor_writes - site_reads
+    :move => (site_reads + site_writes) - (anchor_reads + anchor_writes)
+  }
+
+  fewer_crossings * @tree.link_cost(max(site, anchor))
+}
+
+pub spec fn Traffic.is_of(self, tree: Tree, demand: Demand) -> Bool {
+  identical(@tree, tree) and @reads.is_of(tree, demand.reads) and @writes.is_of(tree, demand.writes)
+}
+
+// The cost of a period whose copies are in `region`: each link's cost, times its crossings.
+pub spec fn cost(region: Region, demand: Demand) -> Int {
+  opaque
+
+  range_list(1, region.tree.size()).sum(link => cost_on_link(region, demand, link))
+}
+
+spec fn cost_on_link(region: Region, demand: Demand, link: Int) -> Int {
+  opaque
+
+  if not 0 < link < region.tree.size() { return 0 }
+  tree = region.tree
+  parent = tree.parent(link)
+  is_below = has_copy_below(region, link)
+  is_above = has_copy_above(region, link)
+
+  // A read only crosses if its own side has no copy, and a write crosses if the other side has one.
+  reads_up = if is_below { 0 } else { count_on_side(tree, demand.reads, link, parent) }
+  reads_down = if is_above { 0 } else { count_on_side(tree, demand.reads, parent, link) }
+  writes_up = if is_above { count_on_side(tree, demand.writes, link, parent) } else { 0 }
+  writes_down = if is_below { count_on_side(tree, demand.writes, parent, link) } else { 0 }
+  (reads_up + reads_down + writes_up + writes_down) * tree.link_cost(link)
+}
+
+spec fn has_copy_below(region: Region, link: Int) -> Bool {
+  any site in region.sites { region.tree.is_under(site, link) }
+}
+
+spec fn has_copy_above(region: Region, link: Int) -> Bool {
+  any site in region.sites { not region.tree.is_under(site, link) }
+}
+
+// Whether the change can be made to this region.
+pub spec fn Change.fits(self, region: Region) -> Bool {
+  match @kind {
+    :expand => region.can_add(@site, @anchor)
+    :contract => region.can_remove(@site, @anchor)
+    :move => region.can_add(@site, @anchor) and every site in region.sites { site == @anchor }
+  }
+}
+
+// Whether making the change to `before` gives `after`.
+pub spec fn Change.turns(self, before: Region, after: Region) -> Bool {
+  identical(before.tree, after.tree) and every site: Site {
+    after.has(site) == match @kind {
+      :expand => before.has(site) or site == @site
+      :contract => before.has(site) and site != @site
+      :move => site == @site
+    }
+  }
+}
+
+// Whether the change lowers the period's cost by `saving`, in every region of the tree that it
+// fits.
+pub spec fn Change.saves(self, saving: Int, tree: Tree, demand: Demand) -> Bool {
+  opaque
+
+  every before: Region {
+    every after: Region {
+      if identical(before.tree, tree) and @fits(before) and @turns(before, after) {
+        cost(before, demand) - cost(after, demand) == saving
+      }
+    }
+  }
+}

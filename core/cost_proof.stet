@@ -1,0 +1,135 @@
+// Why the traffic on one link tells how much a change lowers the whole cost.
+
+part of cost
+
+pub spec fn saving_on_link(tree: Tree, demand: Demand, change: Change) -> Int {
+  if not tree.has_link(change.site, change.anchor) { return 0 }
+  site_reads = count_on_side(tree, demand.reads, change.site, change.anchor)
+  site_writes = count_on_side(tree, demand.writes, change.site, change.anchor)
+  anchor_reads = count_on_side(tree, demand.reads, change.anchor, change.site)
+  anchor_writes = count_on_side(tree, demand.writes, change.anchor, change.site)
+  fewer_crossings = match change.kind {
+    :expand => site_reads - anchor_writes
+    :contract => anchor_writes - site_reads
+    :move => (site_reads + site_writes) - (anchor_reads + anchor_writes)
+  }
+
+  fewer_crossings * tree.link_cost(max(change.site, change.anchor))
+}
+
+pub proof fn saving_is_exact(tree: Tree, demand: Demand, change: Change) {
+  claim change.saves(saving_on_link(tree, demand, change), tree, demand)
+
+  prove every before: Region {
+    every after: Region {
+      if identical(before.tree, tree) and change.fits(before) and change.turns(before, after) {
+        cost(before, demand) - cost(after, demand) == saving_on_link(tree, demand, change)
+      }
+    }
+  } by {
+    whole_cost_differs(before, after, demand, change)
+  }
+}
+
+proof fn whole_cost_differs(before: Region, after: Region, demand: Demand, change: Change) {
+  require change.fits(before), change.turns(before, after)
+
+  claim cost(before, demand) - cost(after, demand) == saving_on_link(before.tree, demand, change)
+
+  own_link_differs(before, after, demand, change)
+  prove every link in 1..before.tree.size() {
+    if link != max(change.site, change.anchor) {
+      cost_on_link(before, demand, link) == cost_on_link(after, demand, link)
+    }
+  } by {
+    other_link_is_same(before, after, demand, change, link)
+  }
+
+  sum_differs_at(
+    range_list(1, before.tree.size()),
+    max(change.site, change.anchor) - 1,
+    link => cost_on_link(before, demand, link),
+    link => cost_on_link(after, demand, link),
+  )
+}
+
+proof fn other_link_is_same(
+  before: Region,
+  after: Region,
+  demand: Demand,
+  change: Change,
+  link: Int,
+) {
+  require change.fits(before), change.turns(before, after)
+  require 0 < link < before.tree.size(), link != max(change.site, change.anchor)
+
+  claim cost_on_link(before, demand, link) == cost_on_link(after, demand, link)
+
+  prove before.tree.is_under(change.site, link) == before.tree.is_under(change.anchor, link)
+  prove after.has(if change.kind == :move { change.site } else { change.anchor })
+  prove every site in before.sites {
+    after.has(site) or site == change.site or site == change.anchor
+  }
+
+  prove every site in after.sites { before.has(site) or site == change.site }
+  prove has_copy_below(before, link) == has_copy_below(after, link)
+  prove has_copy_above(before, link) == has_copy_above(after, link)
+}
+
+proof fn own_link_differs(before: Region, after: Region, demand: Demand, change: Change) {
+  require change.fits(before), change.turns(before, after)
+
+  spec link = max(change.site, change.anchor)
+
+  claim cost_on_link(before, demand, link) - cost_on_link(after, demand, link)
+    == saving_on_link(before.tree, demand, change)
+
+  match change.kind {
+    :expand => {
+      all_on_one_side(before, change.site, change.anchor)
+      on_both_sides(after, change.site, change.anchor)
+    }
+    :contract => {
+      on_both_sides(before, change.site, change.anchor)
+      all_on_one_side(after, change.site, change.anchor)
+    }
+    :move => {
+      all_on_one_side(before, change.site, change.anchor)
+      all_on_one_side(after, change.anchor, change.site)
+    }
+  }
+}
+
+proof fn on_both_sides(region: Region, a: Site, b: Site) {
+  require region.tree.has_link(a, b), region.has(a), region.has(b)
+
+  claim has_copy_below(region, max(a, b)) and has_copy_above(region, max(a, b))
+
+  prove region.tree.is_under(max(a, b), max(a, b))
+    and not region.tree.is_under(min(a, b), max(a, b))
+}
+
+// A connected region can't go round a link.
+proof fn all_on_one_side(region: Region, outside: Site, inside: Site) {
+  require region.can_add(outside, inside)
+
+  spec link = max(outside, inside)
+
+  claim has_copy_below(region, link) == (inside > outside)
+  claim has_copy_above(region, link) == (inside < outside)
+
+  prove every site in region.sites { region.tree.is_under(site, link) == (inside > outside) } by {
+    is_on_inner_side(region, outside, inside, site)
+  }
+}
+
+proof fn is_on_inner_side(region: Region, outside: Site, inside: Site, site: Site) {
+  require region.can_add(outside, inside), region.has(site)
+  decreases site
+
+  claim region.tree.is_under(site, max(outside, inside)) == (inside > outside)
+
+  if site > inside {
+    is_on_inner_side(region, outside, inside, region.tree.parent(site))
+  }
+}
