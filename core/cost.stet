@@ -8,6 +8,7 @@ import ./demand { Demand, Totals, count_on_side }
 import ./region { Region }
 import ./tree { Site, Tree }
 
+// These are in the order of preference, which planning sorts by.
 pub type Kind = expand | contract | move
 
 // A change works across one link. It gives `site` a copy, or in a contraction drops that copy. Its

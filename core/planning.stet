@@ -1,0 +1,148 @@
+// Tests each edge of a region against a period's demand, and chooses the changes to make.
+
+import ./cost { Change, Traffic, cost, saving_is_exact, saving_on_link }
+import ./demand { Demand }
+import ./region { Region }
+import ./tree { Site }
+
+pub data Proposal { change: Change, saving: Int }
+
+// Returns expansions and then contractions, each with the largest saving first. A lone copy that
+// has no reason to expand may move instead.
+pub fn propose(region: Region, demand: Demand) -> List<Proposal> {
+  claim can_all_be_made(result, region)
+
+  // Each change lowers the cost by just what it predicts, whichever of the others are made.
+  claim every proposal in result {
+    proposal.saving > 0 and proposal.change.saves(proposal.saving, region.tree, demand)
+  }
+
+  // If any one change would lower the cost, something is proposed.
+  claim every change: Change {
+    every after: Region {
+      if change.fits(region) and change.turns(region, after) and result.is_empty() {
+        cost(after, demand) >= cost(region, demand)
+      }
+    }
+  }
+
+  prove every change: Change {
+    change.saves(saving_on_link(region.tree, demand, change), region.tree, demand)
+  } by {
+    saving_is_exact(region.tree, demand, change)
+  }
+
+  var candidates = gainful_changes(region, demand)
+  candidates.sort_by(each => (Int(each.change.kind), -each.saving, each.change.site))
+  without_conflicts(candidates)
+}
+
+// Whether the changes can be made in any order, with any of them left out.
+pub spec fn can_all_be_made(proposals: [Proposal], region: Region) -> Bool {
+  (every proposal in proposals { proposal.change.fits(region) }) and are_independent(proposals)
+}
+
+// No change touches a site that another relies on, and a move is alone.
+pub spec fn are_independent(proposals: [Proposal]) -> Bool {
+  every i, a in proposals {
+    every j, b in proposals {
+      if i != j {
+        a.change.kind != :move
+          and a.change.site != b.change.site
+          and a.change.site != b.change.anchor
+      }
+    }
+  }
+}
+
+// Returns every change that fits the region and saves something.
+fn gainful_changes(region: Region, demand: Demand) -> List<Proposal> {
+  claim every each in result {
+    each.change.fits(region)
+      and each.saving > 0
+      and each.saving == saving_on_link(region.tree, demand, each.change)
+  }
+
+  claim every change: Change {
+    if change.fits(region) and result.is_empty() {
+      saving_on_link(region.tree, demand, change) <= 0
+    }
+  }
+
+  traffic = Traffic.of(region.tree, demand)
+  possible_changes(region)
+    .map(change => Proposal { change, saving: traffic.saving(change) })
+    .filter(proposal => proposal.saving > 0)
+}
+
+fn possible_changes(region: Region) -> List<Change> {
+  claim every change: Change { result.has(change) == change.fits(region) }
+
+  var changes = List<Change>()
+  for holder in region.sites {
+    invariant every change: Change {
+      changes.has(change) == (change.fits(region) and not _rest.has(holder_of(change)))
+    }
+
+    changes.append(changes_at(region, holder))
+  }
+
+  changes
+}
+
+// The copy at which a change is tested.
+spec fn holder_of(change: Change) -> Site {
+  if change.kind == :contract { change.site } else { change.anchor }
+}
+
+fn changes_at(region: Region, holder: Site) -> List<Change> {
+  require region.has(holder)
+
+  claim every change: Change {
+    result.has(change) == (change.fits(region) and holder_of(change) == holder)
+  }
+
+  outside = region.tree.neighbors(holder).filter(site => not region.has(site))
+  var changes = outside.map(site => Change { kind: :expand, site, anchor: holder })
+  if region.sites.all(site => site == holder) {
+    changes.append(outside.map(site => Change { kind: :move, site, anchor: holder }))
+  }
+
+  if region.sole_neighbor(holder) is some(anchor) {
+    changes.push(Change { kind: :contract, site: holder, anchor })
+  }
+
+  changes
+}
+
+// Keeps each candidate that doesn't conflict with one that was kept before it. For example, each of
+// two copies may be worth dropping, but only while the other stays.
+fn without_conflicts(candidates: [Proposal]) -> List<Proposal> {
+  claim are_independent(result)
+  claim every proposal in result { candidates.has(proposal) }
+  claim result.is_empty() == candidates.is_empty()
+
+  var kept = List<Proposal>(), changed = Set<Site>(), anchors = Set<Site>()
+  for at, candidate in candidates {
+    invariant are_independent(kept)
+    invariant every each in kept {
+      candidates.has(each)
+        and each.change.kind != :move
+        and changed.has(each.change.site)
+        and anchors.has(each.change.anchor)
+    }
+
+    invariant if kept.is_empty() { at == 0 and changed.is_empty() and anchors.is_empty() }
+
+    Change { kind, site, anchor } = candidate.change
+    if kind == :move {
+      if kept.is_empty() { return [candidate] }
+    } else if not (changed.has(site) or changed.has(anchor) or anchors.has(site)) {
+      kept.push(candidate)
+      _ = changed.add(site)
+      _ = anchors.add(anchor)
+    }
+  }
+
+  kept
+}
