@@ -10,21 +10,7 @@ pub data Proposal { change: Change, saving: Int }
 // Returns expansions and then contractions, each with the largest saving first. A lone copy that
 // has no reason to expand may move instead.
 pub fn propose(region: Region, demand: Demand) -> List<Proposal> {
-  claim can_all_be_made(result, region)
-
-  // Each change lowers the cost by just what it predicts, whichever of the others are made.
-  claim every proposal in result {
-    proposal.saving > 0 and proposal.change.saves(proposal.saving, region.tree, demand)
-  }
-
-  // If any one change would lower the cost, something is proposed.
-  claim every change: Change {
-    every after: Region {
-      if change.fits(region) and change.turns(region, after) and result.is_empty() {
-        cost(after, demand) >= cost(region, demand)
-      }
-    }
-  }
+  claim is_good_plan(result, region, demand)
 
   prove every change: Change {
     change.saves(saving_on_link(region.tree, demand, change), region.tree, demand)
@@ -37,23 +23,44 @@ pub fn propose(region: Region, demand: Demand) -> List<Proposal> {
   without_conflicts(candidates)
 }
 
-// Whether the changes can be made in any order, with any of them left out.
-pub spec fn can_all_be_made(proposals: [Proposal], region: Region) -> Bool {
-  (every proposal in proposals { proposal.change.fits(region) }) and are_independent(proposals)
+pub spec fn is_good_plan(proposals: [Proposal], region: Region, demand: Demand) -> Bool {
+  can_all_be_made(changes_in(proposals), region)
+    and all_save(proposals, region, demand)
+    and (not proposals.is_empty() or nothing_saves(region, demand))
 }
 
-// No change touches a site that another relies on, and a move is alone.
-pub spec fn are_independent(proposals: [Proposal]) -> Bool {
-  every i, a in proposals {
-    every j, b in proposals {
-      if i != j {
-        a.change.kind != :move
-          and a.change.site != b.change.site
-          and a.change.site != b.change.anchor
+// Each change lowers the cost by just what it predicts, whichever of the others have been made.
+spec fn all_save(proposals: [Proposal], region: Region, demand: Demand) -> Bool {
+  every each in proposals {
+    each.saving > 0 and each.change.saves(each.saving, region.tree, demand)
+  }
+}
+
+spec fn nothing_saves(region: Region, demand: Demand) -> Bool {
+  every change: Change {
+    every after: Region {
+      if change.fits(region) and change.turns(region, after) {
+        cost(after, demand) >= cost(region, demand)
       }
     }
   }
 }
+
+// Whether the changes can be made in any order, with any of them left out.
+pub spec fn can_all_be_made(changes: [Change], region: Region) -> Bool {
+  (every change in changes { change.fits(region) }) and are_independent(changes)
+}
+
+// No change touches a site that another relies on, and a move is alone.
+spec fn are_independent(changes: [Change]) -> Bool {
+  every i, a in changes {
+    every j, b in changes {
+      if i != j { a.kind != :move and a.site != b.site and a.site != b.anchor }
+    }
+  }
+}
+
+pub spec fn changes_in(proposals: [Proposal]) -> [Change] { proposals.map(each => each.change) }
 
 // Returns every change that fits the region and saves something.
 fn gainful_changes(region: Region, demand: Demand) -> List<Proposal> {
@@ -118,13 +125,13 @@ fn changes_at(region: Region, holder: Site) -> List<Change> {
 // Keeps each candidate that doesn't conflict with one that was kept before it. For example, each of
 // two copies may be worth dropping, but only while the other stays.
 fn without_conflicts(candidates: [Proposal]) -> List<Proposal> {
-  claim are_independent(result)
+  claim are_independent(changes_in(result))
   claim every proposal in result { candidates.has(proposal) }
   claim result.is_empty() == candidates.is_empty()
 
   var kept = List<Proposal>(), changed = Set<Site>(), anchors = Set<Site>()
   for at, candidate in candidates {
-    invariant are_independent(kept)
+    invariant are_independent(changes_in(kept))
     invariant every each in kept {
       candidates.has(each)
         and each.change.kind != :move

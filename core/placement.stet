@@ -1,0 +1,111 @@
+// One object: where its copies are, this period's demand, and the changes that are still to be
+// made.
+
+import ./cost { Change }
+import ./demand { Demand }
+import ./planning { Proposal, can_all_be_made, changes_in, is_good_plan, propose }
+import ./region { Region }
+import ./tree { Site }
+
+pub type Action = copy_to(site: Site, from: Site) | drop_at(site: Site)
+
+// The region has only the copies that have been confirmed.
+pub type Placement {
+  pub readonly region: Region,
+  pub readonly demand: Demand,
+  pub readonly pending: Deque<Change>,
+}
+  claim can_all_be_made(@pending.items(), @region)
+
+pub fn Placement.new(take region: Region) -> Placement {
+  Placement { region, demand: Demand.new(), pending: Deque() }
+}
+
+pub fn Placement.report(edit self, site: Site, reads: Int, writes: Int) {
+  @demand.add(site, reads, writes)
+}
+
+// Returns the changes that this period's demand calls for, and starts the next period. Changes that
+// are still pending are never withdrawn or added to, since the user may be in the middle of one.
+pub fn Placement.end_period(edit self) -> List<Proposal> {
+  claim identical(@region, old @region)
+  claim if (old @pending).is_empty() {
+    is_good_plan(result, @region, old @demand) and @pending.items() == changes_in(result)
+  } else {
+    result.is_empty() and identical(@pending, old @pending)
+  }
+
+  demand = replace(edit @demand, Demand.new())
+  if not @pending.is_empty() { return [] }
+
+  proposals = propose(@region, demand)
+  for at, proposal in proposals {
+    invariant @pending.items() == changes_in(proposals[..at])
+
+    @pending.push_back(proposal.change)
+  }
+
+  proposals
+}
+
+// Returns all of a change's actions, in order.
+pub fn actions_of(change: Change) -> List<Action> {
+  first = first_action(change)
+  if change.kind == :move { [first, :drop_at(change.anchor)] } else { [first] }
+}
+
+fn first_action(change: Change) -> Action {
+  match change.kind {
+    :expand | :move => :copy_to(change.site, change.anchor)
+    :contract => :drop_at(change.site)
+  }
+}
+
+// Returns the one action that may be taken now.
+pub fn Placement.next_action(self) -> Action? {
+  claim (result is none) == @pending.is_empty()
+
+  // A copy is made from a neighbor that has one.
+  claim if result is some(:copy_to(site, from)) { @region.can_add(site, from) }
+
+  // A drop leaves a confirmed copy next door, and doesn't cut any copies off from the rest.
+  claim if result is some(:drop_at(site)) {
+    any anchor in @region.sites { anchor != site and @region.can_remove(site, anchor) }
+  }
+
+  first_action(try @pending.first())
+}
+
+// Records that the next action has been taken.
+pub fn Placement.confirm(edit self) {
+  require not @pending.is_empty()
+
+  claim every other: Site {
+    @region.has(other) == match (old self).next_action() {
+      some(:copy_to(site, _)) => (old @region).has(other) or other == site
+      some(:drop_at(site)) => (old @region).has(other) and other != site
+      none => false
+    }
+  }
+
+  Change { kind, site, anchor } = @pending.pop_front() else panic("a change is pending")
+  match kind {
+    :expand => @region.add(site)
+    :contract => @region.remove(site)
+    :move => {
+      // A move's drop isn't pending until here, when its replacement is known to exist.
+      @region.add(site)
+      @pending.push_front(Change { kind: :contract, site: anchor, anchor: site })
+    }
+  }
+}
+
+// Records that the next action wasn't taken, and discards the rest of its change.
+pub fn Placement.give_up(edit self) {
+  require not @pending.is_empty()
+
+  claim identical(@region, old @region)
+  claim @pending.items() == (old @pending).items()[1..]
+
+  _ = @pending.pop_front()
+}
