@@ -6,12 +6,30 @@
 
 pub module
 
+import ./core/cost
 import ./core/network { Network }
-import ./core/placement { Placement }
+import ./core/placement { Placement, actions_of }
+import ./core/planning { Proposal }
 import ./core/region { Region }
 
 pub type Link = network.Link
 pub type NetworkError = network.NetworkError
+
+pub type Kind = cost.Kind
+pub type Action = copy_to(site: Text, from: Text) | drop_at(site: Text)
+
+// The period that proposed a step tells it apart from an earlier try at the same action.
+pub data Step { object: Text, period: Int, action: Action }
+
+// A move has two steps, a copy and then a drop, and the other kinds have one. The saving is how
+// much less the period would have cost with this change, whichever of its plan's others are made.
+pub data Change { kind: Kind, saving: Int, steps: List<Step> }
+
+pub data Plan { object: Text, changes: List<Change> }
+
+// An object is unfinished if it still has steps from an earlier period. It gets no new plan until
+// each of those has been confirmed or given up.
+pub data Review { plans: List<Plan>, unfinished: List<Text> }
 
 pub type Problem =
   | unknown_site(Text)
@@ -21,6 +39,7 @@ pub type Problem =
   | not_connected
   | negative_count
   | too_many_requests(limit: Int)
+  | not_next_step(Step)
 
 Problem is Shown {
   fn text(self) -> Text {
@@ -32,11 +51,15 @@ Problem is Shown {
       :not_connected => "every site between two of an object's copies needs a copy too"
       :negative_count => "a count of reads or writes can't be negative"
       :too_many_requests(limit) => "an object can't have more than {limit} requests in a period"
+      :not_next_step(step) => "that isn't the next step for {step.object}"
     }
   }
 }
 
-pub type Planner { network: Network, objects: Map<Text, Placement> }
+pub type Planner { network: Network, objects: Map<Text, Object>, period: Int = 1 }
+
+// `planned_in` is the period that proposed the changes that are pending, if there are any.
+data Object { placement: Placement, planned_in: Int = 0 }
 
 // The links have to join all of the sites, with no cycles.
 pub fn Planner.new(sites: [Text], links: [Link]) -> Planner fails NetworkError {
@@ -51,7 +74,7 @@ pub fn Planner.add(edit self, object: Str, sites: [Text]) fails Problem {
   if sites.is_empty() { fail :no_copies }
   numbers = sites.map(site => @site_number(site))
   region = Region.of(@network.tree, numbers) else fail :not_connected
-  @objects[object] = Placement.new(region)
+  @objects[object] = Object { placement: Placement.new(region) }
 }
 
 // Forgets an object, along with any steps that it has left.
@@ -65,7 +88,7 @@ pub fn Planner.remove(edit self, object: Str) fails Problem {
 pub fn Planner.copies(self, object: Str) -> List<Text> fails Problem {
   claim if succeeds { not result.is_empty() }
 
-  @placement(object).region.sites.map(site => Text(@network.name(site))).sorted()
+  @object(object).placement.region.sites.map(site => Text(@network.name(site))).sorted()
 }
 
 // Adds to the requests for an object that began at a site in this period.
@@ -75,7 +98,7 @@ pub fn Planner.report(edit self, object: Str, site: Str, reads: Int = 0, writes:
 
   number = @site_number(site)
   limit = @request_limit()
-  edit placement = @objects.get(object) else fail :unknown_object(object)
+  edit placement = @object(object).placement
   if reads < 0 or writes < 0 { fail :negative_count }
   if reads > limit - placement.demand.total - writes { fail :too_many_requests(limit) }
   placement.report(number, reads, writes)
@@ -85,10 +108,75 @@ pub fn Planner.report(edit self, object: Str, site: Str, reads: Int = 0, writes:
 // limit every cost and saving fits in an Int.
 pub fn Planner.request_limit(self) -> Int { Int.max_value() / max(@network.total_cost, 1) }
 
+// Plans for each object from this period's requests, and starts a new period with no requests. An
+// object with nothing to gain has no plan.
+pub fn Planner.end_period(edit self) -> Review {
+  var review = Review { plans: [], unfinished: [] }
+  for name, edit object in @objects {
+    if not object.placement.pending.is_empty() { review.unfinished.push(name) }
+    proposals = object.placement.end_period()
+    if proposals.is_empty() { continue }
+
+    object.planned_in = @period
+    changes = proposals.map(proposal => named_change(@network, name, @period, proposal))
+    review.plans.push(Plan { object: name, changes })
+  }
+
+  @period += 1
+  review
+}
+
+// Returns the one step that's safe to take for an object now, or none if it has no steps left. It
+// returns the same step until that's confirmed or given up.
+pub fn Planner.next_step(self, object: Str) -> Step? fails Problem {
+  Object { placement, planned_in } = @object(object)
+  Step { object, period: planned_in, action: named_action(@network, try placement.next_action()) }
+}
+
+// Says that a step is done: the new copy is complete, or the dropped one is gone.
+pub fn Planner.confirm(edit self, step: Step) fails Problem {
+  claim succeeds == (old self).is_next(step)
+  claim if fails { identical(self, old self) }
+
+  @check_is_next(step)
+  @object(step.object).placement.confirm()
+}
+
+// Says that a step didn't happen, and won't. That ends its change, and the plan's other changes go
+// ahead. A drop may only be given up if its copy is still whole.
+pub fn Planner.give_up(edit self, step: Step) fails Problem {
+  claim succeeds == (old self).is_next(step)
+  claim if fails { identical(self, old self) }
+
+  @check_is_next(step)
+  @object(step.object).placement.give_up()
+}
+
+spec fn Planner.is_next(self, step: Step) -> Bool {
+  @next_step(step.object) returns next and next == step
+}
+
+fn Planner.check_is_next(self, step: Step) fails Problem {
+  if @next_step(step.object) != step { fail :not_next_step(step) }
+}
+
 fn Planner.site_number(self, site: Str) -> Size fails Problem {
   @network.find(site) else fail :unknown_site(site)
 }
 
-fn Planner.placement(self, object: Str) -> read Placement fails Problem {
-  @objects.get(object) else fail :unknown_object(object)
+fn Planner.object(self, name: Str) -> edit Object fails Problem {
+  @objects.get(name) else fail :unknown_object(name)
+}
+
+fn named_change(network: Network, object: Str, period: Int, proposal: Proposal) -> Change {
+  steps = actions_of(proposal.change)
+    .map(each => Step { object, period, action: named_action(network, each) })
+  Change { kind: proposal.change.kind, saving: proposal.saving, steps }
+}
+
+fn named_action(network: Network, action: placement.Action) -> Action {
+  match action {
+    :copy_to(site, from) => :copy_to(network.name(site), network.name(from))
+    :drop_at(site) => :drop_at(network.name(site))
+  }
 }

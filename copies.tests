@@ -49,3 +49,78 @@ test "a report needs a known site, and counts that keep costs within an Int" {
   planner.report("logo", "tokyo", writes: 1)
   expect planner.report("logo", "paris", each(0, 1), 1) fails Problem.too_many_requests(limit)
 }
+
+fn step(period: Int, take action: Action) -> Step { Step { object: "logo", period, action } }
+
+// Ends a period in which the logo should move from Paris to Tokyo.
+fn Planner.plan_move(edit self) -> Review {
+  @report("logo", "tokyo", writes: 5)
+  @end_period()
+}
+
+test "a move is one change, whose steps are confirmed in order" {
+  var planner = with_logo_at(["paris"])
+  (copying, dropping) = (step(1, :copy_to("tokyo", "paris")), step(1, :drop_at("paris")))
+  move = Change { kind: :move, saving: 150, steps: [copying, dropping] }
+  expect planner.plan_move().plans == [Plan { object: "logo", changes: [move] }]
+
+  expect planner.confirm(dropping) fails :not_next_step(_)
+  expect planner.next_step("logo") == copying and planner.copies("logo") == ["paris"]
+  planner.confirm(copying)
+
+  // A repeated answer isn't taken for the drop's.
+  expect planner.confirm(copying) fails :not_next_step(_)
+  expect planner.give_up(copying) fails :not_next_step(_)
+  expect planner.next_step("logo") == dropping and planner.copies("logo") == ["paris", "tokyo"]
+  planner.confirm(dropping)
+  expect planner.next_step("logo") is none and planner.copies("logo") == ["tokyo"]
+}
+
+test "a late answer to an earlier try doesn't confirm this one" {
+  var planner = with_logo_at(["paris"])
+  first_try = planner.plan_move().plans[0].changes[0].steps[0]
+  if each(true, false) {
+    planner.give_up(first_try)
+  } else {
+    planner.remove("logo")
+    planner.add("logo", ["paris"])
+  }
+
+  _ = planner.plan_move()
+  expect planner.next_step("logo") == step(2, first_try.action)
+  expect planner.confirm(first_try) fails :not_next_step(_)
+}
+
+test "an object with steps left keeps them, and doesn't hold up the others" {
+  var planner = with_logo_at(["paris"])
+  planner.add("video", ["lima"])
+  copying = planner.plan_move().plans[0].changes[0].steps[0]
+  planner.report("logo", "lima", reads: 99)
+  planner.report("video", "tokyo", reads: 1)
+
+  review = planner.end_period()
+  expect review.unfinished == ["logo"] and review.plans.map(plan => plan.object) == ["video"]
+  planner.give_up(copying)
+
+  // Lima's reads were in a period that's over.
+  expect planner.end_period() == Review { plans: [], unfinished: ["video"] }
+}
+
+test "a saving can be as large as an Int" {
+  var planner = Planner.new(["a", "b"], [Link { a: "a", b: "b", cost: 1 }])
+  planner.add("logo", ["a"])
+  if each(true, false) {
+    planner.report("logo", "b", reads: Int.max_value())
+  } else {
+    planner.report("logo", "b", writes: Int.max_value())
+  }
+
+  expect planner.end_period().plans[0].changes[0].saving == Int.max_value()
+}
+
+test "a network of one site never has a plan" {
+  var planner = Planner.new(["a"], [])
+  planner.add("logo", ["a"])
+  planner.report("logo", "a", reads: 5, writes: 5)
+  expect planner.end_period().plans.is_empty()
+}
