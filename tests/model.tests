@@ -1,0 +1,74 @@
+// A slow model, which follows each request along its path. It shares no code with the package.
+
+import copies { Link, Planner }
+import random { Rng }
+
+// `paths[a][b]` has the positions in `links` of the links from site a to site b.
+pub data World { names: List<Text>, links: List<Link>, paths: List<List<Set<Size>>> }
+
+pub data Report { site: Size, reads: Int, writes: Int }
+
+// Makes a tree of up to `most` sites. Each new site is linked to an earlier one.
+pub fn World.random(edit rng: Rng, most: Size) -> World {
+  size = 1 + rng.below(most)
+  names = List.filled_by(size, site => "s{site}")
+  var links = List<Link>(), from_first = List.filled(1, Set<Size>())
+  for site in 1..size {
+    earlier = if rng.below(2) == 0 { site - 1 } else { rng.below(site) }
+    (a, b) = if rng.below(2) == 0 { (site, earlier) } else { (earlier, site) }
+    from_first.push(from_first[earlier].union(Set.of([links.size])))
+    links.push(Link { a: names[a], b: names[b], cost: 1 + rng.below(9) })
+  }
+
+  paths = from_first.map(a => from_first.map(b => a.union(b).difference(a.intersection(b))))
+  World { names, links, paths }
+}
+
+// The planner gets the sites and links in another order, so that any site may be its root.
+pub fn World.planner(self, edit rng: Rng) -> Planner {
+  var names = copy @names, links = copy @links
+  rng.shuffle(edit names)
+  rng.shuffle(edit links)
+  Planner.new(names, links)
+}
+
+// The counts are small, so that ties are common.
+pub fn World.random_report(self, edit rng: Rng) -> Report {
+  Report { site: rng.below(@names.size), reads: rng.below(2) * rng.below(9), writes: rng.below(4) }
+}
+
+pub fn World.site(self, name: Str) -> Size {
+  @names.find_where(each => each == name) else panic("no such site")
+}
+
+pub fn World.names_of(self, sites: Set<Size>) -> List<Text> {
+  sites.map(site => @names[site]).sorted()
+}
+
+pub fn World.are_neighbors(self, a: Size, b: Size) -> Bool { @paths[a][b].size == 1 }
+
+// Whether there's a copy, and no path between two of them passes a site without one.
+pub fn World.is_region(self, sites: Set<Size>) -> Bool {
+  sites.size > 0 and sites.all(a => sites.all(b => @paths[a][b].all(link => {
+    sites.has(@site(@links[link].a)) and sites.has(@site(@links[link].b))
+  })))
+}
+
+pub fn World.all_regions(self) -> List<Set<Size>> {
+  sites = List.filled_by(@names.size, site => Size(site))
+  List
+    .filled_by(1 << sites.size, bits => Set.of(sites.filter(site => (bits >> site) & 1 == 1)))
+    .filter(subset => @is_region(subset))
+}
+
+pub fn World.cost(self, holders: Set<Size>, reports: [Report]) -> Int {
+  reports.sum(report => {
+    paths = holders.map(holder => @paths[report.site][holder])
+    to_nearest = paths.map(path => @price(path)).min() else panic("no copies")
+    var to_all = Set<Size>()
+    for path in paths { to_all.add_all(path) }
+    report.reads * to_nearest + report.writes * @price(to_all)
+  })
+}
+
+fn World.price(self, links: Set<Size>) -> Int { links.keys().sum(link => @links[link].cost) }
