@@ -1,0 +1,57 @@
+// Runs the planner on large networks, and with many objects.
+
+import copies { Link, Planner }
+
+fn planner_with(size: Int, parent_of: fn(Int) -> Int) -> Planner {
+  links = List.filled_by(size - 1, at => Link { a: "{at + 1}", b: "{parent_of(at + 1)}", cost: 1 })
+  Planner.new(List.filled_by(size, site => "{site}"), links)
+}
+
+// Ends the period, and takes all of its steps. Returns how many there were.
+fn settle(edit planner: Planner, title: Str) -> Int {
+  start = Clock.monotonic()
+  var steps = 0
+  for plan in planner.end_period().plans {
+    while planner.next_step(plan.object) is some(step) {
+      planner.confirm(step)
+      steps += 1
+    }
+  }
+
+  Console.print("{title}: {steps} steps in {Clock.monotonic() - start}")
+  steps
+}
+
+fn star_grows_and_shrinks(size: Int) -> Bool {
+  var planner = planner_with(size, _ => 0)
+  planner.add("a", ["0"])
+  for site in 1..size { planner.report("a", "{site}", reads: 1) }
+  grown = settle(edit planner, "a star grows")
+  planner.report("a", "0", writes: 1)
+  shrunk = settle(edit planner, "a star shrinks")
+  grown == size - 1 and shrunk == size - 1 and planner.copies("a") == ["0"]
+}
+
+fn line_loses_its_ends(size: Int) -> Bool {
+  var planner = planner_with(size, site => site - 1)
+  planner.add("a", List.filled_by(size, site => "{site}"))
+  for site in 0..size { planner.report("a", "{site}", writes: 1) }
+  settle(edit planner, "a line shrinks") == 2
+}
+
+fn every_object_moves(size: Int, objects: Int) -> Bool {
+  var planner = planner_with(size, site => (site - 1) / 4)
+  for object in 0..objects {
+    planner.add("{object}", ["{object % size}"])
+    planner.report("{object}", "{(object + 1) % size}", writes: 3)
+  }
+
+  settle(edit planner, "many objects move") == 2 * objects
+}
+
+fn main() -> u8 {
+  is_right = star_grows_and_shrinks(200_000)
+    and line_loses_its_ends(200_000)
+    and every_object_moves(1000, 100_000)
+  if is_right { 0 } else { 1 }
+}
