@@ -12,3 +12,11 @@
 3. Every change that's proposed lowers the cost of the period just observed, by exactly the saving that it predicts.
 4. If a copy, a drop or a move across one link would have saved anything, I'm given a plan.
 5. A call that's refused changes nothing, and a late or repeated answer is never taken for the answer to another step.
+
+## Other rules
+- A plan has its expansions first and then its contractions, each with the largest saving first.
+- If both of an object's two copies are worth dropping, the one that saves more goes. On a tie, the one nearer to the first site that was listed goes.
+- Names are compared exactly, byte for byte. A site that's named twice in `add` counts once.
+- Removing an object discards its steps and this period's reports.
+- Periods are numbered from 1 in each Planner, so one Planner's steps mustn't be answered to another.
+- The network is fixed once a Planner is made, and its links' costs have to add up to no more than the largest Int.
