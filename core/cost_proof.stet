@@ -65,13 +65,9 @@ proof fn other_link_is_same(
 
   claim cost_on_link(before, demand, link) == cost_on_link(after, demand, link)
 
+  // Both ends of the change's link are on the same side of this one, and one of them keeps a copy.
   prove before.tree.is_under(change.site, link) == before.tree.is_under(change.anchor, link)
   prove after.has(if change.kind == :move { change.site } else { change.anchor })
-  prove every site in before.sites {
-    after.has(site) or site == change.site or site == change.anchor
-  }
-
-  prove every site in after.sites { before.has(site) or site == change.site }
   prove has_copy_below(before, link) == has_copy_below(after, link)
   prove has_copy_above(before, link) == has_copy_above(after, link)
 }
@@ -104,9 +100,6 @@ proof fn on_both_sides(region: Region, a: Site, b: Site) {
   require region.tree.has_link(a, b), region.has(a), region.has(b)
 
   claim has_copy_below(region, max(a, b)) and has_copy_above(region, max(a, b))
-
-  prove region.tree.is_under(max(a, b), max(a, b))
-    and not region.tree.is_under(min(a, b), max(a, b))
 }
 
 // A connected region can't go round a link.

@@ -31,7 +31,6 @@ pub fn Totals.of(tree: Tree, tally: Tally) -> Totals {
 
   var under = List.filled(tree.size(), 0)
   for site, count in tally {
-    invariant under.size == tree.size()
     invariant every at in 0..tree.size() {
       under[at] == if _rest.has(at) { 0 } else { count_at(tally, at) }
     }
@@ -44,7 +43,6 @@ pub fn Totals.of(tree: Tree, tally: Tally) -> Totals {
   }
 
   for site in reverse 1..tree.size() {
-    invariant under.size == tree.size()
     invariant every at in 0..tree.size() { under[at] == gathered(tree, tally, site, at) }
 
     prove every at in 0..tree.size() {

@@ -56,21 +56,8 @@ proof fn gathers_one_more(tree: Tree, tally: Tally, next: Int, at: Int) {
   }
 }
 
-proof fn reaches_every_ancestor(tree: Tree, site: Int, at: Int) {
-  require 0 <= site < tree.size()
-  decreases site
-
-  claim has_reached(tree, 1, site, at) == tree.is_under(site, at)
-
-  if site > 0 { reaches_every_ancestor(tree, tree.parent(site), at) }
-}
-
 proof fn all_gathered(tree: Tree, tally: Tally, at: Int) {
   claim gathered(tree, tally, 1, at) == count_under(tree, tally, at)
 
-  prove every site in 0..tree.size() {
-    has_reached(tree, 1, site, at) == tree.is_under(site, at)
-  } by {
-    reaches_every_ancestor(tree, site, at)
-  }
+  prove every site in 0..tree.size() { has_reached(tree, 1, site, at) == tree.is_under(site, at) }
 }

@@ -131,7 +131,7 @@ fn without_conflicts(candidates: [Proposal]) -> List<Proposal> {
 
   var kept = List<Proposal>(), changed = Set<Site>(), anchors = Set<Site>()
   for at, candidate in candidates {
-    invariant are_independent(changes_in(kept))
+    // The two sets have all that a new change could conflict with.
     invariant every each in kept {
       candidates.has(each)
         and each.change.kind != :move

@@ -60,6 +60,7 @@ pub spec fn Tree.is_under(self, site: Int, ancestor: Int) -> Bool {
   site == ancestor or (0 < site < @nodes.size and @is_under(@nodes[site].parent, ancestor))
 }
 
+// This is why a count under the root is a count of the whole tree.
 pub proof fn all_are_under_root(tree: Tree, site: Int) {
   require 0 <= site < tree.size()
   decreases site
