@@ -77,7 +77,7 @@ These hold for every tree, region and demand, in every call that returns.
 The first four are proved of the code in core/, which numbers the sites, and defines cost by the messages that cross each link.
 
 ## What's only tested
-- Building the tree from your links, adding up your reports, and turning the results back into names and steps.
+- The Planner's own work around that code: building the tree from your links, adding up your reports, finding each object, and turning the results back into names and steps.
 - That the cost by links equals the cost of following each request along its path. tests/ compares the package with such a model, on random trees where steps overlap, fail and are answered twice.
 - That a plan has every expansion and contraction in the table above, and that a late answer never matches a later step.
 - That under steady demand, the copies settle in a connected region that no other beats. This is compared with a search of every region, on trees of up to 8 sites.
