@@ -106,6 +106,21 @@ test "an object with steps left keeps them, and doesn't hold up the others" {
   expect planner.end_period() == Review { plans: [], unfinished: ["video"] }
 }
 
+test "removing an object leaves the others' steps and reports alone" {
+  var planner = four_cities()
+  planner.add("icon", ["miami"])
+  planner.add("logo", ["paris"])
+  planner.add("video", ["lima"])
+  copying = planner.plan_move().plans[0].changes[0].steps[0]
+  planner.report("video", "miami", reads: 3)
+
+  planner.remove("icon")
+  planner.confirm(copying)
+  expect planner.next_step("logo") == step(1, :drop_at("paris"))
+  expect planner.end_period().plans
+    is [Plan { object: "video", changes: [Change { saving: 30, .. }] }]
+}
+
 test "a saving can be as large as an Int" {
   var planner = Planner.new(["a", "b"], [Link { a: "a", b: "b", cost: 1 }])
   planner.add("logo", ["a"])

@@ -1,4 +1,4 @@
-import copies { Action, Change, Planner, Step }
+import copies { Action, Change, Planner, Problem, Step }
 import random { Rng }
 import ./model { Report, World }
 
@@ -77,6 +77,8 @@ fn Truth.expect_nothing_missed(self, world: World) {
 
 fn end_period(edit planner: Planner, world: World, edit objects: List<Truth>) {
   review = planner.end_period()
+  listed = review.plans.map(plan => plan.object) + review.unfinished
+  expect listed.size == objects.count(object => listed.has(object.name))
   for edit object in objects {
     plan = review.plans.first_where(plan => plan.object == object.name)
     expect review.unfinished.has(object.name) == not object.changes.is_empty()
@@ -92,40 +94,86 @@ fn end_period(edit planner: Planner, world: World, edit objects: List<Truth>) {
   }
 }
 
-test "objects whose steps overlap, fail and are answered twice keep to the model" (seed: u64) {
-  var rng = random.new(seed), answered = List<Step>()
+// Makes one call that has to be refused. The model takes no notice of it.
+fn make_bad_call(edit planner: Planner, world: World, edit rng: Rng, object: Truth) {
+  site = world.names[rng.below(world.names.size)]
+  limit = Int.max_value() / max(world.links.sum(link => link.cost), 1)
+  room = limit - object.reports.sum(report => report.reads + report.writes)
+  match rng.below(6) {
+    0 => expect planner.report(object.name, "nowhere", 5, 5) fails :unknown_site("nowhere")
+    1 => expect planner.report(object.name, site, 50, -1) fails :negative_count
+    2 => expect planner.report(object.name, site, -1, 50) fails :negative_count
+    3 => expect planner.report(object.name, site, room, 1) fails Problem.too_many_requests(limit)
+    4 => expect planner.report(object.name, site, 1, room) fails Problem.too_many_requests(limit)
+    else => expect planner.add(object.name, [site]) fails Problem.repeated_object(object.name)
+  }
+}
+
+fn expect_unknown(edit planner: Planner, world: World, name: Str) {
+  expect planner.add(name, []) fails :no_copies
+  expect planner.add(name, [world.names[0], "nowhere"]) fails :unknown_site("nowhere")
+  expect planner.remove(name) fails Problem.unknown_object(name)
+  expect planner.report(name, world.names[0], 5, 5) fails Problem.unknown_object(name)
+  expect planner.next_step(name) fails Problem.unknown_object(name)
+  expect planner.copies(name) fails Problem.unknown_object(name)
+}
+
+test "objects that come and go, and whose steps overlap and fail, keep to the model" (seed: u64) {
+  // A step is stale once it has been answered, or discarded with its change or its object.
+  var rng = random.new(seed), stale = List<Step>()
   world = World.random(edit rng, 7)
   var planner = world.planner(edit rng)
-  var objects = ["a", "b"].map(name => add_object(edit planner, world, edit rng, name))
-  for _ in 0..150 {
-    choice = rng.below(12)
-    if choice == 0 { end_period(edit planner, world, edit objects) }
+  names = ["a", "b", "c"]
+  var objects = names.map(name => add_object(edit planner, world, edit rng, name))
+  for _ in 0..300 {
+    choice = rng.below(28)
+    if choice <= 1 { end_period(edit planner, world, edit objects) }
 
-    edit object = objects[rng.below(2)]
+    name = names[rng.below(names.size)]
+    at = objects.find_where(each => each.name == name) else {
+      expect_unknown(edit planner, world, name)
+      if rng.below(2) == 0 {
+        objects.push(add_object(edit planner, world, edit rng, name))
+      }
+
+      continue
+    }
+
+    edit object = objects[at]
     match choice {
-      1..=5 => {
+      2..=11 => {
         report = world.random_report(edit rng)
-        planner.report(object.name, world.names[report.site], report.reads, report.writes)
+        planner.report(name, world.names[report.site], report.reads, report.writes)
         object.reports.push(report)
       }
-      6..=9 => if object.next_step() is some(step) {
+      12..=19 => if object.next_step() is some(step) {
         object.take_step(world, step.action)
         planner.confirm(step)
-        answered.push(step)
+        stale.push(step)
       }
-      10 => if object.next_step() is some(step) {
+      20 | 21 => if object.next_step() is some(step) {
+        stale.extend(object.changes[0].steps)
         object.end_change()
         planner.give_up(step)
-        answered.push(step)
       }
-      else => if rng.choice(answered) is some(step) {
-        expect planner.confirm(step) fails :not_next_step(_)
-        expect planner.give_up(step) fails :not_next_step(_)
+      22 | 23 => make_bad_call(edit planner, world, edit rng, object)
+      24 => {
+        planner.remove(name)
+        for change in objects.remove(at).changes { stale.extend(change.steps) }
+      }
+      else => if rng.choice(stale) is some(step) {
+        is_known = objects.any(each => each.name == step.object)
+        problem = if is_known { Problem.not_next_step(step) } else { :unknown_object(step.object) }
+        expect planner.confirm(step) fails found and found == problem
+        expect planner.give_up(step) fails found and found == problem
       }
     }
 
-    expect planner.next_step(object.name) == object.next_step()
-    expect planner.copies(object.name) == world.names_of(object.holders)
+    // A call about one object mustn't disturb the others.
+    for each in objects {
+      expect planner.next_step(each.name) == each.next_step()
+      expect planner.copies(each.name) == world.names_of(each.holders)
+    }
   }
 }
 
