@@ -13,14 +13,39 @@ pub type Demand {
   pub readonly total: Int = 0,
 }
 
-pub fn Demand.new() -> Demand { Demand {} }
+pub fn Demand.new() -> Demand {
+  claim result.is_empty()
+
+  Demand {}
+}
 
 pub fn Demand.add(edit self, site: Site, reads: Int, writes: Int) {
   require reads >= 0, writes >= 0
 
+  claim @is_after_report(old self, site, reads, writes)
+
   if reads > 0 { @reads.get_or_insert(site, 0) += reads }
   if writes > 0 { @writes.get_or_insert(site, 0) += writes }
   @total += reads + writes
+}
+
+pub spec fn Demand.is_empty(self) -> Bool {
+  @reads.is_empty() and @writes.is_empty() and @total == 0
+}
+
+// Whether this is `before` with just these requests added, all at one site.
+pub spec fn Demand.is_after_report(
+  self,
+  before: Demand,
+  site: Site,
+  reads: Int,
+  writes: Int,
+) -> Bool {
+  @total == before.total + reads + writes and every at: Site {
+    count_at(@reads, at) == count_at(before.reads, at) + (if at == site { reads } else { 0 })
+      and count_at(@writes, at)
+        == count_at(before.writes, at) + (if at == site { writes } else { 0 })
+  }
 }
 
 // A tally that has been added up for every subtree, so that either side of a link takes one lookup.

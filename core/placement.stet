@@ -18,17 +18,24 @@ pub type Placement {
   claim can_all_be_made(@pending.items(), @region)
 
 pub fn Placement.new(take region: Region) -> Placement {
+  claim identical(result.region, old region)
+    and result.demand.is_empty()
+    and result.pending.is_empty()
+
   Placement { region, demand: Demand.new(), pending: Deque() }
 }
 
 pub fn Placement.report(edit self, site: Site, reads: Int, writes: Int) {
+  claim @demand.is_after_report(old @demand, site, reads, writes)
+  claim identical(@region, old @region) and identical(@pending, old @pending)
+
   @demand.add(site, reads, writes)
 }
 
 // Returns the changes that this period's demand calls for, and starts the next period. Changes that
 // are still pending are never withdrawn or added to, since the user may be in the middle of one.
 pub fn Placement.end_period(edit self) -> List<Proposal> {
-  claim identical(@region, old @region)
+  claim identical(@region, old @region) and @demand.is_empty()
   claim if (old @pending).is_empty() {
     is_good_plan(result, @region, old @demand) and @pending.items() == changes_in(result)
   } else {
@@ -48,8 +55,22 @@ pub fn Placement.end_period(edit self) -> List<Proposal> {
   proposals
 }
 
+// All of the actions that are still to come, if each one is confirmed.
+pub spec fn Placement.actions_left(self) -> [Action] { @pending.items().flat_map(needed_for) }
+
+// What it takes to make a change.
+pub spec fn needed_for(change: Change) -> [Action] {
+  match change.kind {
+    :expand => [:copy_to(change.site, change.anchor)]
+    :contract => [:drop_at(change.site)]
+    :move => [:copy_to(change.site, change.anchor), :drop_at(change.anchor)]
+  }
+}
+
 // Returns all of a change's actions, in order.
 pub fn actions_of(change: Change) -> List<Action> {
+  claim result == needed_for(change)
+
   first = first_action(change)
   if change.kind == :move { [first, :drop_at(change.anchor)] } else { [first] }
 }
@@ -64,6 +85,7 @@ fn first_action(change: Change) -> Action {
 // Returns the one action that may be taken now.
 pub fn Placement.next_action(self) -> Action? {
   claim (result is none) == @pending.is_empty()
+  claim result == @actions_left().first()
 
   // A copy is made from a neighbor that has one.
   claim if result is some(:copy_to(site, from)) { @region.can_add(site, from) }
@@ -80,6 +102,8 @@ pub fn Placement.next_action(self) -> Action? {
 pub fn Placement.confirm(edit self) {
   require not @pending.is_empty()
 
+  claim @actions_left() == (old self).actions_left()[1..]
+  claim identical(@demand, old @demand) and identical(@region.tree, old @region.tree)
   claim every other: Site {
     @region.has(other) == match (old self).next_action() {
       some(:copy_to(site, _)) => (old @region).has(other) or other == site
@@ -104,8 +128,9 @@ pub fn Placement.confirm(edit self) {
 pub fn Placement.give_up(edit self) {
   require not @pending.is_empty()
 
-  claim identical(@region, old @region)
+  claim identical(@region, old @region) and identical(@demand, old @demand)
   claim @pending.items() == (old @pending).items()[1..]
+  claim (old self).actions_left() == needed_for((old @pending)[0]) + @actions_left()
 
   _ = @pending.pop_front()
 }
