@@ -1,5 +1,7 @@
 // Checks that the user's sites and links are a tree, and translates between names and numbers.
 
+part network_proof
+
 import ./tree { LinkCost, Site, Tree }
 
 // A link works in both directions, and each message that crosses it pays its cost.
@@ -34,9 +36,28 @@ pub type Network {
   names: List<Text>,
   numbers: Map<Text, Site>,
 }
+  claim @names.size == @tree.size() and are_inverses(@names, @numbers)
+  claim @total_cost == @tree.total_cost()
 
 // Numbers the sites breadth first, starting from the first one that's listed.
 pub fn Network.new(sites: [Text], links: [Link]) -> Network fails NetworkError {
+  // The tree has the sites and links that it was given, and no others.
+  claim if succeeds {
+    every name: Text { (result.find(name) is not none) == sites.has(name) }
+  }
+
+  claim if succeeds {
+    every link in links { is_in_tree(link, result.tree, result.numbers) }
+  }
+
+  claim if succeeds {
+    every site in 1..result.tree.size() {
+      links.any(link => is_link_above(link, site, result.tree, result.names))
+    }
+  }
+
+  claim if succeeds { result.total_cost == links.sum(link => link.cost) }
+
   root = sites.first() else fail :no_sites
   links_at = links_by_site(sites, links)
   total_cost = checked_total_cost(links)
@@ -45,9 +66,18 @@ pub fn Network.new(sites: [Text], links: [Link]) -> Network fails NetworkError {
   var is_followed = List.filled(links.size, false)
   numbers[root] = 0
   for site in 0..sites.size {
+    invariant is_built_so_far(tree, names, numbers, sites, links, is_followed)
+    invariant site <= names.size and are_all_followed(names[..site], links, is_followed)
+
     if site == names.size { break }
     name = copy names[site]
-    for index in links_at[name] {
+    for done, index in links_at[name] {
+      invariant is_built_so_far(tree, names, numbers, sites, links, is_followed)
+      invariant site < names.size and names[site] == name
+      invariant are_all_followed(names[..site], links, is_followed)
+      invariant every at in 0..done { is_followed[links_at[name][at]] }
+
+      proof follows_one_more(links, is_followed, index)
       if replace(edit is_followed[index], true) { continue }
       link = links[index]
       other = if link.a == name { link.b } else { link.a }
@@ -58,7 +88,12 @@ pub fn Network.new(sites: [Text], links: [Link]) -> Network fails NetworkError {
     }
   }
 
+  // There are no more names than sites, so the loop has visited them all.
+  proof are_no_more(names, numbers, sites)
+  prove are_all_followed(names, links, is_followed)
+
   if sites.first_where(name => not numbers.has(name)) is some(name) { fail :unreachable(name) }
+  prove every index in 0..links.size { is_followed[index] }
   Network { tree: Frozen.of(tree), total_cost, names, numbers }
 }
 
@@ -66,15 +101,44 @@ pub fn Network.find(self, name: Str) -> Site? { try @numbers.get(name) }
 
 pub fn Network.name(self, site: Site) -> Str { @names[site] }
 
+// Each site has one name and one number.
+spec fn are_inverses(names: [Text], numbers: Map<Text, Site>) -> Bool {
+  (every site, name in names { numbers.get(name) is some(number) and number == site })
+    and every name, site in numbers { site < names.size and names[site] == name }
+}
+
+// Whether the link's ends are neighbors in the tree, at the link's cost.
+spec fn is_in_tree(link: Link, tree: Tree, numbers: Map<Text, Site>) -> Bool {
+  numbers.get(link.a) is some(a)
+    and numbers.get(link.b) is some(b)
+    and tree.has_link(a, b)
+    and tree.link_cost(max(a, b)) == link.cost
+}
+
+// Whether the link is the one between `site` and its parent.
+spec fn is_link_above(link: Link, site: Int, tree: Tree, names: [Text]) -> Bool {
+  if not 0 < site < tree.size() or names.size != tree.size() { return false }
+  (below, above) = (names[site], names[tree.parent(site)])
+  (link.a == below and link.b == above) or (link.a == above and link.b == below)
+}
+
 // Returns the positions in `links` of each site's links.
 fn links_by_site(sites: [Text], links: [Link]) -> Map<Text, List<Size>> fails NetworkError {
+  claim if succeeds {
+    has_keys(result, sites) and is_index_of(result, links, links.size)
+  }
+
   var links_at = Map<Text, List<Size>>()
-  for name in sites {
+  for at, name in sites {
+    invariant has_keys(links_at, sites[..at]) and is_index_of(links_at, links, 0)
+
     if links_at.has(name) { fail :repeated_site(name) }
     links_at[name] = []
   }
 
   for index, link in links {
+    invariant has_keys(links_at, sites) and is_index_of(links_at, links, index)
+
     for name in [link.a, link.b] {
       edit indexes = links_at.get(name) else fail :unknown_site(name)
       indexes.push(index)
@@ -85,6 +149,10 @@ fn links_by_site(sites: [Text], links: [Link]) -> Map<Text, List<Size>> fails Ne
 }
 
 fn checked_total_cost(links: [Link]) -> Int fails NetworkError {
+  claim if succeeds {
+    result == links.sum(link => link.cost) and every link in links { link.cost >= 1 }
+  }
+
   var total = 0
   for link in links {
     if link.cost < 1 { fail :cost_below_one(link) }

@@ -31,6 +31,14 @@ pub fn Tree.new() -> Tree { Tree { nodes: [Node { parent: 0, cost: 1, neighbors:
 pub fn Tree.add_site(edit self, parent: Site, cost: LinkCost) {
   require parent < @size()
 
+  spec added = (old self).size()
+
+  claim @size() == added + 1 and @parent(added) == parent and @link_cost(added) == cost
+  claim @total_cost() == (old self).total_cost() + cost
+  claim every other in 0..added {
+    @parent(other) == (old self).parent(other) and @link_cost(other) == (old self).link_cost(other)
+  }
+
   site = @nodes.size
   @nodes[parent].neighbors.push(site)
   @nodes.push(Node { parent, cost, neighbors: [parent] })
@@ -44,6 +52,11 @@ pub fn Tree.neighbors(self, site: Site) -> [Site] { @nodes[site].neighbors }
 
 // Returns the cost of the link between a site and its parent.
 pub fn Tree.link_cost(self, site: Site) -> LinkCost { @nodes[site].cost }
+
+// What it costs to cross every link once.
+pub spec fn Tree.total_cost(self) -> Int {
+  range_list(1, @nodes.size).sum(link => @nodes[link].cost)
+}
 
 pub spec fn Tree.has_link(self, a: Int, b: Int) -> Bool { are_linked(@nodes, a, b) }
 
