@@ -6,6 +6,8 @@
 
 pub module
 
+part copies_terms
+
 import ./core/cost
 import ./core/network { Network }
 import ./core/placement { Placement, actions_of }
@@ -57,18 +59,32 @@ Problem is Shown {
 }
 
 pub type Planner { network: Network, objects: Map<Text, Object>, period: Int = 1 }
+  claim every _, object in @objects { identical(object.placement.region.tree, @network.tree) }
+  claim every pub method { identical(@network, old @network) }
 
 // `planned_in` is the period that proposed the changes that are pending, if there are any.
 data Object { placement: Placement, planned_in: Int = 0 }
 
 // The links have to join all of the sites, with no cycles.
 pub fn Planner.new(sites: [Text], links: [Link]) -> Planner fails NetworkError {
+  claim if succeeds {
+    identical(result.network, Network.new(sites, links)) and result.objects.is_empty()
+  }
+
   Planner { network: Network.new(sites, links), objects: Map() }
 }
 
 // Starts to look after an object, whose copies already exist at these sites.
 pub fn Planner.add(edit self, object: Str, sites: [Text]) fails Problem {
+  claim succeeds == (not (old @objects).has(object) and @is_connected(sites))
   claim if fails { identical(self, old self) }
+  claim @differs_only_in(object, old self)
+  claim if succeeds {
+    @objects.get(object) is some(added)
+      and added.placement.demand.is_empty()
+      and added.placement.pending.is_empty()
+      and every site: Text { @holds(object, site) == sites.has(site) }
+  }
 
   if @objects.has(object) { fail :repeated_object(object) }
   if sites.is_empty() { fail :no_copies }
@@ -79,14 +95,21 @@ pub fn Planner.add(edit self, object: Str, sites: [Text]) fails Problem {
 
 // Forgets an object, along with any steps that it has left.
 pub fn Planner.remove(edit self, object: Str) fails Problem {
+  claim succeeds == (old @objects).has(object)
   claim if fails { identical(self, old self) }
+  claim @differs_only_in(object, old self) and not @objects.has(object)
 
   _ = @objects.swap_remove(object) else fail :unknown_object(object)
 }
 
 // Returns the sites that hold an object, sorted by name. Only a confirmed step changes them.
 pub fn Planner.copies(self, object: Str) -> List<Text> fails Problem {
+  claim succeeds == @objects.has(object)
   claim if succeeds { not result.is_empty() }
+  claim if succeeds { @is_connected(result) }
+  claim if succeeds {
+    result.is_sorted() and every site: Text { result.has(site) == @holds(object, site) }
+  }
 
   @object(object).placement.region.sites.map(site => Text(@network.name(site))).sorted()
 }
@@ -94,7 +117,22 @@ pub fn Planner.copies(self, object: Str) -> List<Text> fails Problem {
 // Adds to the requests for an object that began at a site in this period.
 pub fn Planner.report(edit self, object: Str, site: Str, reads: Int = 0, writes: Int = 0)
     fails Problem {
+  claim succeeds
+    == (@network.find(site) is not none
+      and reads >= 0
+      and writes >= 0
+      and (old @objects).get(object) is some(was)
+      and was.placement.demand.total + reads + writes <= @request_limit())
   claim if fails { identical(self, old self) }
+  claim @differs_only_in(object, old self)
+  claim if succeeds {
+    (old @objects).get(object) is some(was)
+      and @objects.get(object) is some(now)
+      and @network.find(site) is some(at)
+      and now.placement.demand.is_after_report(was.placement.demand, at, reads, writes)
+      and identical(now.placement.region, was.placement.region)
+      and now.has_same_steps(was)
+  }
 
   number = @site_number(site)
   limit = @request_limit()

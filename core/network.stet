@@ -101,6 +101,8 @@ pub fn Network.find(self, name: Str) -> Site? { try @numbers.get(name) }
 
 pub fn Network.name(self, site: Site) -> Str { @names[site] }
 
+pub spec fn Network.name_of(self, site: Int) -> Text { @names.get(site) else "" }
+
 // Each site has one name and one number.
 spec fn are_inverses(names: [Text], numbers: Map<Text, Site>) -> Bool {
   (every site, name in names { numbers.get(name) is some(number) and number == site })

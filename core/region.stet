@@ -16,14 +16,24 @@ pub type Region { pub readonly tree: Frozen<Tree>, pub readonly sites: Set<Site>
 pub fn Region.of(tree: Frozen<Tree>, sites: [Site]) -> Region? {
   require sites.all(site => site < tree.size())
 
+  claim (result is not none) == are_connected(tree, sites)
   claim if result is some(region) {
-    every site: Site { region.has(site) == sites.has(site) }
+    identical(region.tree, tree) and every site: Site { region.has(site) == sites.has(site) }
   }
 
   top = try sites.min()
   members = Set.of(sites)
   if sites.any(site => site != top and not members.has(tree.parent(site))) { return none }
   Region { tree, sites: members }
+}
+
+// Whether the sites are one connected, nonempty part of the tree, as a Region's are.
+pub spec fn are_connected(tree: Tree, sites: [Site]) -> Bool {
+  sites.size > 0 and every b in sites {
+    b < tree.size() and every a in sites {
+      if a < b { sites.has(tree.parent(b)) }
+    }
+  }
 }
 
 pub fn Region.has(self, site: Site) -> Bool { @sites.has(site) }
