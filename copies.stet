@@ -6,7 +6,7 @@
 
 pub module
 
-part copies_terms
+part copies_proof, copies_terms
 
 import ./core/cost
 import ./core/network { Network }
@@ -167,6 +167,11 @@ pub fn Planner.end_period(edit self) -> Review {
 // Returns the one step that's safe to take for an object now, or none if it has no steps left. It
 // returns the same step until that's confirmed or given up.
 pub fn Planner.next_step(self, object: Str) -> Step? fails Problem {
+  claim succeeds == @objects.has(object)
+  claim if succeeds { result == @steps_left(object).first() }
+  claim if succeeds and result is some(step) { step.object == object and @is_safe(step) }
+
+  proof next_step_is_safe(self, object)
   Object { placement, planned_in } = @object(object)
   Step { object, period: planned_in, action: named_action(@network, try placement.next_action()) }
 }
@@ -175,6 +180,19 @@ pub fn Planner.next_step(self, object: Str) -> Step? fails Problem {
 pub fn Planner.confirm(edit self, step: Step) fails Problem {
   claim succeeds == (old self).is_next(step)
   claim if fails { identical(self, old self) }
+  claim @differs_only_in(step.object, old self) and @has_same_reports(step.object, old self)
+  claim if succeeds {
+    (old self).steps_left(step.object) == [step] + @steps_left(step.object)
+  }
+
+  claim if succeeds {
+    every site: Text {
+      @holds(step.object, site) == match step.action {
+        :copy_to(added, _) => (old self).holds(step.object, site) or site == added
+        :drop_at(dropped) => (old self).holds(step.object, site) and site != dropped
+      }
+    }
+  }
 
   @check_is_next(step)
   @object(step.object).placement.confirm()
@@ -185,13 +203,17 @@ pub fn Planner.confirm(edit self, step: Step) fails Problem {
 pub fn Planner.give_up(edit self, step: Step) fails Problem {
   claim succeeds == (old self).is_next(step)
   claim if fails { identical(self, old self) }
+  claim @differs_only_in(step.object, old self) and @has_same_reports(step.object, old self)
+  claim if succeeds {
+    @changes_left(step.object) == (old self).changes_left(step.object)[1..]
+  }
+
+  claim every site: Text {
+    @holds(step.object, site) == (old self).holds(step.object, site)
+  }
 
   @check_is_next(step)
   @object(step.object).placement.give_up()
-}
-
-spec fn Planner.is_next(self, step: Step) -> Bool {
-  @next_step(step.object) returns next and next == step
 }
 
 fn Planner.check_is_next(self, step: Step) fails Problem {

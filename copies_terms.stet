@@ -29,3 +29,73 @@ spec fn Planner.differs_only_in(self, object: Str, before: Planner) -> Bool {
 spec fn Object.has_same_steps(self, other: Object) -> Bool {
   @planned_in == other.planned_in and identical(@placement.pending, other.placement.pending)
 }
+
+spec fn Planner.has_same_reports(self, object: Str, before: Planner) -> Bool {
+  if before.objects.get(object) is some(was) {
+    @objects.get(object) is some(now) and identical(now.placement.demand, was.placement.demand)
+  } else {
+    true
+  }
+}
+
+// The steps that each of an object's pending changes still needs.
+spec fn Planner.changes_left(self, object: Str) -> [[Step]] {
+  found = @objects.get(object) else return []
+  found.placement.pending.items()
+    .map(change => steps_for(@network, object, found.planned_in, placement.needed_for(change)))
+}
+
+// The steps that `next_step` will return, in order, if each one is confirmed.
+spec fn Planner.steps_left(self, object: Str) -> [Step] {
+  found = @objects.get(object) else return []
+  steps_for(@network, object, found.planned_in, found.placement.actions_left())
+}
+
+spec fn steps_for(
+  network: Network,
+  object: Str,
+  period: Int,
+  actions: [placement.Action],
+) -> [Step] {
+  actions.map(action => Step {
+    object,
+    period,
+    action: match action {
+      :copy_to(site, from) => :copy_to(network.name_of(site), network.name_of(from))
+      :drop_at(site) => :drop_at(network.name_of(site))
+    },
+  })
+}
+
+spec fn Planner.is_next(self, step: Step) -> Bool {
+  @next_step(step.object) returns next and next == step
+}
+
+// A copy is made from a neighbor that has one. A drop is of a copy at an end of the region, which
+// has a confirmed copy beside it.
+spec fn Planner.is_safe(self, step: Step) -> Bool {
+  match step.action {
+    :copy_to(site, from) =>
+      @holds(step.object, from) and not @holds(step.object, site) and @are_neighbors(site, from)
+    :drop_at(site) => @holds(step.object, site)
+      and any kept: Text { @is_sole_neighbor(step.object, site, kept) }
+  }
+}
+
+// Whether `kept` is the one neighbor of `site` that holds the object.
+spec fn Planner.is_sole_neighbor(self, object: Str, site: Str, kept: Str) -> Bool {
+  every other: Text {
+    (@holds(object, other) and @are_neighbors(site, other)) == (other == kept)
+  }
+}
+
+spec fn Planner.are_neighbors(self, a: Str, b: Str) -> Bool {
+  @network.find(a) is some(first)
+    and @network.find(b) is some(second)
+    and @network.tree.has_link(first, second)
+}
+
+// So giving up a change leaves just the steps of the changes after it.
+pub proof fn steps_are_those_of_changes(planner: Planner, object: Str) {
+  claim planner.steps_left(object) == planner.changes_left(object).flat_map(steps => steps)
+}
