@@ -9,6 +9,7 @@ pub module
 part copies_proof, copies_terms
 
 import ./core/cost
+import ./core/demand { Demand }
 import ./core/network { Network }
 import ./core/placement { Placement, actions_of }
 import ./core/planning { Proposal }
@@ -149,19 +150,89 @@ pub fn Planner.request_limit(self) -> Int { Int.max_value() / max(@network.total
 // Plans for each object from this period's requests, and starts a new period with no requests. An
 // object with nothing to gain has no plan.
 pub fn Planner.end_period(edit self) -> Review {
+  spec before = old self
+
+  claim @period == before.period + 1 and @objects.keys() == before.objects.keys()
+  claim every name, was in before.objects {
+    @objects.get(name) is some(now) and now.is_after_period(was, before.period)
+  }
+
+  claim every name: Text { result.unfinished.has(name) == before.is_busy(name) }
+  claim every name: Text {
+    result.plans.any(plan => plan.object == name) == (@is_busy(name) and not before.is_busy(name))
+  }
+
+  claim result.plans.all_distinct(plan => plan.object)
+    and result.unfinished.all_distinct(name => name)
+
+  // Each change lowers the cost of the period that ended, by just the saving that it shows.
+  claim every plan in result.plans {
+    before.objects.get(plan.object) is some(was)
+      and @objects.get(plan.object) is some(now)
+      and plan.describes(now, was.placement.demand, @network)
+  }
+
+  // The steps that a plan lists are the ones that will be released.
+  claim every plan in result.plans {
+    plan.changes.map(change => change.steps[..]) == @changes_left(plan.object)
+  }
+
   var review = Review { plans: [], unfinished: [] }
   for name, edit object in @objects {
-    if not object.placement.pending.is_empty() { review.unfinished.push(name) }
-    proposals = object.placement.end_period()
-    if proposals.is_empty() { continue }
+    invariant @objects.keys() == before.objects.keys()
+    invariant every key, was in before.objects {
+      @objects.get(key) is some(now)
+        and if _rest.has(key) {
+          identical(now, was)
+        } else {
+          now.is_after_period(was, before.period)
+        }
+    }
 
-    object.planned_in = @period
-    changes = proposals.map(proposal => named_change(@network, name, @period, proposal))
-    review.plans.push(Plan { object: name, changes })
+    invariant every key: Text {
+      review.unfinished.has(key) == (before.is_busy(key) and not _rest.has(key))
+    }
+
+    invariant every key: Text {
+      review.plans.any(plan => plan.object == key)
+        == (@objects.get(key) is some(now)
+          and not now.placement.pending.is_empty()
+          and not before.is_busy(key))
+    }
+
+    invariant review.plans.all_distinct(plan => plan.object)
+      and review.unfinished.all_distinct(key => key)
+    invariant every plan in review.plans {
+      not _rest.has(plan.object)
+        and before.objects.get(plan.object) is some(was)
+        and @objects.get(plan.object) is some(now)
+        and plan.describes(now, was.placement.demand, @network)
+    }
+
+    if not object.placement.pending.is_empty() { review.unfinished.push(name) }
+    if object.end_period(@network, name, @period) is some(plan) { review.plans.push(plan) }
   }
 
   @period += 1
   review
+}
+
+fn Object.end_period(edit self, network: Network, name: Str, period: Int) -> Plan? {
+  proved require identical(@placement.region.tree, network.tree)
+
+  claim @is_after_period(old self, period)
+  claim (result is not none)
+    == ((old @placement).pending.is_empty() and not @placement.pending.is_empty())
+  claim if result is some(plan) {
+    plan.object == name and plan.describes(self, (old @placement).demand, network)
+  }
+
+  proposals = @placement.end_period()
+  if proposals.is_empty() { return none }
+
+  @planned_in = period
+  changes = proposals.map(proposal => named_change(network, name, period, proposal))
+  Plan { object: name, changes }
 }
 
 // Returns the one step that's safe to take for an object now, or none if it has no steps left. It
@@ -229,6 +300,9 @@ fn Planner.object(self, name: Str) -> edit Object fails Problem {
 }
 
 fn named_change(network: Network, object: Str, period: Int, proposal: Proposal) -> Change {
+  claim result.kind == proposal.change.kind and result.saving == proposal.saving
+  claim result.steps == steps_for(network, object, period, placement.needed_for(proposal.change))
+
   steps = actions_of(proposal.change)
     .map(each => Step { object, period, action: named_action(network, each) })
   Change { kind: proposal.change.kind, saving: proposal.saving, steps }

@@ -67,6 +67,38 @@ spec fn steps_for(
   })
 }
 
+spec fn Planner.is_busy(self, object: Str) -> Bool {
+  @objects.get(object) is some(found) and not found.placement.pending.is_empty()
+}
+
+// Once a period ends, an object has the same copies and no requests. If it had steps left, it has
+// just those. Otherwise it has new ones, unless no change would have lowered the period's cost.
+spec fn Object.is_after_period(self, was: Object, period: Int) -> Bool {
+  identical(@placement.region, was.placement.region)
+    and @placement.demand.is_empty()
+    and if not was.placement.pending.is_empty() {
+      @has_same_steps(was)
+    } else if @placement.pending.is_empty() {
+      planning.nothing_saves(was.placement.region, was.placement.demand)
+    } else {
+      @planned_in == period
+    }
+}
+
+// Whether the plan lists the object's pending changes, each with its steps and its exact saving.
+spec fn Plan.describes(self, now: Object, demand: Demand, network: Network) -> Bool {
+  opaque
+
+  pending = now.placement.pending.items()
+  @changes.size == pending.size and every at, change in @changes {
+    change.kind == pending[at].kind
+      and change.steps
+        == steps_for(network, @object, now.planned_in, placement.needed_for(pending[at]))
+      and change.saving > 0
+      and pending[at].saves(change.saving, network.tree, demand)
+  }
+}
+
 spec fn Planner.is_next(self, step: Step) -> Bool {
   @next_step(step.object) returns next and next == step
 }

@@ -36,7 +36,7 @@ spec fn all_save(proposals: [Proposal], region: Region, demand: Demand) -> Bool 
   }
 }
 
-spec fn nothing_saves(region: Region, demand: Demand) -> Bool {
+pub spec fn nothing_saves(region: Region, demand: Demand) -> Bool {
   every change: Change {
     every after: Region {
       if change.fits(region) and change.turns(region, after) {
