@@ -61,7 +61,14 @@ Problem is Shown {
 
 pub type Planner { network: Network, objects: Map<Text, Object>, period: Int = 1 }
   claim every _, object in @objects { identical(object.placement.region.tree, @network.tree) }
+  claim @period >= 1 and every _, object in @objects { object.planned_in < @period }
   claim every pub method { identical(@network, old @network) }
+  // No call brings back a step that's over, so a late answer can't be taken for a later step's.
+  claim every pub method {
+    every step: Step {
+      if (old self).is_over(step) { @is_over(step) }
+    }
+  }
 
 // `planned_in` is the period that proposed the changes that are pending, if there are any.
 data Object { placement: Placement, planned_in: Int = 0 }
@@ -99,6 +106,7 @@ pub fn Planner.remove(edit self, object: Str) fails Problem {
   claim succeeds == (old @objects).has(object)
   claim if fails { identical(self, old self) }
   claim @differs_only_in(object, old self) and not @objects.has(object)
+  claim every step in (old self).steps_left(object) { @is_over(step) }
 
   _ = @objects.swap_remove(object) else fail :unknown_object(object)
 }
@@ -265,6 +273,9 @@ pub fn Planner.confirm(edit self, step: Step) fails Problem {
     }
   }
 
+  claim if succeeds { @is_over(step) and not (old self).is_over(step) }
+
+  proof no_step_comes_twice(self, step.object)
   @check_is_next(step)
   @object(step.object).placement.confirm()
 }
@@ -283,8 +294,19 @@ pub fn Planner.give_up(edit self, step: Step) fails Problem {
     @holds(step.object, site) == (old self).holds(step.object, site)
   }
 
+  // If this is a move's copy, then its drop is never released.
+  claim if succeeds {
+    every each in (old self).changes_left(step.object)[0] { @is_over(each) }
+  }
+
+  claim if succeeds { @is_over(step) and not (old self).is_over(step) }
+
+  proof no_step_comes_twice(self, step.object)
   @check_is_next(step)
   @object(step.object).placement.give_up()
+  prove (old self).steps_left(step.object)
+    == (old self).changes_left(step.object)[0] + @steps_left(step.object)
+  proof parts_share_no_step((old self).changes_left(step.object)[0], @steps_left(step.object))
 }
 
 fn Planner.check_is_next(self, step: Step) fails Problem {

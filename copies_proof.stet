@@ -16,3 +16,23 @@ proof fn next_step_is_safe(planner: Planner, object: Str) {
     )
   }
 }
+
+proof fn no_step_comes_twice(planner: Planner, object: Str) {
+  claim are_distinct(planner.steps_left(object))
+
+  if planner.objects.get(object) is some(found) {
+    placement.actions_differ(found.placement.pending.items(), found.placement.region)
+  }
+}
+
+proof fn parts_share_no_step(earlier: [Step], later: [Step]) {
+  require are_distinct(earlier + later)
+
+  claim every step in earlier { not later.has(step) }
+}
+
+spec fn are_distinct(steps: [Step]) -> Bool {
+  every j in 0..steps.size {
+    every i in 0..j { steps[i] != steps[j] }
+  }
+}

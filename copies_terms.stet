@@ -103,6 +103,11 @@ spec fn Planner.is_next(self, step: Step) -> Bool {
   @next_step(step.object) returns next and next == step
 }
 
+// Whether the step is from a period that has ended, and isn't among those still to come.
+spec fn Planner.is_over(self, step: Step) -> Bool {
+  step.period < @period and not @steps_left(step.object).has(step)
+}
+
 // A copy is made from a neighbor that has one. A drop is of a copy at an end of the region, which
 // has a confirmed copy beside it.
 spec fn Planner.is_safe(self, step: Step) -> Bool {

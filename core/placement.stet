@@ -134,3 +134,29 @@ pub fn Placement.give_up(edit self) {
 
   _ = @pending.pop_front()
 }
+
+// Each of a plan's actions is at a different site of the tree.
+pub proof fn actions_differ(changes: [Change], region: Region) {
+  require can_all_be_made(changes, region)
+
+  spec actions = changes.flat_map(needed_for)
+
+  claim every j in 0..actions.size {
+    site_of(actions[j]) < region.tree.size()
+      and every i in 0..j { site_of(actions[i]) != site_of(actions[j]) }
+  }
+
+  if changes.size == 1 { prove actions == needed_for(changes[0]) } else { one_action_each(changes) }
+}
+
+proof fn one_action_each(changes: [Change]) {
+  require every change in changes { change.kind != :move }
+
+  claim changes.flat_map(needed_for) == changes.map(change => needed_for(change)[0])
+}
+
+spec fn site_of(action: Action) -> Site {
+  match action {
+    :copy_to(site, _) | :drop_at(site) => site
+  }
+}
