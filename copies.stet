@@ -9,11 +9,18 @@ pub module
 part copies_proof, copies_terms
 
 import ./core/cost
-import ./core/demand { Demand }
+import ./core/demand { Demand, can_be_priced }
 import ./core/network { Network }
 import ./core/placement { Placement, actions_of }
 import ./core/planning { Proposal }
-import ./core/region { Region }
+import ./core/region
+import ./core/tree
+
+pub type LinkCost = tree.LinkCost
+
+pub type Tree = tree.Tree
+
+pub type Region = region.Region
 
 pub type Link = network.Link
 pub type NetworkError = network.NetworkError
@@ -153,7 +160,23 @@ pub fn Planner.report(edit self, object: Str, site: Str, reads: Int = 0, writes:
 
 // The most requests that one object can have in a period. None crosses a link twice, so up to this
 // limit every cost and saving fits in an Int.
-pub fn Planner.request_limit(self) -> Int { Int.max_value() / max(@network.total_cost, 1) }
+pub fn Planner.request_limit(self) -> Int {
+  claim can_be_priced(result, @network.tree) and not can_be_priced(result + 1, @network.tree)
+
+  Int.max_value() / max(@network.total_cost, 1)
+}
+
+// Whatever has been reported for an object, its cost fits in an Int wherever its copies might be.
+// A saving is the difference between two such costs.
+pub proof fn every_cost_fits(planner: Planner, object: Str, anywhere: Region) {
+  require identical(anywhere.tree, planner.network.tree)
+
+  claim if planner.objects.get(object) is some(found) {
+    0 <= cost.cost(anywhere, found.placement.demand) <= Int.max_value()
+  }
+
+  if planner.objects.get(object) is some(found) { cost.cost_fits(anywhere, found.placement.demand) }
+}
 
 // Plans for each object from this period's requests, and starts a new period with no requests. An
 // object with nothing to gain has no plan.

@@ -4,9 +4,9 @@
 
 part cost_proof
 
-import ./demand { Demand, Totals, count_on_side }
+import ./demand { Demand, Totals, count_on_side, part_is_within_whole }
 import ./region { Region }
-import ./tree { Site, Tree }
+import ./tree { Site, Tree, link_is_within_total }
 
 // These are in the order of preference, which planning sorts by.
 pub type Kind = expand | contract | move

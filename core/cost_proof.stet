@@ -1,4 +1,5 @@
-// Why the traffic on one link tells how much a change lowers the whole cost.
+// Why the traffic on one link tells how much a change lowers the whole cost, and why both fit in an
+// Int.
 
 part of cost
 
@@ -124,5 +125,37 @@ proof fn is_on_inner_side(region: Region, outside: Site, inside: Site, site: Sit
 
   if site > inside {
     is_on_inner_side(region, outside, inside, region.tree.parent(site))
+  }
+}
+
+// No request crosses a link twice.
+pub proof fn cost_fits(region: Region, demand: Demand) {
+  require demand.is_within(region.tree)
+
+  claim 0 <= cost(region, demand) <= Int.max_value()
+
+  tree = region.tree
+  prove every link in 1..tree.size() {
+    0 <= cost_on_link(region, demand, link) <= demand.total * tree.cost_of(link)
+  } by {
+    part_is_within_whole(tree, demand.reads, link)
+    part_is_within_whole(tree, demand.writes, link)
+  }
+
+  prove range_list(1, tree.size()).sum(link => demand.total * tree.cost_of(link))
+    == demand.total * tree.total_cost()
+}
+
+pub proof fn saving_fits(tree: Tree, demand: Demand, change: Change) {
+  require demand.is_within(tree)
+
+  claim -Int.max_value() <= saving_on_link(tree, demand, change) <= Int.max_value()
+
+  if tree.has_link(change.site, change.anchor) {
+    link = max(change.site, change.anchor)
+    part_is_within_whole(tree, demand.reads, link)
+    part_is_within_whole(tree, demand.writes, link)
+    link_is_within_total(tree, link)
+    prove demand.total * tree.link_cost(link) <= Int.max_value()
   }
 }

@@ -2,7 +2,7 @@
 
 part demand_proof
 
-import ./tree { Site, Tree }
+import ./tree { Site, Tree, all_are_under_root }
 
 // How many requests each site saw. A site that saw none has no entry.
 pub type Tally = Map<Site, Int>
@@ -46,6 +46,23 @@ pub spec fn Demand.is_after_report(
       and count_at(@writes, at)
         == count_at(before.writes, at) + (if at == site { writes } else { 0 })
   }
+}
+
+// Whether the requests are all at the tree's sites, add up to the total, and can be priced there.
+pub spec fn Demand.is_within(self, tree: Tree) -> Bool {
+  is_tally_on(tree, @reads)
+    and is_tally_on(tree, @writes)
+    and @total == count_under(tree, @reads, 0) + count_under(tree, @writes, 0)
+    and can_be_priced(@total, tree)
+}
+
+// Whether this many requests would cost no more than an Int holds, even if each crossed every link.
+pub spec fn can_be_priced(requests: Int, tree: Tree) -> Bool {
+  0 <= requests <= Int.max_value() and requests * tree.total_cost() <= Int.max_value()
+}
+
+pub spec fn is_tally_on(tree: Tree, tally: Tally) -> Bool {
+  every site, count in tally { site < tree.size() and count > 0 }
 }
 
 // A tally that has been added up for every subtree, so that either side of a link takes one lookup.

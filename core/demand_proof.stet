@@ -1,4 +1,4 @@
-// Why one pass from the leaves to the root gives every subtree's total.
+// Why one pass from the leaves to the root gives every subtree's total, and how large that is.
 
 part of demand
 
@@ -60,4 +60,30 @@ proof fn all_gathered(tree: Tree, tally: Tally, at: Int) {
   claim gathered(tree, tally, 1, at) == count_under(tree, tally, at)
 
   prove every site in 0..tree.size() { has_reached(tree, 1, site, at) == tree.is_under(site, at) }
+}
+
+pub proof fn report_adds_to_whole(tree: Tree, before: Tally, after: Tally, site: Site) {
+  require site < tree.size()
+  require every at in 0..tree.size() { at == site or count_at(after, at) == count_at(before, at) }
+
+  claim count_under(tree, after, 0) - count_under(tree, before, 0)
+    == count_at(after, site) - count_at(before, site)
+
+  all_are_under_root(tree, site)
+  sum_differs_at(
+    range_list(0, tree.size()),
+    site,
+    at => if tree.is_under(at, 0) { count_at(before, at) } else { 0 },
+    at => if tree.is_under(at, 0) { count_at(after, at) } else { 0 },
+  )
+}
+
+pub proof fn part_is_within_whole(tree: Tree, tally: Tally, ancestor: Int) {
+  require is_tally_on(tree, tally)
+
+  claim 0 <= count_under(tree, tally, ancestor) <= count_under(tree, tally, 0)
+
+  prove every site in 0..tree.size() { tree.is_under(site, 0) } by {
+    all_are_under_root(tree, site)
+  }
 }

@@ -2,7 +2,7 @@
 // made.
 
 import ./cost { Change }
-import ./demand { Demand }
+import ./demand { Demand, can_be_priced, report_adds_to_whole }
 import ./planning { Proposal, can_all_be_made, changes_in, is_good_plan, propose }
 import ./region { Region }
 import ./tree { Site }
@@ -16,6 +16,7 @@ pub type Placement {
   pub readonly pending: Deque<Change>,
 }
   claim can_all_be_made(@pending.items(), @region)
+  claim @demand.is_within(@region.tree)
 
 pub fn Placement.new(take region: Region) -> Placement {
   claim identical(result.region, old region)
@@ -26,10 +27,15 @@ pub fn Placement.new(take region: Region) -> Placement {
 }
 
 pub fn Placement.report(edit self, site: Site, reads: Int, writes: Int) {
+  proved require site < @region.tree.size()
+  proved require can_be_priced(@demand.total + reads + writes, @region.tree)
+
   claim @demand.is_after_report(old @demand, site, reads, writes)
   claim identical(@region, old @region) and identical(@pending, old @pending)
 
   @demand.add(site, reads, writes)
+  proof report_adds_to_whole(@region.tree, old @demand.reads, @demand.reads, site)
+  proof report_adds_to_whole(@region.tree, old @demand.writes, @demand.writes, site)
 }
 
 // Returns the changes that this period's demand calls for, and starts the next period. Changes that

@@ -54,8 +54,10 @@ pub fn Tree.neighbors(self, site: Site) -> [Site] { @nodes[site].neighbors }
 pub fn Tree.link_cost(self, site: Site) -> LinkCost { @nodes[site].cost }
 
 // What it costs to cross every link once.
-pub spec fn Tree.total_cost(self) -> Int {
-  range_list(1, @nodes.size).sum(link => @nodes[link].cost)
+pub spec fn Tree.total_cost(self) -> Int { range_list(1, @nodes.size).sum(link => @cost_of(link)) }
+
+pub spec fn Tree.cost_of(self, link: Int) -> Int {
+  if 0 < link < @nodes.size { @nodes[link].cost } else { 0 }
 }
 
 pub spec fn Tree.has_link(self, a: Int, b: Int) -> Bool { are_linked(@nodes, a, b) }
@@ -81,4 +83,12 @@ pub proof fn all_are_under_root(tree: Tree, site: Int) {
   claim tree.is_under(site, 0)
 
   if site > 0 { all_are_under_root(tree, tree.parent(site)) }
+}
+
+pub proof fn link_is_within_total(tree: Tree, link: Int) {
+  require 0 < link < tree.size()
+
+  claim tree.link_cost(link) <= tree.total_cost()
+
+  sum_without(range_list(1, tree.size()), link - 1, each => tree.cost_of(each))
 }
