@@ -6,6 +6,8 @@
 
 pub module
 
+must only panic explicitly
+
 part copies_proof, copies_terms
 
 import ./core/cost
@@ -345,6 +347,8 @@ fn Planner.object(self, name: Str) -> edit Object fails Problem {
 }
 
 fn named_change(network: Network, object: Str, period: Int, proposal: Proposal) -> Change {
+  proved require network.tree.has_link(proposal.change.site, proposal.change.anchor)
+
   claim result.kind == proposal.change.kind and result.saving == proposal.saving
   claim result.steps == steps_for(network, object, period, placement.needed_for(proposal.change))
 
@@ -354,6 +358,8 @@ fn named_change(network: Network, object: Str, period: Int, proposal: Proposal) 
 }
 
 fn named_action(network: Network, action: placement.Action) -> Action {
+  proved require action.is_on(network.tree)
+
   match action {
     :copy_to(site, from) => :copy_to(network.name(site), network.name(from))
     :drop_at(site) => :drop_at(network.name(site))

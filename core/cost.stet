@@ -16,23 +16,35 @@ pub type Kind = expand | contract | move
 pub data Change { kind: Kind, site: Site, anchor: Site }
 
 // A period's demand, ready for pricing changes.
-pub type Traffic { tree: Frozen<Tree>, reads: Totals, writes: Totals }
+pub type Traffic { tree: Frozen<Tree>, reads: Totals, writes: Totals, source: ProofOnly<Demand> }
+  claim @source.is_within(@tree)
+  claim @reads.is_of(@tree, @source.reads) and @writes.is_of(@tree, @source.writes)
 
 pub fn Traffic.of(tree: Frozen<Tree>, demand: Demand) -> Traffic {
+  proved require demand.is_within(tree)
+
   claim result.is_of(tree, demand)
 
-  Traffic { tree, reads: Totals.of(tree, demand.reads), writes: Totals.of(tree, demand.writes) }
+  proof part_is_within_whole(tree, demand.reads, 0)
+  proof part_is_within_whole(tree, demand.writes, 0)
+  Traffic {
+    tree,
+    reads: Totals.of(tree, demand.reads),
+    writes: Totals.of(tree, demand.writes),
+    source: proof_only(demand),
+  }
 }
 
 // Returns how much a change lowers the period's cost, which is negative if it raises it. Only the
 // traffic on its own link differs, so this doesn't depend on where the other copies are.
 pub fn Traffic.saving(self, change: Change) -> Int {
+  proved require @tree.has_link(change.site, change.anchor)
+
   claim every demand: Demand {
-    if @is_of(@tree, demand) and @tree.has_link(change.site, change.anchor) {
-      result == saving_on_link(@tree, demand, change)
-    }
+    if @is_of(@tree, demand) { result == saving_on_link(@tree, demand, change) }
   }
 
+  proof saving_fits(@tree, @source, change)
   Change { kind, site, anchor } = change
   site_reads = @reads.on_side(site, anchor)
   site_writes = @writes.on_side(site, anchor)

@@ -12,6 +12,9 @@ pub type Demand {
   pub readonly writes: Tally = Map(),
   pub readonly total: Int = 0,
 }
+  claim @total >= 0
+  claim every _, count in @reads { count <= @total }
+  claim every _, count in @writes { count <= @total }
 
 pub fn Demand.new() -> Demand {
   claim result.is_empty()
@@ -21,6 +24,7 @@ pub fn Demand.new() -> Demand {
 
 pub fn Demand.add(edit self, site: Site, reads: Int, writes: Int) {
   require reads >= 0, writes >= 0
+  require reads <= Int.max_value() - @total - writes
 
   claim @is_after_report(old self, site, reads, writes)
 
@@ -67,8 +71,11 @@ pub spec fn is_tally_on(tree: Tree, tally: Tally) -> Bool {
 
 // A tally that has been added up for every subtree, so that either side of a link takes one lookup.
 pub type Totals { under: List<Int> }
+  claim every count in @under { 0 <= count <= @under[0] }
 
 pub fn Totals.of(tree: Tree, tally: Tally) -> Totals {
+  proved require is_tally_on(tree, tally), count_under(tree, tally, 0) <= Int.max_value()
+
   claim result.is_of(tree, tally)
 
   var under = List.filled(tree.size(), 0)
@@ -95,6 +102,7 @@ pub fn Totals.of(tree: Tree, tally: Tally) -> Totals {
       gathers_one_more(tree, tally, site, at)
     }
 
+    proof gathered_is_within_whole(tree, tally, site, tree.parent(site))
     under[tree.parent(site)] += under[site]
   }
 
@@ -104,11 +112,17 @@ pub fn Totals.of(tree: Tree, tally: Tally) -> Totals {
     all_gathered(tree, tally, at)
   }
 
+  prove every at in 0..tree.size() { 0 <= under[at] <= under[0] } by {
+    part_is_within_whole(tree, tally, at)
+  }
+
   Totals { under }
 }
 
 // Returns the count for the sites on `site`'s side of its link to `neighbor`.
 pub fn Totals.on_side(self, site: Site, neighbor: Site) -> Int {
+  proved require max(site, neighbor) < @under.size
+
   if site > neighbor { @under[site] } else { @under[0] - @under[neighbor] }
 }
 

@@ -87,3 +87,13 @@ pub proof fn part_is_within_whole(tree: Tree, tally: Tally, ancestor: Int) {
     all_are_under_root(tree, site)
   }
 }
+
+proof fn gathered_is_within_whole(tree: Tree, tally: Tally, done: Int, at: Int) {
+  require is_tally_on(tree, tally)
+
+  claim 0 <= gathered(tree, tally, done, at) <= count_under(tree, tally, 0)
+
+  prove every site in 0..tree.size() { tree.is_under(site, 0) } by {
+    all_are_under_root(tree, site)
+  }
+}

@@ -99,7 +99,11 @@ pub fn Network.new(sites: [Text], links: [Link]) -> Network fails NetworkError {
 
 pub fn Network.find(self, name: Str) -> Site? { try @numbers.get(name) }
 
-pub fn Network.name(self, site: Site) -> Str { @names[site] }
+pub fn Network.name(self, site: Site) -> Str {
+  proved require site < @tree.size()
+
+  @names[site]
+}
 
 pub spec fn Network.name_of(self, site: Int) -> Text { @names.get(site) else "" }
 

@@ -5,7 +5,7 @@ import ./cost { Change }
 import ./demand { Demand, can_be_priced, report_adds_to_whole }
 import ./planning { Proposal, can_all_be_made, changes_in, is_good_plan, propose }
 import ./region { Region }
-import ./tree { Site }
+import ./tree { Site, Tree }
 
 pub type Action = copy_to(site: Site, from: Site) | drop_at(site: Site)
 
@@ -27,7 +27,7 @@ pub fn Placement.new(take region: Region) -> Placement {
 }
 
 pub fn Placement.report(edit self, site: Site, reads: Int, writes: Int) {
-  proved require site < @region.tree.size()
+  proved require reads >= 0, writes >= 0, site < @region.tree.size()
   proved require can_be_priced(@demand.total + reads + writes, @region.tree)
 
   claim @demand.is_after_report(old @demand, site, reads, writes)
@@ -63,6 +63,13 @@ pub fn Placement.end_period(edit self) -> List<Proposal> {
 
 // All of the actions that are still to come, if each one is confirmed.
 pub spec fn Placement.actions_left(self) -> [Action] { @pending.items().flat_map(needed_for) }
+
+pub spec fn Action.is_on(self, tree: Tree) -> Bool {
+  match self {
+    :copy_to(site, from) => max(site, from) < tree.size()
+    :drop_at(site) => site < tree.size()
+  }
+}
 
 // What it takes to make a change.
 pub spec fn needed_for(change: Change) -> [Action] {
@@ -118,7 +125,7 @@ pub fn Placement.confirm(edit self) {
     }
   }
 
-  Change { kind, site, anchor } = @pending.pop_front() else panic("a change is pending")
+  Change { kind, site, anchor } = @pending.pop_front() else never
   match kind {
     :expand => @region.add(site)
     :contract => @region.remove(site)

@@ -10,6 +10,8 @@ pub data Proposal { change: Change, saving: Int }
 // Returns expansions and then contractions, each with the largest saving first. A lone copy that
 // has no reason to expand may move instead.
 pub fn propose(region: Region, demand: Demand) -> List<Proposal> {
+  proved require demand.is_within(region.tree)
+
   claim is_good_plan(result, region, demand)
 
   prove every change: Change {
@@ -64,6 +66,8 @@ pub spec fn changes_in(proposals: [Proposal]) -> [Change] { proposals.map(each =
 
 // Returns every change that fits the region and saves something.
 fn gainful_changes(region: Region, demand: Demand) -> List<Proposal> {
+  proved require demand.is_within(region.tree)
+
   claim every each in result {
     each.change.fits(region)
       and each.saving > 0

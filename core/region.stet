@@ -14,7 +14,7 @@ pub type Region { pub readonly tree: Frozen<Tree>, pub readonly sites: Set<Site>
 
 // Returns none if the sites aren't one connected, nonempty part of the tree.
 pub fn Region.of(tree: Frozen<Tree>, sites: [Site]) -> Region? {
-  require sites.all(site => site < tree.size())
+  proved require sites.all(site => site < tree.size())
 
   claim (result is not none) == are_connected(tree, sites)
   claim if result is some(region) {

@@ -46,12 +46,24 @@ pub fn Tree.add_site(edit self, parent: Site, cost: LinkCost) {
 
 pub fn Tree.size(self) -> Size { @nodes.size }
 
-pub fn Tree.parent(self, site: Site) -> Site { @nodes[site].parent }
+pub fn Tree.parent(self, site: Site) -> Site {
+  require site < @size()
 
-pub fn Tree.neighbors(self, site: Site) -> [Site] { @nodes[site].neighbors }
+  @nodes[site].parent
+}
+
+pub fn Tree.neighbors(self, site: Site) -> [Site] {
+  require site < @size()
+
+  @nodes[site].neighbors
+}
 
 // Returns the cost of the link between a site and its parent.
-pub fn Tree.link_cost(self, site: Site) -> LinkCost { @nodes[site].cost }
+pub fn Tree.link_cost(self, site: Site) -> LinkCost {
+  require site < @size()
+
+  @nodes[site].cost
+}
 
 // What it costs to cross every link once.
 pub spec fn Tree.total_cost(self) -> Int { range_list(1, @nodes.size).sum(link => @cost_of(link)) }
