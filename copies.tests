@@ -121,6 +121,30 @@ test "removing an object leaves the others' steps and reports alone" {
     is [Plan { object: "video", changes: [Change { saving: 30, .. }] }]
 }
 
+test "of two copies that tie, the one nearer to the first site listed goes" {
+  (first, last, dropped) = each(("a", "d", "b"), ("d", "a", "c"))
+  var planner = Planner.new(
+    [first, "c", "b", last],
+    [
+      Link { a: "a", b: "b", cost: 1 },
+      Link { a: "b", b: "c", cost: 1 },
+      Link { a: "c", b: "d", cost: 1 },
+    ],
+  )
+  planner.add("logo", ["b", "c"])
+  planner.report("logo", "b", writes: 4)
+  planner.report("logo", "c", writes: 4)
+  expect planner.end_period().plans[0].changes
+    == [Change { kind: :contract, saving: 4, steps: [step(1, :drop_at(dropped))] }]
+}
+
+test "names are compared exactly, and a site that's named twice counts once" {
+  var planner = with_logo_at(["lima", "lima"])
+  expect planner.copies("logo") == ["lima"]
+  expect planner.copies(each("Logo", "logo ", "")) fails :unknown_object(_)
+  expect planner.report("logo", each("Lima", "lima ", ""), reads: 1) fails :unknown_site(_)
+}
+
 test "a saving can be as large as an Int" {
   var planner = Planner.new(["a", "b"], [Link { a: "a", b: "b", cost: 1 }])
   planner.add("logo", ["a"])
