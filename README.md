@@ -67,18 +67,39 @@ Copies travel one link in each period. Ending a period takes time in proportion 
 - Different objects' steps can be under way at the same time. A Planner is a plain value in memory, so after a restart, make a new one and `add` each object where it really is.
 
 ## What's proved
-These hold for every tree, region and demand, in every call that returns.
-- An object always has a copy, and every site between two of its copies has one too, even between steps.
-- The next step is a drop only if a neighbor has a confirmed copy, and the rest stay connected. It's a copy only if its source has one.
-- Every proposed change lowers the period's cost, by exactly its saving, whichever of the plan's other changes were made first.
-- If any one expansion, contraction or move would lower the cost, an object with no steps left gets a plan.
-- `confirm` and `give_up` accept the next step and no other, and a call that's refused changes nothing.
+These are proved of the Planner's own calls, for every network and any order of calls. The claims are in copies.stet, and the terms that they use are in copies_terms.stet.
 
-The first four are proved of the code in core/, which numbers the sites, and defines cost by the messages that cross each link.
+- An object always has a copy, and every site between two of its copies has one too, even between steps.
+- The next step is a drop only if a neighbor has a confirmed copy, and the rest stay connected. It's a copy only if its source is a neighbor that has one.
+- Every proposed change lowers the period's cost, by exactly the saving that it shows, whichever of the plan's other changes were made first.
+- If any one expansion, contraction or move would lower the cost, an object with no steps left gets a plan.
+- A step that has been confirmed, given up or discarded is never accepted again, even if its object is removed and added back.
+- A call that's refused changes nothing, and a call about one object changes no other.
+- Whatever has been reported, every cost and saving fits in an Int.
+- No index, sum or other check in the package's own code can panic, apart from the count of periods (see below).
+
+| Call | What's proved of it |
+|-|-|
+| `Planner.new` | If it succeeds, its tree has just the sites, links and costs that you gave, and no objects. |
+| `add` | It succeeds just if the name is new, and the sites are known, connected and not empty. The object then has those copies, with no requests or steps. |
+| `remove` | It succeeds just if the object is known, and forgets it. |
+| `report` | It succeeds just if the object and site are known, and the counts aren't negative and stay within the limit. It adds those reads and writes at that site, and changes nothing else. |
+| `end_period` | It clears every object's requests, and changes no copies. `unfinished` has just the objects with steps left, and they keep those steps. Each other object has at most one plan, whose steps are the ones that will be released. |
+| `next_step` | It returns the first of the steps that are left. |
+| `confirm` | It accepts the next step and no other, makes just that copy or drop, and leaves the later steps. |
+| `give_up` | It accepts the next step and no other, changes no copies, and discards just the rest of that change. So if a move's copy fails, its drop is never released. |
+| `copies` | It returns just the sites with a confirmed copy, in order of name. |
+| `request_limit` | It's the most requests whose cost would fit in an Int, if each crossed every link. |
+
+The proofs define cost by the messages that cross each link (core/cost.stet). They believe what you say about each step, and take Stet's own library to work as it says.
 
 ## What's only tested
-- The Planner's own work around that code: building the tree from your links, adding up your reports, finding each object, and turning the results back into names and steps.
-- That the cost by links equals the cost of following each request along its path. tests/ compares the package with such a model, on random trees where steps overlap, fail and are answered twice.
-- That a plan has every expansion and contraction in the table above, and that a late answer never matches a later step.
+- That the cost by links equals the cost of following each request along its path. tests/ compares the package with such a model, on random trees where objects come and go, calls are refused, and steps overlap, fail and are answered twice.
+- That `Planner.new` accepts every valid tree, and refuses a site or a link that's listed twice.
+- Which error a refused call gives, and that `copies` names no site twice.
+- That a plan has every expansion and contraction in the table under "How it decides", the order of its changes, and how ties are broken.
 - That under steady demand, the copies settle in a connected region that no other beats. This is compared with a search of every region, on trees of up to 8 sites.
-- That nothing panics. Indexes and sums that aren't proved are checked at run time.
+- That calls finish on large inputs. test/large.stet runs 200,000 sites, and 100,000 objects.
+
+## What's checked at run time
+The count of periods would panic if it passed the largest Int. The proofs also don't cover running out of memory, or of room in a List or a Map.
