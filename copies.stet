@@ -129,7 +129,11 @@ pub fn Planner.copies(self, object: Str) -> List<Text> fails Problem {
     result.is_sorted() and every site: Text { result.has(site) == @holds(object, site) }
   }
 
-  @object(object).placement.region.sites.map(site => Text(@network.name(site))).sorted()
+  names = @object(object).placement.region.sites.map(site => Text(@network.name(site))).sorted()
+
+  // Without this step, the proof takes a long search.
+  proof holders_are_connected(self, object, names)
+  names
 }
 
 // Adds to the requests for an object that began at a site in this period.

@@ -2,6 +2,12 @@
 
 part of copies
 
+proof fn holders_are_connected(planner: Planner, object: Str, sites: [Text]) {
+  require sites.size > 0, every site: Text { sites.has(site) == planner.holds(object, site) }
+
+  claim planner.is_connected(sites)
+}
+
 proof fn next_step_is_safe(planner: Planner, object: Str) {
   claim if planner.steps_left(object).first() is some(step) { planner.is_safe(step) }
 

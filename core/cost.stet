@@ -25,6 +25,7 @@ pub fn Traffic.of(tree: Frozen<Tree>, demand: Demand) -> Traffic {
 
   claim result.is_of(tree, demand)
 
+  // Neither count is negative, so each fits in an Int as their total does.
   proof part_is_within_whole(tree, demand.reads, 0)
   proof part_is_within_whole(tree, demand.writes, 0)
   Traffic {

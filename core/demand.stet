@@ -112,6 +112,7 @@ pub fn Totals.of(tree: Tree, tally: Tally) -> Totals {
     all_gathered(tree, tally, at)
   }
 
+  // No subtree has more than the whole, so `on_side` can subtract one from it.
   prove every at in 0..tree.size() { 0 <= under[at] <= under[0] } by {
     part_is_within_whole(tree, tally, at)
   }
