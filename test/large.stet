@@ -49,9 +49,19 @@ fn every_object_moves(size: Int, objects: Int) -> Bool {
   settle(edit planner, "many objects move") == 2 * objects
 }
 
+// The limit is hundreds of times what this should take, so that a slow machine passes too.
+fn idle_objects_are_quick(size: Int, objects: Int) -> Bool {
+  var planner = planner_with(size, site => (site - 1) / 4)
+  for object in 0..objects { planner.add("{object}", ["{object % size}"]) }
+
+  start = Clock.monotonic()
+  settle(edit planner, "many objects are idle") == 0 and Clock.monotonic() - start < 5s
+}
+
 fn main() -> u8 {
   is_right = star_grows_and_shrinks(200_000)
     and line_loses_its_ends(200_000)
     and every_object_moves(1000, 100_000)
+    and idle_objects_are_quick(200_000, 100_000)
   if is_right { 0 } else { 1 }
 }
