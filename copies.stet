@@ -10,6 +10,7 @@ must only panic explicitly
 
 part copies_proof, copies_terms
 
+import cost as work
 import ./core/cost
 import ./core/demand { Demand, can_be_priced }
 import ./core/network { Network }
@@ -212,6 +213,11 @@ pub fn Planner.end_period(edit self) -> Review {
   // The steps that a plan lists are the ones that will be released.
   claim every plan in result.plans {
     plan.changes.map(change => change.steps[..]) == @changes_left(plan.object)
+  }
+
+  // With no requests, the work depends on the objects alone, and not on the size of the network.
+  claim if every _, was in before.objects { was.placement.demand.total == 0 } {
+    work.steps() <= 100 + before.objects.keys().sum(name => 100 + name.size)
   }
 
   var review = Review { plans: [], unfinished: [] }

@@ -1,6 +1,7 @@
 // One object: where its copies are, this period's demand, and the changes that are still to be
 // made.
 
+import cost as work
 import ./cost { Change }
 import ./demand { Demand, can_be_priced, report_adds_to_whole }
 import ./planning { Proposal, can_all_be_made, changes_in, is_good_plan, propose }
@@ -47,6 +48,9 @@ pub fn Placement.end_period(edit self) -> List<Proposal> {
   } else {
     result.is_empty() and identical(@pending, old @pending)
   }
+
+  // An idle object takes the same little work on any network, however many copies it has.
+  claim if (old @demand).total == 0 { work.steps() <= 10 }
 
   demand = replace(edit @demand, Demand.new())
   if not @pending.is_empty() { return [] }
