@@ -57,7 +57,7 @@ A read pays for the links to the nearest copy. A write pays once for each link t
 | `contract` | Drop a copy at an end of the region | The writes from the other side outnumber the reads from its own side. Of a last pair, only one goes. |
 | `move` | Copy to a neighbor, then drop the original | A lone copy shouldn't expand, and most requests come from that neighbor's side. |
 
-Copies travel one link in each period. Ending a period takes time in proportion to the sites times the objects, which was about half a second for 1,000 sites and 100,000 objects.
+Copies travel one link in each period. Ending a period takes time in proportion to the sites times the objects that had requests, which was about half a second for 1,000 sites and 100,000 such objects. An object with no requests takes next to none.
 
 ## Taking the steps
 - A plan lists all of its steps, so that you can see them. **Only act on the one from `next_step`,** which holds back a drop until its replacement is confirmed.
@@ -75,6 +75,7 @@ These are proved of the Planner's own calls, for every network and any order of 
 - If any one expansion, contraction or move would lower the cost, an object with no steps left gets a plan.
 - A step that has been confirmed, given up or discarded is never accepted again, even if its object is removed and added back.
 - A call that's refused changes nothing, and a call about one object changes no other.
+- If nothing was reported, the work of ending a period doesn't grow with the network. That's by Stet's count of steps, and not by the clock.
 - Whatever has been reported, every cost and saving fits in an Int.
 - No index, sum or other check in the package's own code can panic, apart from the count of periods (see below).
 
@@ -99,7 +100,7 @@ The proofs define cost by the messages that cross each link (core/cost.stet). Th
 - Which error a refused call gives, and that `copies` names no site twice.
 - That a plan has every expansion and contraction in the table under "How it decides", the order of its changes, and how ties are broken.
 - That under steady demand, the copies settle in a connected region that no other beats. This is compared with a search of every region, on trees of up to 8 sites.
-- That calls finish on large inputs. test/large.stet runs 200,000 sites, and 100,000 objects.
+- That calls finish on large inputs. test/large.stet runs one busy object on 200,000 sites, 100,000 busy ones on 1,000 sites, and 100,000 idle ones on 200,000 sites.
 
 ## What's checked at run time
 The count of periods would panic if it passed the largest Int. The proofs also don't cover running out of memory, or of room in a List or a Map.

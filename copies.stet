@@ -270,6 +270,8 @@ fn Object.end_period(edit self, network: Network, name: Str, period: Int) -> Pla
     plan.object == name and plan.describes(self, (old @placement).demand, network)
   }
 
+  claim if (old @placement).demand.total == 0 { work.steps() <= 20 }
+
   proposals = @placement.end_period()
   if proposals.is_empty() { return none }
 

@@ -132,7 +132,7 @@ proof fn is_on_inner_side(region: Region, outside: Site, inside: Site, site: Sit
 pub proof fn cost_fits(region: Region, demand: Demand) {
   require demand.is_within(region.tree)
 
-  claim 0 <= cost(region, demand) <= Int.max_value()
+  claim 0 <= cost(region, demand) <= demand.total * region.tree.total_cost() <= Int.max_value()
 
   tree = region.tree
   prove every link in 1..tree.size() {

@@ -55,6 +55,12 @@ pub fn Placement.end_period(edit self) -> List<Proposal> {
   demand = replace(edit @demand, Demand.new())
   if not @pending.is_empty() { return [] }
 
+  // Pricing changes walks the whole tree, which an idle object can do without.
+  if demand.total == 0 {
+    proof planning.nothing_saves_when_idle(@region, demand)
+    return []
+  }
+
   proposals = propose(@region, demand)
   for at, proposal in proposals {
     invariant @pending.items() == changes_in(proposals[..at])

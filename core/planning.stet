@@ -1,6 +1,6 @@
 // Tests each edge of a region against a period's demand, and chooses the changes to make.
 
-import ./cost { Change, Traffic, cost, saving_is_exact, saving_on_link }
+import ./cost { Change, Traffic, cost, cost_fits, saving_is_exact, saving_on_link }
 import ./demand { Demand }
 import ./region { Region }
 import ./tree { Site }
@@ -45,6 +45,19 @@ pub spec fn nothing_saves(region: Region, demand: Demand) -> Bool {
         cost(after, demand) >= cost(region, demand)
       }
     }
+  }
+}
+
+// A period with no requests costs nothing, wherever the copies are.
+pub proof fn nothing_saves_when_idle(region: Region, demand: Demand) {
+  require demand.is_within(region.tree), demand.total == 0
+
+  claim nothing_saves(region, demand)
+
+  prove every other: Region {
+    if identical(other.tree, region.tree) { cost(other, demand) == 0 }
+  } by {
+    cost_fits(other, demand)
   }
 }
 
