@@ -75,6 +75,11 @@ fn Truth.expect_nothing_missed(self, world: World) {
   }
 }
 
+// Expansions come before contractions, and each kind has its largest saving first.
+fn expect_in_order(changes: [Change]) {
+  expect changes.map(change => (change.kind != :expand, -change.saving)).is_sorted()
+}
+
 fn end_period(edit planner: Planner, world: World, edit objects: List<Truth>) {
   review = planner.end_period()
   listed = review.plans.map(plan => plan.object) + review.unfinished
@@ -84,6 +89,7 @@ fn end_period(edit planner: Planner, world: World, edit objects: List<Truth>) {
     expect review.unfinished.has(object.name) == not object.changes.is_empty()
     if object.changes.is_empty() {
       if plan is some(given) { object.changes = given.changes }
+      expect_in_order(object.changes)
       object.planned_for = object.reports
       object.expect_nothing_missed(world)
     } else {
