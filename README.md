@@ -57,7 +57,7 @@ A read pays for the links to the nearest copy. A write pays once for each link t
 | `contract` | Drop a copy at an end of the region | The writes from the other side outnumber the reads from its own side. Of a last pair, only one goes. |
 | `move` | Copy to a neighbor, then drop the original | A lone copy shouldn't expand, and most requests come from that neighbor's side. |
 
-Copies travel one link in each period. Ending a period takes time in proportion to the sites times the objects that had requests, which was about half a second for 1,000 sites and 100,000 such objects. An object with no requests takes next to none.
+Copies travel one link in each period. Ending a period takes time in proportion to the sites times the objects that had requests, and an object with none adds almost nothing. For 100,000 objects with one read each, that was 0.2 s on 1,000 sites, 1.6 s on 10,000 and 34 s on 200,000. It was about nine times as long when their copies were at the hub of a star.
 
 ## Taking the steps
 - A plan lists all of its steps, so that you can see them. **Only act on the one from `next_step`,** which holds back a drop until its replacement is confirmed.
@@ -65,6 +65,8 @@ Copies travel one link in each period. Ending a period takes time in proportion 
 - If you can't tell whether a step happened, try it again until you know. A drop that you give up has to have left its copy whole.
 - An object gets no new plan while it has steps left. To turn a plan down, give up its steps.
 - Different objects' steps can be under way at the same time. A Planner is a plain value in memory, so after a restart, make a new one and `add` each object where it really is.
+- **Before you start again with an object, in a new Planner or by `remove` and `add`, make sure that none of its steps is still under way.** The Planner can't know about an earlier drop that has yet to happen, so it might drop the only other copy.
+- Never pass one Planner's answers to another. Each numbers its periods from 1, so a new one can take an old answer for its own step's, and release a drop too soon.
 
 ## What's proved
 These are proved of the Planner's own calls, for every network and any order of calls. The claims are in copies.stet, and the terms that they use are in copies_terms.stet.
@@ -73,7 +75,7 @@ These are proved of the Planner's own calls, for every network and any order of 
 - The next step is a drop only if a neighbor has a confirmed copy, and the rest stay connected. It's a copy only if its source is a neighbor that has one.
 - Every proposed change lowers the period's cost, by exactly the saving that it shows, whichever of the plan's other changes were made first.
 - If any one expansion, contraction or move would lower the cost, an object with no steps left gets a plan.
-- A step that has been confirmed, given up or discarded is never accepted again, even if its object is removed and added back.
+- A step that has been confirmed, given up or discarded is never accepted again by that Planner, even if its object is removed and added back.
 - A call that's refused changes nothing, and a call about one object changes no other.
 - If nothing was reported, the work of ending a period doesn't grow with the network. That's by Stet's count of steps, and not by the clock.
 - Whatever has been reported, every cost and saving fits in an Int.
@@ -92,7 +94,7 @@ These are proved of the Planner's own calls, for every network and any order of 
 | `copies` | It returns just the sites with a confirmed copy, in order of name. |
 | `request_limit` | It's the most requests whose cost would fit in an Int, if each crossed every link. |
 
-The proofs define cost by the messages that cross each link (core/cost.stet). They believe what you say about each step, and take Stet's own library to work as it says.
+The proofs define cost by the messages that cross each link (core/cost.stet). They believe what you say about each step, suppose that nothing else makes or drops a copy, and take Stet's own library to work as it says.
 
 ## What's only tested
 - That the cost by links equals the cost of following each request along its path. tests/ compares the package with such a model, on random trees where objects come and go, calls are refused, and steps overlap, fail and are answered twice.
