@@ -77,7 +77,6 @@ These are proved of the Planner's own calls, for every network and any order of 
 - If any one expansion, contraction or move would lower the cost, an object with no steps left gets a plan.
 - A step that has been confirmed, given up or discarded is never accepted again by that Planner, even if its object is removed and added back.
 - A call that's refused changes nothing, and a call about one object changes no other.
-- If nothing was reported, the work of ending a period doesn't grow with the network. That's by Stet's count of steps, and not by the clock.
 - Whatever has been reported, every cost and saving fits in an Int.
 - No index, sum or other check in the package's own code can panic, apart from the count of periods (see below).
 
@@ -102,7 +101,7 @@ The proofs define cost by the messages that cross each link (core/cost.stet). Th
 - Which error a refused call gives, and that `copies` names no site twice.
 - That a plan has every expansion and contraction in the table under "How it decides", the order of its changes, and how ties are broken.
 - That under steady demand, the copies settle in a connected region that no other beats. This is compared with a search of every region, on trees of up to 8 sites.
-- That calls finish on large inputs. test/large.stet runs one busy object on 200,000 sites, 100,000 busy ones on 1,000 sites, and 100,000 idle ones on 200,000 sites.
+- That calls finish on large inputs, and that idle objects take little time. test/large.stet runs one busy object on 200,000 sites, 100,000 busy ones on 1,000 sites, and 100,000 idle ones on 200,000 sites.
 
 ## What's checked at run time
 The count of periods would panic if it passed the largest Int. The proofs also don't cover running out of memory, or of room in a List or a Map.

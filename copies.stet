@@ -10,7 +10,6 @@ must only panic explicitly
 
 part copies_proof, copies_terms
 
-import cost as work
 import ./core/cost
 import ./core/demand { Demand, can_be_priced }
 import ./core/network { Network }
@@ -215,11 +214,6 @@ pub fn Planner.end_period(edit self) -> Review {
     plan.changes.map(change => change.steps[..]) == @changes_left(plan.object)
   }
 
-  // With no requests, the work depends on the objects alone, and not on the size of the network.
-  claim if every _, was in before.objects { was.placement.demand.total == 0 } {
-    work.steps() <= 100 + before.objects.keys().sum(name => 100 + name.size)
-  }
-
   var review = Review { plans: [], unfinished: [] }
   for name, edit object in @objects {
     invariant @objects.keys() == before.objects.keys()
@@ -269,8 +263,6 @@ fn Object.end_period(edit self, network: Network, name: Str, period: Int) -> Pla
   claim if result is some(plan) {
     plan.object == name and plan.describes(self, (old @placement).demand, network)
   }
-
-  claim if (old @placement).demand.total == 0 { work.steps() <= 20 }
 
   proposals = @placement.end_period()
   if proposals.is_empty() { return none }

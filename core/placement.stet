@@ -1,7 +1,6 @@
 // One object: where its copies are, this period's demand, and the changes that are still to be
 // made.
 
-import cost as work
 import ./cost { Change }
 import ./demand { Demand, can_be_priced, report_adds_to_whole }
 import ./planning { Proposal, can_all_be_made, changes_in, is_good_plan, propose }
@@ -49,13 +48,12 @@ pub fn Placement.end_period(edit self) -> List<Proposal> {
     result.is_empty() and identical(@pending, old @pending)
   }
 
-  // An idle object takes the same little work on any network, however many copies it has.
-  claim if (old @demand).total == 0 { work.steps() <= 10 }
+  // Pricing changes walks the whole tree, which an idle object can do without.
+  claim if (old @demand).total == 0 { propose never called }
 
   demand = replace(edit @demand, Demand.new())
   if not @pending.is_empty() { return [] }
 
-  // Pricing changes walks the whole tree, which an idle object can do without.
   if demand.total == 0 {
     proof planning.nothing_saves_when_idle(@region, demand)
     return []

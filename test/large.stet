@@ -50,18 +50,23 @@ fn every_object_moves(size: Int, objects: Int) -> Bool {
 }
 
 // The limit is hundreds of times what this should take, so that a slow machine passes too.
-fn idle_objects_are_quick(size: Int, objects: Int) -> Bool {
-  var planner = planner_with(size, site => (site - 1) / 4)
-  for object in 0..objects { planner.add("{object}", ["{object % size}"]) }
+fn idle_objects_are_quick(size: Int, children: Int, objects: Int) -> Bool {
+  var planner = planner_with(size, site => (site - 1) / children)
+  for object in 0..objects {
+    planner.add("{object}", [if object % 2 == 0 { "0" } else { "{object % size}" }])
+  }
+
+  // One busy object mustn't make the others slow.
+  planner.report("0", "1", reads: 1)
 
   start = Clock.monotonic()
-  settle(edit planner, "many objects are idle") == 0 and Clock.monotonic() - start < 5s
+  settle(edit planner, "many objects are idle") == 1 and Clock.monotonic() - start < 5s
 }
 
 fn main() -> u8 {
   is_right = star_grows_and_shrinks(200_000)
     and line_loses_its_ends(200_000)
     and every_object_moves(1000, 100_000)
-    and idle_objects_are_quick(200_000, 100_000)
+    and [1, 4, 200_000].all(children => idle_objects_are_quick(200_000, children, 100_000))
   if is_right { 0 } else { 1 }
 }
