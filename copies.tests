@@ -163,3 +163,35 @@ test "a network of one site never has a plan" {
   planner.report("logo", "a", reads: 5, writes: 5)
   expect planner.end_period().plans.is_empty()
 }
+
+// a -2- b -3- c, with the object o at these sites.
+fn line_with_o_at(sites: [Text]) -> Planner {
+  var planner = Planner.new(
+    ["a", "b", "c"],
+    [Link { a: "a", b: "b", cost: 2 }, Link { a: "b", b: "c", cost: 3 }],
+  )
+  planner.add("o", sites)
+  planner
+}
+
+fn step_of_o(period: Int, take action: Action) -> Step { Step { object: "o", period, action } }
+
+// Ends a period with 5 writes at b, and returns o's changes.
+fn Planner.plan_for_writes_at_b(edit self) -> List<Change> {
+  @report("o", "b", writes: 5)
+  @end_period().plans[0].changes
+}
+
+test "an object can't be removed until its steps have been answered" {
+  var planner = line_with_o_at(["a", "b"])
+  dropping = step_of_o(1, :drop_at("a"))
+  expect planner.plan_for_writes_at_b()
+    == [Change { kind: :contract, saving: 10, steps: [dropping] }]
+
+  expect planner.remove("o") fails _
+  expect planner.copies("o") == ["a", "b"] and planner.next_step("o") == dropping
+
+  if each(true, false) { planner.confirm(dropping) } else { planner.give_up(dropping) }
+  planner.remove("o")
+  expect planner.copies("o") fails :unknown_object("o")
+}
