@@ -78,6 +78,12 @@ pub type Planner { network: Network, objects: Map<Text, Object>, period: Int = 1
       if (old self).is_over(step) { @is_over(step) }
     }
   }
+  // A step may be under way, so nothing but its answer changes its object's steps or copies.
+  claim every pub method except [confirm, give_up] {
+    every object: Text {
+      if (old self).is_busy(object) { @has_same_copies_and_steps(object, old self) }
+    }
+  }
 
 // `planned_in` is the period that proposed the changes that are pending, if there are any.
 data Object { placement: Placement, planned_in: Int = 0 }

@@ -30,6 +30,13 @@ spec fn Object.has_same_steps(self, other: Object) -> Bool {
   @planned_in == other.planned_in and identical(@placement.pending, other.placement.pending)
 }
 
+spec fn Planner.has_same_copies_and_steps(self, object: Str, before: Planner) -> Bool {
+  before.objects.get(object) is some(was)
+    and @objects.get(object) is some(now)
+    and identical(now.placement.region, was.placement.region)
+    and now.has_same_steps(was)
+}
+
 spec fn Planner.has_same_reports(self, object: Str, before: Planner) -> Bool {
   if before.objects.get(object) is some(was) {
     @objects.get(object) is some(now) and identical(now.placement.demand, was.placement.demand)
