@@ -1,7 +1,7 @@
 # Notes
 
 ## Open questions
-- **Should steps outlive a restart?** Here a new Planner knows nothing of an old one's steps, and nor does an object that's removed and added back. If an old drop is still under way, the other copy can be dropped too. A new Planner can also take an old answer for its own. README.md tells users to guard against both. The alternative is a Planner that can be saved with its steps, and a `remove` that refuses an object that has some.
+- **Should steps outlive a restart?** Here a new Planner knows nothing of an old one's steps. If an old drop is still under way, the other copy can be dropped too. A new Planner can also take an old answer for its own. README.md tells users to guard against both. The alternative is a Planner that can be saved with its steps.
 - **How large a network has to be quick?** Here each object that had any request costs a walk of the whole tree, so 100,000 of them on 200,000 sites take half a minute. The alternative is to count only along the paths that requests took, which needs new proofs of the counts.
 - **Should a lone copy expand when a move would save more?** Here it does. With 1 read and 1,000,000 writes next door, it expands to save 1, and drops the original a period later. The alternative is to take the larger saving at once.
 - **What does a period cost?** SPEC.md doesn't say. Here a read pays for the links to the nearest copy, and a write pays once for each link that it needs to reach every copy. Storing a copy is free, and so is making one, so a large object moves as readily as a small one, and an idle object keeps all of its copies.
@@ -20,6 +20,6 @@
 - A plan has its expansions first and then its contractions, each with the largest saving first.
 - If both of an object's two copies are worth dropping, the one that saves more goes. On a tie, the one nearer to the first site that was listed goes.
 - Names are compared exactly, byte for byte. A site that's named twice in `add` counts once.
-- Removing an object discards its steps and this period's reports.
+- Removing an object discards this period's reports for it.
 - A period is priced as if the copies that an object has at its end had been there throughout.
 - The network is fixed once a Planner is made, and its links' costs have to add up to no more than the largest Int.

@@ -40,7 +40,7 @@ This prints `expand saves 1140`, `copy from paris to tokyo` and `paris, tokyo`. 
 | Call | What it does |
 |-|-|
 | `Planner.new(sites, links)` | Takes the network, which has to be a tree. Each link costs a whole number, at least 1. |
-| `add(object, sites)`, `remove(object)` | Starts or stops looking after an object. Its copies have to be connected. |
+| `add(object, sites)`, `remove(object)` | Starts or stops looking after an object. Its copies have to be connected. An object with steps left can't be removed. |
 | `report(object, site, reads, writes)` | Adds to the requests that began at a site in this period. |
 | `end_period()` | Returns `plans`, each with an object's changes in order, and `unfinished`, the objects that still have earlier steps. |
 | `next_step(object)` | Returns the one step that's safe to take now. |
@@ -63,9 +63,9 @@ Copies travel one link in each period. Ending a period takes time in proportion 
 - A plan lists all of its steps, so that you can see them. **Only act on the one from `next_step`,** which holds back a drop until its replacement is confirmed.
 - Giving up a step ends its change, and the plan's other changes go ahead with the same savings. If you give up a move's drop, both copies stay, which may cost more until a later period drops one.
 - If you can't tell whether a step happened, try it again until you know. A drop that you give up has to have left its copy whole.
-- An object gets no new plan while it has steps left. To turn a plan down, give up its steps.
+- While an object has steps left, it gets no new plan, and `remove` refuses it with `has_steps_left`. To turn a plan down, give up its steps.
 - Different objects' steps can be under way at the same time. A Planner is a plain value in memory, so after a restart, make a new one and `add` each object where it really is.
-- **Before you start again with an object, in a new Planner or by `remove` and `add`, make sure that none of its steps is still under way.** The Planner can't know about an earlier drop that has yet to happen, so it might drop the only other copy.
+- **Before you start again with an object in a new Planner, make sure that none of its steps is still under way.** The Planner can't know about an earlier drop that has yet to happen, so it might drop the only other copy.
 - Never pass one Planner's answers to another. Each numbers its periods from 1, so a new one can take an old answer for its own step's, and release a drop too soon.
 
 ## What's proved
@@ -76,6 +76,7 @@ These are proved of the Planner's own calls, for every network and any order of 
 - Every proposed change lowers the period's cost, by exactly the saving that it shows, whichever of the plan's other changes were made first.
 - If any one expansion, contraction or move would lower the cost, an object with no steps left gets a plan.
 - A step that has been confirmed, given up or discarded is never accepted again by that Planner, even if its object is removed and added back.
+- While an object has steps left, only `confirm` and `give_up` change its steps or its copies.
 - A call that's refused changes nothing, and a call about one object changes no other.
 - Whatever has been reported, every cost and saving fits in an Int.
 - No index, sum or other check in the package's own code can panic, apart from the count of periods (see below).
@@ -84,7 +85,7 @@ These are proved of the Planner's own calls, for every network and any order of 
 |-|-|
 | `Planner.new` | If it succeeds, its tree has just the sites, links and costs that you gave, and no objects. |
 | `add` | It succeeds just if the name is new, and the sites are known, connected and not empty. The object then has those copies, with no requests or steps. |
-| `remove` | It succeeds just if the object is known, and forgets it. |
+| `remove` | It succeeds just if the object is known and has no steps left, and forgets it. |
 | `report` | It succeeds just if the object and site are known, and the counts aren't negative and stay within the limit. It adds those reads and writes at that site, and changes nothing else. |
 | `end_period` | It clears every object's requests, and changes no copies. `unfinished` has just the objects with steps left, and they keep those steps. Each other object has at most one plan, whose steps are the ones that will be released. |
 | `next_step` | It returns the first of the steps that are left. |

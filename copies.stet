@@ -47,6 +47,7 @@ pub type Problem =
   | unknown_site(Text)
   | unknown_object(Text)
   | repeated_object(Text)
+  | has_steps_left(Text)
   | no_copies
   | not_connected
   | negative_count
@@ -59,6 +60,7 @@ Problem is Shown {
       :unknown_site(name) => "there's no site called {name}"
       :unknown_object(name) => "there's no object called {name}"
       :repeated_object(name) => "there's already an object called {name}"
+      :has_steps_left(name) => "{name} still has steps to confirm or give up"
       :no_copies => "an object needs at least one copy"
       :not_connected => "every site between two of an object's copies needs a copy too"
       :negative_count => "a count of reads or writes can't be negative"
@@ -116,14 +118,16 @@ pub fn Planner.add(edit self, object: Str, sites: [Text]) fails Problem {
   @objects[object] = Object { placement: Placement.new(region) }
 }
 
-// Forgets an object, along with any steps that it has left.
+// Forgets an object and its reports. It can't have steps left, since one may be under way, and a
+// drop that was forgotten could take the last copy once the object was added back.
 pub fn Planner.remove(edit self, object: Str) fails Problem {
-  claim succeeds == (old @objects).has(object)
+  claim succeeds == ((old @objects).has(object) and (old self).steps_left(object).is_empty())
   claim if fails { identical(self, old self) }
-  claim @differs_only_in(object, old self) and not @objects.has(object)
-  claim every step in (old self).steps_left(object) { @is_over(step) }
+  claim @differs_only_in(object, old self)
+  claim if succeeds { not @objects.has(object) }
 
-  _ = @objects.swap_remove(object) else fail :unknown_object(object)
+  if not @object(object).placement.pending.is_empty() { fail :has_steps_left(object) }
+  @objects.swap_remove(object)
 }
 
 // Returns the sites that hold an object, sorted by name. Only a confirmed step changes them.

@@ -79,9 +79,8 @@ test "a move is one change, whose steps are confirmed in order" {
 test "a late answer to an earlier try doesn't confirm this one" {
   var planner = with_logo_at(["paris"])
   first_try = planner.plan_move().plans[0].changes[0].steps[0]
+  planner.give_up(first_try)
   if each(true, false) {
-    planner.give_up(first_try)
-  } else {
     planner.remove("logo")
     planner.add("logo", ["paris"])
   }
@@ -188,7 +187,7 @@ test "an object can't be removed until its steps have been answered" {
   expect planner.plan_for_writes_at_b()
     == [Change { kind: :contract, saving: 10, steps: [dropping] }]
 
-  expect planner.remove("o") fails _
+  expect planner.remove("o") fails :has_steps_left("o")
   expect planner.copies("o") == ["a", "b"] and planner.next_step("o") == dropping
 
   if each(true, false) { planner.confirm(dropping) } else { planner.give_up(dropping) }

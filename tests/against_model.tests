@@ -125,7 +125,7 @@ fn expect_unknown(edit planner: Planner, world: World, name: Str) {
 }
 
 test "objects that come and go, and whose steps overlap and fail, keep to the model" (seed: u64) {
-  // A step is stale once it has been answered, or discarded with its change or its object.
+  // A step is stale once it has been answered, or discarded with its change.
   var rng = random.new(seed), stale = List<Step>()
   world = World.random(edit rng, 7)
   var planner = world.planner(edit rng)
@@ -163,9 +163,11 @@ test "objects that come and go, and whose steps overlap and fail, keep to the mo
         planner.give_up(step)
       }
       22 | 23 => make_bad_call(edit planner, world, edit rng, object)
-      24 => {
+      24 => if object.changes.is_empty() {
         planner.remove(name)
-        for change in objects.remove(at).changes { stale.extend(change.steps) }
+        _ = objects.remove(at)
+      } else {
+        expect planner.remove(name) fails Problem.has_steps_left(name)
       }
       else => if rng.choice(stale) is some(step) {
         is_known = objects.any(each => each.name == step.object)
