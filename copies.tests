@@ -194,3 +194,29 @@ test "an object can't be removed until its steps have been answered" {
   planner.remove("o")
   expect planner.copies("o") fails :unknown_object("o")
 }
+
+// Ends the period, and returns the kind, the first action and the saving of each of o's changes.
+fn Planner.planned(edit self) -> List<(Kind, Action, Int)> {
+  @end_period().plans[0].changes.map(each => (each.kind, each.steps[0].action, each.saving))
+}
+
+test "a lone copy moves if that saves more than expanding" {
+  var planner = line_with_o_at(["a"])
+  planner.report("o", "b", reads: 1, writes: 1_000_000)
+  expect planner.planned() == [(:move, :copy_to("b", "a"), 2_000_002)]
+}
+
+test "a lone copy expands on a tie, and one more write makes it move" {
+  (writes, kind, saving) = each((4, Kind.expand, 2), (5, Kind.move, 4))
+  var planner = line_with_o_at(["a"])
+  planner.report("o", "a", reads: 4)
+  planner.report("o", "b", reads: 1, writes: writes)
+  expect planner.planned() == [(kind, :copy_to("b", "a"), saving)]
+}
+
+test "a move that saves less doesn't hold back any expansion" {
+  var planner = line_with_o_at(["b"])
+  planner.report("o", "a", reads: 10)
+  planner.report("o", "c", reads: 11, writes: 2)
+  expect planner.planned() == [(:expand, :copy_to("c", "b"), 33), (:expand, :copy_to("a", "b"), 16)]
+}
