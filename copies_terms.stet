@@ -92,18 +92,22 @@ spec fn Object.is_after_period(self, was: Object, period: Int) -> Bool {
     }
 }
 
-// Whether the plan lists the object's pending changes, each with its steps and its exact saving.
+// Whether the plan lists the object's pending changes, each with its steps and its exact saving,
+// and begins with a lone copy's best.
 spec fn Plan.describes(self, now: Object, demand: Demand, network: Network) -> Bool {
   opaque
 
   pending = now.placement.pending.items()
-  @changes.size == pending.size and every at, change in @changes {
-    change.kind == pending[at].kind
-      and change.steps
-        == steps_for(network, @object, now.planned_in, placement.needed_for(pending[at]))
-      and change.saving > 0
-      and pending[at].saves(change.saving, network.tree, demand)
-  }
+  @changes.size == pending.size
+    and @changes.first() is some(first)
+    and planning.is_best_start(first.kind, first.saving, now.placement.region, demand)
+    and every at, change in @changes {
+      change.kind == pending[at].kind
+        and change.steps
+          == steps_for(network, @object, now.planned_in, placement.needed_for(pending[at]))
+        and change.saving > 0
+        and pending[at].saves(change.saving, network.tree, demand)
+    }
 }
 
 spec fn Planner.is_next(self, step: Step) -> Bool {

@@ -101,7 +101,7 @@ pub spec fn Change.fits(self, region: Region) -> Bool {
   match @kind {
     :expand => region.can_add(@site, @anchor)
     :contract => region.can_remove(@site, @anchor)
-    :move => region.can_add(@site, @anchor) and every site in region.sites { site == @anchor }
+    :move => region.can_add(@site, @anchor) and region.is_lone(@anchor)
   }
 }
 

@@ -1,6 +1,6 @@
 // Tests each edge of a region against a period's demand, and chooses the changes to make.
 
-import ./cost { Change, Traffic, cost, cost_fits, saving_is_exact, saving_on_link }
+import ./cost { Change, Kind, Traffic, cost, cost_fits, saving_is_exact, saving_on_link }
 import ./demand { Demand }
 import ./region { Region }
 import ./tree { Site }
@@ -28,7 +28,28 @@ pub fn propose(region: Region, demand: Demand) -> List<Proposal> {
 pub spec fn is_good_plan(proposals: [Proposal], region: Region, demand: Demand) -> Bool {
   can_all_be_made(changes_in(proposals), region)
     and all_save(proposals, region, demand)
-    and (not proposals.is_empty() or nothing_saves(region, demand))
+    and if proposals.first() is some(first) {
+      is_best_start(first.change.kind, first.saving, region, demand)
+    } else {
+      nothing_saves(region, demand)
+    }
+}
+
+// If the copy is a lone one, no change would save more than its plan's first. If that's a move,
+// every expansion would save less.
+pub spec fn is_best_start(kind: Kind, saving: Int, region: Region, demand: Demand) -> Bool {
+  every change: Change {
+    every after: Region {
+      if region.is_lone(change.anchor) and change.fits(region) and change.turns(region, after) {
+        other_saving = cost(region, demand) - cost(after, demand)
+        if kind == :move and change.kind == :expand {
+          other_saving < saving
+        } else {
+          other_saving <= saving
+        }
+      }
+    }
+  }
 }
 
 // Each change lowers the cost by just what it predicts, whichever of the others have been made.

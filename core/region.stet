@@ -38,6 +38,11 @@ pub spec fn are_connected(tree: Tree, sites: [Site]) -> Bool {
 
 pub fn Region.has(self, site: Site) -> Bool { @sites.has(site) }
 
+// Whether the only copy is at `site`.
+pub spec fn Region.is_lone(self, site: Site) -> Bool {
+  every other in @sites { other == site }
+}
+
 // Whether a copy can be made at `site` from the one at its neighbor `anchor`.
 pub spec fn Region.can_add(self, site: Site, anchor: Site) -> Bool {
   @tree.has_link(site, anchor) and @has(anchor) and not @has(site)

@@ -75,6 +75,21 @@ fn Truth.expect_nothing_missed(self, world: World) {
   }
 }
 
+// A lone copy's plan is one move just if that saves more than all of the expansions together.
+fn Truth.expect_larger_saving(self, world: World) {
+  [holder] = @holders.keys() else return
+  cost = world.cost(@holders, @reports)
+  var by_moving = 0, by_expanding = 0
+  for site, _ in world.names {
+    if not world.are_neighbors(holder, site) { continue }
+    by_moving = max(by_moving, cost - world.cost(Set.of([site]), @reports))
+    by_expanding += max(0, cost - world.cost(Set.of([holder, site]), @reports))
+  }
+
+  expect @changes.sum(change => change.saving) == max(by_moving, by_expanding)
+  expect (@changes is [Change { kind: :move, .. }]) == (by_moving > by_expanding)
+}
+
 // Expansions come before contractions, and each kind has its largest saving first.
 fn expect_in_order(changes: [Change]) {
   expect changes.map(change => (change.kind != :expand, -change.saving)).is_sorted()
@@ -92,6 +107,7 @@ fn end_period(edit planner: Planner, world: World, edit objects: List<Truth>) {
       expect_in_order(object.changes)
       object.planned_for = object.reports
       object.expect_nothing_missed(world)
+      object.expect_larger_saving(world)
     } else {
       expect plan is none
     }
