@@ -3,7 +3,6 @@
 ## Open questions
 - **Should steps outlive a restart?** Here a new Planner knows nothing of an old one's steps. If an old drop is still under way, the other copy can be dropped too. A new Planner can also take an old answer for its own. README.md tells users to guard against both. The alternative is a Planner that can be saved with its steps.
 - **How large a network has to be quick?** Here each object that had any request costs a walk of the whole tree, so 100,000 of them on 200,000 sites take half a minute. The alternative is to count only along the paths that requests took, which needs new proofs of the counts.
-- **Should a lone copy expand when a move would save more?** Here it does. With 1 read and 1,000,000 writes next door, it expands to save 1, and drops the original a period later. The alternative is to take the larger saving at once.
 - **What does a period cost?** SPEC.md doesn't say. Here a read pays for the links to the nearest copy, and a write pays once for each link that it needs to reach every copy. Storing a copy is free, and so is making one, so a large object moves as readily as a small one, and an idle object keeps all of its copies.
 - **Is a move one change or two?** Here it's one change of two steps, a copy and then a drop. The move lowers the cost, though its first step alone doesn't.
 - **May a link be free?** Here it must cost at least 1. No change across a free link strictly lowers the cost, so copies would be stuck behind it however much was read on the other side.

@@ -53,9 +53,9 @@ A read pays for the links to the nearest copy. A write pays once for each link t
 
 | Change | Steps | It's proposed when |
 |-|-|-|
-| `expand` | Copy to a neighbor | The reads from the neighbor's side outnumber the writes from the other side. |
+| `expand` | Copy to a neighbor | The reads from the neighbor's side outnumber the writes from the other side, unless the plan is a move. |
 | `contract` | Drop a copy at an end of the region | The writes from the other side outnumber the reads from its own side. Of a last pair, only one goes. |
-| `move` | Copy to a neighbor, then drop the original | A lone copy shouldn't expand, and most requests come from that neighbor's side. |
+| `move` | Copy to a neighbor, then drop the original | The copy is a lone one, most requests come from that neighbor's side, and moving saves strictly more than expanding would. The plan is then that move alone. |
 
 Copies travel one link in each period. Ending a period takes time in proportion to the sites times the objects that had requests, and an object with none adds almost nothing. For 100,000 objects with one read each, that was 0.2 s on 1,000 sites, 1.6 s on 10,000 and 34 s on 200,000. It was about nine times as long when their copies were at the hub of a star.
 
@@ -75,6 +75,7 @@ These are proved of the Planner's own calls, for every network and any order of 
 - The next step is a drop only if a neighbor has a confirmed copy, and the rest stay connected. It's a copy only if its source is a neighbor that has one.
 - Every proposed change lowers the period's cost, by exactly the saving that it shows, whichever of the plan's other changes were made first.
 - If any one expansion, contraction or move would lower the cost, an object with no steps left gets a plan.
+- No one expansion or move would save a lone copy more than its plan's first change. If that's a move, each expansion would save less.
 - A step that has been confirmed, given up or discarded is never accepted again by that Planner, even if its object is removed and added back.
 - While an object has steps left, only `confirm` and `give_up` change its steps or its copies.
 - A call that's refused changes nothing, and a call about one object changes no other.
@@ -100,7 +101,8 @@ The proofs define cost by the messages that cross each link (core/cost.stet). Th
 - That the cost by links equals the cost of following each request along its path. tests/ compares the package with such a model, on random trees where objects come and go, calls are refused, and steps overlap, fail and are answered twice.
 - That `Planner.new` accepts every valid tree, and refuses a site or a link that's listed twice.
 - Which error a refused call gives, and that `copies` names no site twice.
-- That a plan has every expansion and contraction in the table under "How it decides", the order of its changes, and how ties are broken.
+- That a plan has every expansion and contraction in the table under "How it decides", the order of its changes, and how other ties are broken.
+- That a lone copy moves just if that saves more than all of its expansions together.
 - That under steady demand, the copies settle in a connected region that no other beats. This is compared with a search of every region, on trees of up to 8 sites.
 - That calls finish on large inputs, and that idle objects take little time. test/large.stet runs one busy object on 200,000 sites, 100,000 busy ones on 1,000 sites, and 100,000 idle ones on 200,000 sites.
 

@@ -8,7 +8,6 @@ import ./demand { Demand, Totals, count_on_side, part_is_within_whole }
 import ./region { Region }
 import ./tree { Site, Tree, link_is_within_total }
 
-// These are in the order of preference, which planning sorts by.
 pub type Kind = expand | contract | move
 
 // A change works across one link. It gives `site` a copy, or in a contraction drops that copy. Its

@@ -7,8 +7,8 @@ import ./tree { Site }
 
 pub data Proposal { change: Change, saving: Int }
 
-// Returns expansions and then contractions, each with the largest saving first. A lone copy that
-// has no reason to expand may move instead.
+// Returns expansions and then contractions, each with the largest saving first. A lone copy moves
+// instead if that saves more than expanding.
 pub fn propose(region: Region, demand: Demand) -> List<Proposal> {
   proved require demand.is_within(region.tree)
 
@@ -20,8 +20,15 @@ pub fn propose(region: Region, demand: Demand) -> List<Proposal> {
     saving_is_exact(region.tree, demand, change)
   }
 
+  // A move is ranked among the expansions, and is only kept if it comes first. It then beats them
+  // all together: the writes from its side outnumber the reads from the rest, so no expansion in
+  // another direction saves anything.
   var candidates = gainful_changes(region, demand)
-  candidates.sort_by(each => (Int(each.change.kind), -each.saving, each.change.site))
+  candidates.sort_by(each => {
+    Change { kind, site, .. } = each.change
+    (kind == :contract, -each.saving, kind == :move, site)
+  })
+
   without_conflicts(candidates)
 }
 
@@ -109,8 +116,8 @@ fn gainful_changes(region: Region, demand: Demand) -> List<Proposal> {
   }
 
   claim every change: Change {
-    if change.fits(region) and result.is_empty() {
-      saving_on_link(region.tree, demand, change) <= 0
+    if change.fits(region) and saving_on_link(region.tree, demand, change) > 0 {
+      result.any(each => each.change == change)
     }
   }
 
@@ -165,7 +172,7 @@ fn changes_at(region: Region, holder: Site) -> List<Change> {
 fn without_conflicts(candidates: [Proposal]) -> List<Proposal> {
   claim are_independent(changes_in(result))
   claim every proposal in result { candidates.has(proposal) }
-  claim result.is_empty() == candidates.is_empty()
+  claim result.first() == candidates.first()
 
   var kept = List<Proposal>(), changed = Set<Site>(), anchors = Set<Site>()
   for at, candidate in candidates {
@@ -178,6 +185,7 @@ fn without_conflicts(candidates: [Proposal]) -> List<Proposal> {
     }
 
     invariant if kept.is_empty() { at == 0 and changed.is_empty() and anchors.is_empty() }
+    invariant kept.is_empty() or kept.first() == candidates.first()
 
     Change { kind, site, anchor } = candidate.change
     if kind == :move {

@@ -28,9 +28,10 @@ test "of two copies that are both worth dropping, the one that saves more goes" 
   expect proposed([0, 1], [(0, 0, 4), (1, 0, 4)]) == [proposal(:contract, 0, 1, 4)]
 }
 
-test "a lone copy moves toward most of the requests, unless it should expand" {
+test "a lone copy moves toward most of the requests, unless expanding saves as much" {
   expect proposed([1], [(2, 0, 5), (3, 0, 2)]) == [proposal(:move, 0, 1, 3)]
-  expect proposed([1], [(2, 3, 5), (3, 0, 2)]) == [proposal(:expand, 0, 1, 1)]
+  expect proposed([1], [(2, 3, 5), (3, 0, 2)]) == [proposal(:move, 0, 1, 6)]
+  expect proposed([1], [(2, 3, 5), (3, 5, 2)]) == [proposal(:expand, 0, 1, 1)]
 }
 
 test "a change that only breaks even isn't proposed" {
