@@ -39,6 +39,10 @@ pub type Network {
   claim @names.size == @tree.size() and are_inverses(@names, @numbers)
   claim @total_cost == @tree.total_cost()
 
+// The sites in the order of their numbers, since ties are broken by those.
+pub data SavedNetwork { root: Text, others: List<SavedSite> }
+pub data SavedSite { name: Text, parent: Site, cost: LinkCost }
+
 // Numbers the sites breadth first, starting from the first one that's listed.
 pub fn Network.new(sites: [Text], links: [Link]) -> Network fails NetworkError {
   // The tree has the sites and links that it was given, and no others.
@@ -95,6 +99,54 @@ pub fn Network.new(sites: [Text], links: [Link]) -> Network fails NetworkError {
   if sites.first_where(name => not numbers.has(name)) is some(name) { fail :unreachable(name) }
   prove every index in 0..links.size { is_followed[index] }
   Network { tree: Frozen.of(tree), total_cost, names, numbers }
+}
+
+pub fn Network.save(self) -> SavedNetwork {
+  claim @is_saved_as(result)
+
+  others = List.filled_by(@names.size - 1, at => SavedSite {
+    name: @names[at + 1],
+    parent: @tree.parent(at + 1),
+    cost: @tree.link_cost(at + 1),
+  })
+
+  SavedNetwork { root: @names[0], others }
+}
+
+// Returns none unless some network would be saved as this.
+pub fn Network.restore(saved: SavedNetwork) -> Network? {
+  claim if result is some(network) { network.is_saved_as(saved) }
+
+  var tree = Tree.new(), names: List<Text> = [saved.root], numbers = Map<Text, Site>()
+  var total_cost = 0
+  numbers[saved.root] = 0
+  for at, site in saved.others {
+    invariant are_inverses(names, numbers) and total_cost == tree.total_cost()
+    invariant are_saved_as(tree, names, saved.root, saved.others[..at])
+
+    if site.parent >= tree.size() or numbers.has(site.name) { return none }
+    total_cost = try total_cost.checked_add(site.cost)
+    numbers[site.name] = names.size
+    names.push(site.name)
+    tree.add_site(site.parent, site.cost)
+  }
+
+  Network { tree: Frozen.of(tree), total_cost, names, numbers }
+}
+
+pub spec fn Network.is_saved_as(self, saved: SavedNetwork) -> Bool {
+  are_saved_as(@tree, @names, saved.root, saved.others)
+}
+
+spec fn are_saved_as(tree: Tree, names: [Text], root: Text, others: [SavedSite]) -> Bool {
+  tree.size() == others.size + 1
+    and names.size == tree.size()
+    and names[0] == root
+    and every at, site in others {
+      site.name == names[at + 1]
+        and site.parent == tree.parent(at + 1)
+        and site.cost == tree.link_cost(at + 1)
+    }
 }
 
 pub fn Network.find(self, name: Str) -> Site? { try @numbers.get(name) }

@@ -54,3 +54,23 @@ test "of all lists of three links among four sites, just the trees are accepted"
   // There are 16 trees, whose links have 6 orders and 8 choices of direction.
   expect accepted == 16 * 6 * 8
 }
+
+test "a restored network has the same numbers, links and costs" {
+  network = Network.new(["b", "", "c", "d"], [link("c", "d", 5), link("c", "b", 7), link("b", "")])
+  restored = Network.restore(network.save()) else panic("it was refused")
+  expect restored.names == ["b", "c", "", "d"] and restored.numbers == network.numbers
+  expect restored.tree == network.tree and restored.total_cost == 13
+}
+
+test "a saved network has to be a tree, with names that differ and costs that fit" {
+  second = SavedSite { name: "b", parent: 0, cost: 1 }
+  third = SavedSite { name: "c", parent: 1, cost: Int.max_value() - 1 }
+  expect Network.restore(SavedNetwork { root: "a", others: [second, third] }) is not none
+
+  wrong = each(
+    SavedSite { ..third, parent: each(2, 3) },
+    SavedSite { ..third, name: each("a", "b") },
+    SavedSite { ..third, cost: Int.max_value() },
+  )
+  expect Network.restore(SavedNetwork { root: "a", others: [second, wrong] }) is none
+}
