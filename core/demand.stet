@@ -22,6 +22,40 @@ pub fn Demand.new() -> Demand {
   Demand {}
 }
 
+// Returns none unless the counts are positive, are at the tree's sites, and total at most `limit`.
+pub fn Demand.of(tree: Tree, reads: Tally, writes: Tally, limit: Int) -> Demand? {
+  claim (result is not none)
+    == (is_tally_on(tree, reads)
+      and is_tally_on(tree, writes)
+      and count_under(tree, reads, 0) + count_under(tree, writes, 0) <= limit)
+  claim if result is some(demand) {
+    identical(demand.reads, reads)
+      and identical(demand.writes, writes)
+      and demand.total == count_under(tree, reads, 0) + count_under(tree, writes, 0)
+  }
+
+  total = try (try total_of(tree, reads)).checked_add(try total_of(tree, writes))
+  if total > limit { return none }
+  Demand { reads, writes, total }
+}
+
+fn total_of(tree: Tree, tally: Tally) -> Int? {
+  claim (result is not none)
+    == (is_tally_on(tree, tally) and count_under(tree, tally, 0) <= Int.max_value())
+  claim if result is some(total) {
+    total == count_under(tree, tally, 0)
+      and total >= 0
+      and every _, count in tally { count <= total }
+  }
+
+  if tally.any((site, count) => site >= tree.size() or count <= 0) { return none }
+
+  proof whole_is_sum_of_entries(tree, tally)
+  var total = 0
+  for count in tally.values() { total = try total.checked_add(count) }
+  total
+}
+
 pub fn Demand.add(edit self, site: Site, reads: Int, writes: Int) {
   require reads >= 0, writes >= 0
   require reads <= Int.max_value() - @total - writes

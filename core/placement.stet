@@ -2,8 +2,8 @@
 // made.
 
 import ./cost { Change }
-import ./demand { Demand, can_be_priced, report_adds_to_whole }
-import ./planning { Proposal, can_all_be_made, changes_in, is_good_plan, propose }
+import ./demand { Demand, Tally, can_be_priced, report_adds_to_whole }
+import ./planning { Proposal, are_safe, can_all_be_made, changes_in, is_good_plan, propose }
 import ./region { Region }
 import ./tree { Site, Tree }
 
@@ -18,12 +18,52 @@ pub type Placement {
   claim can_all_be_made(@pending.items(), @region)
   claim @demand.is_within(@region.tree)
 
+// This leaves out the tree, which all of a network's placements share.
+pub data SavedPlacement { copies: List<Site>, reads: Tally, writes: Tally, pending: List<Change> }
+
 pub fn Placement.new(take region: Region) -> Placement {
   claim identical(result.region, old region)
     and result.demand.is_empty()
     and result.pending.is_empty()
 
   Placement { region, demand: Demand.new(), pending: Deque() }
+}
+
+pub fn Placement.save(self) -> SavedPlacement {
+  claim @is_saved_as(result)
+
+  SavedPlacement {
+    copies: @region.sites.keys(),
+    reads: @demand.reads,
+    writes: @demand.writes,
+    pending: @pending.map(change => change),
+  }
+}
+
+// Returns none unless some placement on this tree would be saved as this.
+pub fn Placement.restore(
+  tree: Frozen<Tree>,
+  request_limit: Int,
+  saved: SavedPlacement,
+) -> Placement? {
+  proved require can_be_priced(request_limit, tree), not can_be_priced(request_limit + 1, tree)
+
+  claim if result is some(placement) {
+    identical(placement.region.tree, tree) and placement.is_saved_as(saved)
+  }
+
+  if saved.copies.any(site => site >= tree.size()) { return none }
+  region = try Region.of(tree, saved.copies)
+  demand = try Demand.of(tree, saved.reads, saved.writes, request_limit)
+  if not are_safe(saved.pending, region) { return none }
+  Placement { region, demand, pending: Deque.of(saved.pending) }
+}
+
+pub spec fn Placement.is_saved_as(self, saved: SavedPlacement) -> Bool {
+  (every site: Site { @region.has(site) == saved.copies.has(site) })
+    and identical(@demand.reads, saved.reads)
+    and identical(@demand.writes, saved.writes)
+    and @pending.items() == saved.pending
 }
 
 pub fn Placement.report(edit self, site: Site, reads: Int, writes: Int) {

@@ -42,3 +42,45 @@ test "a period that ends halfway through a move leaves the move alone" {
   expect placement.end_period().is_empty()
   expect placement.next_action() == :drop_at(1) and placement.demand.total == 0
 }
+
+fn restored(saved: SavedPlacement) -> Placement? {
+  Placement.restore(five_sites(), Int.max_value() / 4, saved)
+}
+
+test "a placement that's saved halfway through a move goes on from there" {
+  var placement = moving_from_1_to_3()
+  placement.confirm()
+  placement.report(4, 2, 7)
+  again = restored(placement.save()) else panic("it was refused")
+  expect again.region.sites == Set<Site>.of([1, 3]) and again.next_action() == :drop_at(1)
+  expect again.demand == placement.demand
+}
+
+test "saved copies have to be connected sites of the tree" {
+  copies: List<Site> = each([], [5], [1, 5], [3, 4])
+  expect restored(SavedPlacement { ..held_at([1]).save(), copies }) is none
+}
+
+test "saved reports have to be ones that could have been made" {
+  limit = Int.max_value() / 4
+  full = SavedPlacement {
+    ..held_at([1]).save(),
+    reads: Tally.of_pairs([(2, limit - 1)]),
+    writes: Tally.of_pairs([(2, 1)]),
+  }
+
+  expect restored(full)?.demand.total == limit
+
+  wrong = Tally.of_pairs(
+    each(
+      [(5, 1)],
+      [(2, 0)],
+      [(2, -1)],
+      [(2, limit)],
+      [(2, Int.max_value())],
+      [(2, Int.max_value()), (3, 1)],
+    )
+  )
+  expect restored(SavedPlacement { ..full, reads: wrong }) is none
+  expect restored(SavedPlacement { ..full, writes: wrong }) is none
+}

@@ -94,6 +94,42 @@ pub spec fn can_all_be_made(changes: [Change], region: Region) -> Bool {
   (every change in changes { change.fits(region) }) and are_independent(changes)
 }
 
+// Tests `can_all_be_made` for changes that came from outside. It visits each change and each copy,
+// and never a site's neighbors, of which a hub may have thousands.
+pub fn are_safe(changes: [Change], region: Region) -> Bool {
+  claim result == can_all_be_made(changes, region)
+
+  var anchor_of = Map<Site, Site>()
+  for at, change in changes {
+    invariant every each in changes[..at] { anchor_of.get(each.site) == each.anchor }
+    invariant every site, _ in anchor_of { changes[..at].any(each => each.site == site) }
+    invariant changes[..at].all_distinct(each => each.site)
+
+    if anchor_of.has(change.site) { return false }
+    anchor_of[change.site] = change.anchor
+  }
+
+  for change in changes {
+    Change { kind, site, anchor } = change
+    if not region.tree.are_neighbors(site, anchor) { return false }
+    if not region.has(anchor) or anchor_of.has(anchor) { return false }
+    if region.has(site) != (kind == :contract) { return false }
+    if kind == :move and (changes.size > 1 or region.sites.any(other => other != anchor)) {
+      return false
+    }
+  }
+
+  // A copy that's to be dropped may only be linked to its anchor.
+  for site in region.sites {
+    parent = region.tree.parent(site)
+    if site == 0 or not region.has(parent) { continue }
+    if anchor_of.get(site) is some(anchor) and anchor != parent { return false }
+    if anchor_of.get(parent) is some(anchor) and anchor != site { return false }
+  }
+
+  true
+}
+
 // No change touches a site that another relies on, and a move is alone.
 spec fn are_independent(changes: [Change]) -> Bool {
   every i, a in changes {

@@ -65,6 +65,13 @@ pub fn Tree.link_cost(self, site: Site) -> LinkCost {
   @nodes[site].cost
 }
 
+// Whether both numbers are sites, and a link joins them.
+pub fn Tree.are_neighbors(self, a: Site, b: Site) -> Bool {
+  claim result == @has_link(a, b)
+
+  a != b and max(a, b) < @size() and @parent(max(a, b)) == min(a, b)
+}
+
 // What it costs to cross every link once.
 pub spec fn Tree.total_cost(self) -> Int { range_list(1, @nodes.size).sum(link => @cost_of(link)) }
 
