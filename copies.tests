@@ -220,3 +220,45 @@ test "a move that saves less doesn't hold back any expansion" {
   planner.report("o", "c", reads: 11, writes: 2)
   expect planner.planned() == [(:expand, :copy_to("c", "b"), 33), (:expand, :copy_to("a", "b"), 16)]
 }
+
+// All that README.md offers for a restart is a new Planner, with the object where it really is.
+fn restarted(planner: Planner) -> Planner { line_with_o_at(planner.copies("o")) }
+
+test "a drop that's under way at a restart still holds back the other copy's" {
+  var planner = line_with_o_at(["a", "b"])
+  _ = planner.plan_for_writes_at_b()
+  planner = restarted(planner)
+  planner.report("o", "a", writes: 5)
+  expect planner.end_period() == Review { plans: [], unfinished: ["o"] }
+  expect planner.next_step("o") == step_of_o(1, :drop_at("a"))
+}
+
+test "a move goes on across restarts, one step at a time" {
+  var planner = line_with_o_at(["a"])
+  (copying, dropping) = (step_of_o(1, :copy_to("b", "a")), step_of_o(1, :drop_at("a")))
+  expect planner.plan_for_writes_at_b()
+    == [Change { kind: :move, saving: 10, steps: [copying, dropping] }]
+
+  planner = restarted(planner)
+  expect planner.confirm(dropping) fails :not_next_step(_)
+  planner.confirm(copying)
+
+  planner = restarted(planner)
+  expect planner.copies("o") == ["a", "b"] and planner.next_step("o") == dropping
+  expect planner.confirm(copying) fails :not_next_step(_)
+}
+
+test "a restart keeps the period's reports and its number, so an old answer is refused" {
+  var planner = line_with_o_at(["a"])
+  first_try = planner.plan_for_writes_at_b()[0].steps[0]
+  planner.give_up(first_try)
+  planner.report("o", "b", writes: 3)
+
+  planner = restarted(planner)
+  planner.report("o", "b", writes: 2)
+  (copying, dropping) = (step_of_o(2, :copy_to("b", "a")), step_of_o(2, :drop_at("a")))
+  expect planner.end_period().plans[0].changes
+    == [Change { kind: :move, saving: 10, steps: [copying, dropping] }]
+  expect planner.confirm(first_try) fails :not_next_step(_)
+  expect planner.next_step("o") == copying
+}
