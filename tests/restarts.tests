@@ -1,0 +1,104 @@
+import copies { Planner, Step }
+import random { Rng }
+import ./model { World }
+
+const objects: List<Text> = ["x", "y"]
+
+// A user who follows the routine in README.md, and whose steps take time. Only the planner is lost
+// in a restart. Steps that were begun carry on, and their answers may come late or twice.
+data User {
+  planner: Planner,
+  holders: Map<Text, Set<Size>>,
+  next_in_store: List<Step> = [],
+  under_way: List<Step> = [],
+  has_happened: Map<Step, Bool> = Map(),
+}
+
+fn User.next_step(self, object: Str) -> Step? {
+  @planner.next_step(object) catch _ { none }
+}
+
+fn User.has_begun(self, step: Step) -> Bool { @under_way.has(step) or @has_happened.has(step) }
+
+fn User.store(edit self) {
+  @next_in_store = objects.filter_map(object => @next_step(object))
+}
+
+// Adds an object where it really is, unless the planner has it already.
+fn User.add(edit self, world: World, object: Str) {
+  @planner.add(object, world.names_of(@holders[object])) catch :repeated_object(_) {}
+}
+
+fn User.finish(edit self, world: World, step: Step, happens: Bool) {
+  @has_happened[step] = happens
+  if not happens { return }
+
+  edit holders = @holders[step.object]
+  match step.action {
+    :copy_to(site, from) => {
+      expect holders.has(world.site(from))
+      holders.add(world.site(site))
+    }
+    :drop_at(site) => _ = holders.swap_remove(world.site(site))
+  }
+}
+
+// The planner refuses an answer that's late or repeated.
+fn User.answer(edit self, step: Step) {
+  happened = @has_happened.get(step) else return
+  (if happened { @planner.confirm(step) } else { @planner.give_up(step) }) catch _ {}
+}
+
+fn User.expect_no_harm(self, world: World, object: Str) {
+  holders = @holders[object]
+  expect world.is_region(holders)
+
+  // Only a step that has yet to be answered can put the planner out of date.
+  known = @planner.copies(object) catch _ { return }
+  step = @next_step(object)
+  if step is some(next) and @has_happened.get(next) == true { return }
+  expect known == world.names_of(holders)
+  if step?.action is some(:drop_at(site)) {
+    expect holders.count(other => world.are_neighbors(world.site(site), other)) == 1
+  }
+}
+
+test "no restart, and no removing and adding back, loses a copy or drops one early" (seed: u64) {
+  var rng = random.new(seed)
+  world = World.random(edit rng, 4)
+  var user = User {
+    planner: world.planner(edit rng),
+    holders: Map.of(objects, object => (object, Set<Size>.of([rng.below(world.names.size)]))),
+  }
+
+  user.store()
+  for _ in 0..400 {
+    object = objects[rng.below(objects.size)]
+    match rng.below(20) {
+      0..=3 => {
+        user.add(world, object)
+        report = world.random_report(edit rng)
+        user.planner.report(object, world.names[report.site], report.reads, report.writes)
+      }
+      4 | 5 => _ = user.planner.end_period()
+      6..=8 => user.store()
+      9..=11 => if user.next_step(object) is some(step) and not user.has_begun(step) {
+        if rng.below(8) == 0 {
+          user.planner.give_up(step)
+        } else if user.next_in_store.has(step) {
+          user.under_way.push(step)
+        }
+      }
+      12 | 13 => if not user.under_way.is_empty() {
+        step = user.under_way.remove(rng.below(user.under_way.size))
+        user.finish(world, step, happens: rng.below(4) > 0)
+      }
+      14..=16 => if user.next_step(object) is some(step) { user.answer(step) }
+      17 => if rng.choice(user.has_happened.keys()) is some(step) { user.answer(step) }
+      18 => user.planner.remove(object) catch _ {}
+      else => user.planner = world.planner(edit rng)
+    }
+
+    for each in objects { user.expect_no_harm(world, each) }
+  }
+}
