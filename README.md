@@ -35,7 +35,7 @@ fn carry_out(step: copies.Step) -> Bool {
   true
 }
 ```
-This prints `expand saves 1140`, `copy from paris to tokyo` and `paris, tokyo`. demo/main.stet follows an object through five periods.
+This prints `expand saves 1140`, `copy from paris to tokyo` and `paris, tokyo`. demo/main.stet follows an object through five periods. If a step could outlive your program, follow the routine under "Starting again" too.
 
 | Call | What it does |
 |-|-|
@@ -46,6 +46,7 @@ This prints `expand saves 1140`, `copy from paris to tokyo` and `paris, tokyo`. 
 | `next_step(object)` | Returns the one step that's safe to take now. |
 | `confirm(step)`, `give_up(step)` | Says that the step is done, or that it didn't happen. |
 | `copies(object)` | Returns the sites that hold the object, going by the steps that you've confirmed. |
+| `save()`, `Planner.restore(bytes)` | Turns a Planner into bytes for you to store, and back into one that answers every call as it would have. |
 | `request_limit()` | Returns the most requests that an object may have in a period. That's the largest Int divided by the links' total cost, so that savings are exact. |
 
 ## How it decides
@@ -64,9 +65,50 @@ Copies travel one link in each period. Ending a period takes time in proportion 
 - Giving up a step ends its change, and the plan's other changes go ahead with the same savings. If you give up a move's drop, both copies stay, which may cost more until a later period drops one.
 - If you can't tell whether a step happened, try it again until you know. A drop that you give up has to have left its copy whole.
 - While an object has steps left, it gets no new plan, and `remove` refuses it with `has_steps_left`. To turn a plan down, give up its steps.
-- Different objects' steps can be under way at the same time. A Planner is a plain value in memory, so after a restart, make a new one and `add` each object where it really is.
-- **Before you start again with an object in a new Planner, make sure that none of its steps is still under way.** The Planner can't know about an earlier drop that has yet to happen, so it might drop the only other copy.
-- Never pass one Planner's answers to another. Each numbers its periods from 1, so a new one can take an old answer for its own step's, and release a drop too soon.
+- Different objects' steps can be under way at the same time.
+
+## Starting again
+A Planner is a plain value in memory, and a step can outlive it. So store its saves, and follow this routine:
+
+1. **Act on a step only once a save in which it's the next step has been stored,** so that it would survive a power loss. One save can cover a step of every object, but a move's drop needs a later save than its copy.
+2. **After a restart, restore the latest save, find out what became of each next step, and answer it.** If one may still be under way, wait for it or stop it first.
+
+```stet
+import io
+import local/copies { Planner }
+
+// Call this after each period, with the objects that have a plan or are unfinished.
+fn take_steps(edit planner: Planner, objects: [Text]) {
+  loop {
+    steps = objects.filter_map(object => planner.next_step(object))
+    if steps.is_empty() { return }
+
+    io.save("planner.save", planner.save())
+    for step in steps {
+      if carry_out(step) { planner.confirm(step) } else { planner.give_up(step) }
+    }
+  }
+}
+
+// Call this after a restart, with all of your objects.
+fn start_again(objects: [Text]) -> Planner {
+  var planner = Planner.restore(io.read("planner.save"))
+  for object in objects {
+    next = planner.next_step(object) catch :unknown_object(_) { none }
+    step = next else continue
+
+    // Look at the sites. Only answer false if the step didn't happen, and never will.
+    if has_happened(step) { planner.confirm(step) } else { planner.give_up(step) }
+  }
+
+  planner
+}
+```
+Whatever you told the Planner after the latest save is lost, so add or remove those objects again. If you remove an object in order to change its copies yourself, store a save before you touch them, or a restart would bring it back where it used to be.
+
+**An older save, or a Planner made afresh, can't know of later steps, or tell their answers from its own.** It might drop the only other copy while a drop is under way, or take an old confirmation for its own copy's and release a drop too soon. The same goes for two Planners in use at once. So if the latest save is lost or refused, don't fall back on an older one. Wait until no step is under way and no answer can still arrive, make a new Planner, and `add` each object where it really is.
+
+`restore` fails with `damaged` for bytes that are empty, cut short, added to or changed, and with `unknown_form` for a save in a form that this version doesn't know. Its checksum is for accidents, and won't stop someone who rewrites a save on purpose.
 
 ## What's proved
 These are proved of the Planner's own calls, for every network and any order of calls. The claims are in copies.stet, and the terms that they use are in copies_terms.stet.

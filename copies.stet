@@ -8,12 +8,14 @@ pub module
 
 must only panic explicitly
 
-part copies_proof, copies_terms
+part copies_proof, copies_saves, copies_terms
 
+import bytes { Bytes }
 import ./core/cost
 import ./core/demand { Demand, can_be_priced }
-import ./core/network { Network }
-import ./core/placement { Placement, actions_of }
+import ./core/envelope
+import ./core/network { Network, SavedNetwork }
+import ./core/placement { Placement, SavedPlacement, actions_of }
 import ./core/planning { Proposal }
 import ./core/region
 import ./core/tree

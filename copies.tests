@@ -221,8 +221,7 @@ test "a move that saves less doesn't hold back any expansion" {
   expect planner.planned() == [(:expand, :copy_to("c", "b"), 33), (:expand, :copy_to("a", "b"), 16)]
 }
 
-// All that README.md offers for a restart is a new Planner, with the object where it really is.
-fn restarted(planner: Planner) -> Planner { line_with_o_at(planner.copies("o")) }
+fn restarted(planner: Planner) -> Planner { Planner.restore(planner.save()) }
 
 test "a drop that's under way at a restart still holds back the other copy's" {
   var planner = line_with_o_at(["a", "b"])
@@ -261,4 +260,38 @@ test "a restart keeps the period's reports and its number, so an old answer is r
     == [Change { kind: :move, saving: 10, steps: [copying, dropping] }]
   expect planner.confirm(first_try) fails :not_next_step(_)
   expect planner.next_step("o") == copying
+}
+
+fn about_to_move() -> Planner {
+  var planner = line_with_o_at(["a"])
+  _ = planner.plan_for_writes_at_b()
+  planner
+}
+
+test "a save that's cut short, added to or changed in any byte is refused" {
+  save = about_to_move().save()
+  for byte in 0..256 { expect Planner.restore(save + [u8(byte)]) fails :damaged }
+  for at in 0..save.size {
+    expect Planner.restore(save[..at]) fails :damaged
+
+    var changed = copy save
+    for difference in 1..256 {
+      changed[at] = save[at] ^ u8(difference)
+      expect Planner.restore(changed) fails :damaged
+    }
+  }
+}
+
+test "a save in another form is refused" {
+  other_form = each("copies 2\n", "copies 10\n", "")
+  save = envelope.wrap(concat([other_form, bytes.encode(about_to_move().to_saved())]))
+  expect Planner.restore(save) fails :unknown_form
+}
+
+test "a save with a matching checksum is refused if its periods are impossible" {
+  (planned_in, period) = each((2, 2), (3, 2), (-1, 0), (1, Int.max_value()))
+  var saved = about_to_move().to_saved()
+  saved.objects["o"].planned_in = planned_in
+  saved.period = period
+  expect Planner.restore(envelope.wrap(concat([form, bytes.encode(saved)]))) fails :damaged
 }

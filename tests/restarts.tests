@@ -9,6 +9,7 @@ const objects: List<Text> = ["x", "y"]
 data User {
   planner: Planner,
   holders: Map<Text, Set<Size>>,
+  stored: List<u8> = [],
   next_in_store: List<Step> = [],
   under_way: List<Step> = [],
   has_happened: Map<Step, Bool> = Map(),
@@ -21,6 +22,7 @@ fn User.next_step(self, object: Str) -> Step? {
 fn User.has_begun(self, step: Step) -> Bool { @under_way.has(step) or @has_happened.has(step) }
 
 fn User.store(edit self) {
+  @stored = @planner.save()
   @next_in_store = objects.filter_map(object => @next_step(object))
 }
 
@@ -96,7 +98,7 @@ test "no restart, and no removing and adding back, loses a copy or drops one ear
       14..=16 => if user.next_step(object) is some(step) { user.answer(step) }
       17 => if rng.choice(user.has_happened.keys()) is some(step) { user.answer(step) }
       18 => user.planner.remove(object) catch _ {}
-      else => user.planner = world.planner(edit rng)
+      else => user.planner = Planner.restore(user.stored)
     }
 
     for each in objects { user.expect_no_harm(world, each) }
