@@ -1,3 +1,5 @@
+import codec
+
 // lima -10- miami -20- paris -30- tokyo
 fn four_cities() -> Planner {
   Planner.new(
@@ -294,4 +296,70 @@ test "a save with a matching checksum is refused if its periods are impossible" 
   saved.objects["o"].planned_in = planned_in
   saved.period = period
   expect Planner.restore(envelope.wrap(concat([form, bytes.encode(saved)]))) fails :damaged
+}
+
+// This has every part of a save: each kind of change, a half-done move, and reads and writes.
+fn with_a_bit_of_everything() -> Planner {
+  var planner = line_with_o_at(["a"])
+  planner.add("p", ["c"])
+  planner.add("q", ["b", "a"])
+  planner.report("p", "b", writes: 1)
+  planner.report("q", "c", reads: 3, writes: 2)
+  planner.confirm(planner.plan_for_writes_at_b()[0].steps[0])
+  planner.add("r", ["b"])
+  planner.report("r", "c", reads: 300)
+  planner.report("r", "a", writes: 7)
+  planner
+}
+
+// Users keep their saves, so these bytes have to go on being read. Never write them anew.
+const save_in_form_1 = """
+  00000000000000b2fd10c84f636f7069657320310a83ad88ddd4cdde68416f82bd4a1a8184311324708cd783e6604200
+  0160a103503b5988dfd9c05d78010001417082bd4a1a8184311324708cd783e660410260a103503b5988dfd9c05f1802
+  0101417182bd4a1a8184311324708cd783e66042010060a203503b5988dfd9c01b590102c05d78010001417282bd4a1a
+  8184311324708cd783e662000741016202192c01600082b82e57ea4161a2033016df3064db004162020141630302
+  """
+
+test "a save in the first form can still be restored" {
+  var planner =
+    Planner.restore(codec.from_hex(save_in_form_1.replace("\n", "")) else panic("it isn't hex"))
+  expect planner.save() == with_a_bit_of_everything().save()
+  expect planner.copies("o") == ["a", "b"] and planner.next_step("o") == step_of_o(1, :drop_at("a"))
+
+  review = planner.end_period()
+  expect review.unfinished == ["o", "p", "q"]
+  expect review.plans is [Plan { object: "r", changes: [Change { saving: 879, .. }] }]
+}
+
+// Takes every step of two periods. `add` only accepts copies that are connected and not empty.
+fn Planner.expect_to_work(edit self) {
+  for _ in 0..2 {
+    for object in @objects.keys() {
+      while @next_step(object) is some(step) {
+        @confirm(step)
+        expect @confirm(step) fails :not_next_step(_)
+        @add("a new name", @copies(object))
+        @remove("a new name")
+      }
+    }
+
+    expect @end_period().plans.all(plan => plan.changes.all(change => change.saving > 0))
+  }
+}
+
+test "a changed save whose checksum was made to match is refused, or gives a sound planner" {
+  contents = concat([form, bytes.encode(with_a_bit_of_everything().to_saved())])
+  var accepted = 0
+  for at in 0..contents.size {
+    var changed = copy contents
+    for byte in 0..256 {
+      changed[at] = u8(byte)
+      var planner = Planner.restore(envelope.wrap(changed)) catch _ { continue }
+      planner.expect_to_work()
+      accepted += 1
+    }
+  }
+
+  // Otherwise only the unchanged copies were accepted.
+  expect accepted > contents.size
 }

@@ -1,4 +1,4 @@
-import copies { Planner, Step }
+import copies { Link, Planner, Problem, Review, Step }
 import random { Rng }
 import ./model { World }
 
@@ -103,4 +103,69 @@ test "no restart, and no removing and adding back, loses a copy or drops one ear
 
     for each in objects { user.expect_no_harm(world, each) }
   }
+}
+
+type Answer = done | refused(Problem) | reviewed(Review) | held_at(List<Text>) | next(Step?)
+
+// Makes one call, which depends only on the seed and on the planner's answers.
+fn call(edit planner: Planner, world: World, seed: u64) -> Answer fails Problem {
+  var rng = random.new(seed)
+  object = "o{rng.below(5)}"
+  match rng.below(16) {
+    0 | 1 => {
+      holders = rng.choice(world.all_regions()) else panic("every site is a region")
+      var sites = world.names_of(holders)
+      rng.shuffle(edit sites)
+      planner.add(object, sites)
+    }
+    2 => planner.remove(object)
+    3..=7 => {
+      report = world.random_report(edit rng)
+      reads = if rng.below(20) == 0 { planner.request_limit() - 4 } else { report.reads }
+      planner.report(object, world.names[report.site], reads, report.writes)
+    }
+    8 => return :reviewed(planner.end_period())
+    9..=12 => if planner.next_step(object) is some(step) { planner.confirm(step) }
+    13 => if planner.next_step(object) is some(step) { planner.give_up(step) }
+    14 => return :held_at(planner.copies(object))
+    else => return :next(planner.next_step(object))
+  }
+
+  :done
+}
+
+fn answer_to(edit planner: Planner, world: World, seed: u64) -> Answer {
+  call(edit planner, world, seed) catch problem { :refused(problem) }
+}
+
+test "a planner that's restored before every call answers as one that never stopped" (seed: u64) {
+  var rng = random.new(seed)
+  world = World.random(edit rng, 6)
+  var original = world.planner(edit rng)
+  var restored = copy original
+  for _ in 0..200 {
+    restored = Planner.restore(restored.save())
+    next = u64(rng.below(1 << 32))
+    expect answer_to(edit restored, world, next) == answer_to(edit original, world, next)
+    expect restored.save() == original.save()
+  }
+}
+
+fn expect_names_survive(site: Str, object: Str) {
+  other = "{site} "
+  var planner = Planner.new([site, other], [Link { a: site, b: other, cost: 1 }])
+  planner.add(object, [site])
+  planner.report(object, other, reads: 1)
+  _ = planner.end_period()
+
+  restored = Planner.restore(planner.save())
+  expect restored.copies(object) == [site]
+  expect restored.next_step(object) == Step { object, period: 1, action: :copy_to(other, site) }
+}
+
+test "any names survive a restart" (site: Text, object: Text) { expect_names_survive(site, object) }
+
+test "so do empty, unprintable and long ones" {
+  name: Text = each("", "\u{0}", "\r\n\"\\", "e\u{301}\u{feff}\u{10ffff}", "x".repeat(70_000))
+  expect_names_survive(name, name)
 }
