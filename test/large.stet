@@ -63,10 +63,46 @@ fn idle_objects_are_quick(size: Int, children: Int, objects: Int) -> Bool {
   settle(edit planner, "many objects are idle") == 1 and Clock.monotonic() - start < 5s
 }
 
+// Every object has two copies, one of them at site 0, and a report. Some have a drop at site 0
+// left.
+fn saves_are_small_and_quick(size: Int, children: Int, objects: Int, with_steps: Int) -> Bool {
+  var planner = planner_with(size, site => (site - 1) / children)
+  for object in 0..objects { planner.add("{object}", ["0", "1"]) }
+  for object in 0..with_steps { planner.report("{object}", "1", writes: 1) }
+  _ = planner.end_period()
+  for object in 0..objects {
+    planner.report("{object}", "{object % size}", reads: 3, writes: 2)
+  }
+
+  start = Clock.monotonic()
+  save = planner.save()
+  restored = Planner.restore(save)
+  time = Clock.monotonic() - start
+  Console.print("saved and restored {save.size} bytes in {time}")
+
+  time < 5s
+    and save.size < 100 * (size + objects)
+    and restored.save() == save
+    and restored.next_step("0")?.action == :drop_at("0")
+}
+
+fn large_plan_is_restored_quickly(size: Int) -> Bool {
+  var planner = planner_with(size, _ => 0)
+  planner.add("a", List.filled_by(size, site => "{site}"))
+  planner.report("a", "0", writes: 1)
+  _ = planner.end_period()
+
+  start = Clock.monotonic()
+  restored = Planner.restore(planner.save())
+  Clock.monotonic() - start < 5s and restored.next_step("a") == planner.next_step("a")
+}
+
 fn main() -> u8 {
   is_right = star_grows_and_shrinks(200_000)
     and line_loses_its_ends(200_000)
     and every_object_moves(1000, 100_000)
     and [1, 4, 200_000].all(children => idle_objects_are_quick(200_000, children, 100_000))
+    and [1, 4, 10_000].all(children => saves_are_small_and_quick(10_000, children, 100_000, 10_000))
+    and large_plan_is_restored_quickly(200_000)
   if is_right { 0 } else { 1 }
 }
