@@ -111,7 +111,7 @@ Whatever you told the Planner after the latest save is lost, so add or remove th
 `restore` fails with `damaged` for bytes that are empty, cut short, added to or changed, and with `unknown_form` for a save in a form that this version doesn't know. Its checksum is for accidents, and won't stop someone who rewrites a save on purpose.
 
 ## What's proved
-These are proved of the Planner's own calls, for every network and any order of calls. The claims are in copies.stet, and the terms that they use are in copies_terms.stet.
+These are proved of the Planner's own calls, for every network and any order of calls. The claims are in copies.stet and copies_saves.stet, and the terms that they use are in copies_terms.stet.
 
 - An object always has a copy, and every site between two of its copies has one too, even between steps.
 - The next step is a drop only if a neighbor has a confirmed copy, and the rest stay connected. It's a copy only if its source is a neighbor that has one.
@@ -121,6 +121,7 @@ These are proved of the Planner's own calls, for every network and any order of 
 - A step that has been confirmed, given up or discarded is never accepted again by that Planner, even if its object is removed and added back.
 - While an object has steps left, only `confirm` and `give_up` change its steps or its copies.
 - A call that's refused changes nothing, and a call about one object changes no other.
+- Whatever bytes `restore` is given, everything in this list holds for the Planner that it returns. That's because it checks them on every call.
 - Whatever has been reported, every cost and saving fits in an Int.
 - No index, sum or other check in the package's own code can panic, apart from the count of periods (see below).
 
@@ -135,18 +136,23 @@ These are proved of the Planner's own calls, for every network and any order of 
 | `confirm` | It accepts the next step and no other, makes just that copy or drop, and leaves the later steps. |
 | `give_up` | It accepts the next step and no other, changes no copies, and discards just the rest of that change. So if a move's copy fails, its drop is never released. |
 | `copies` | It returns just the sites with a confirmed copy, in order of name. |
+| `save`, `restore` | Saving changes nothing. Restoring a save succeeds, up to period 2^62. It gives the same network and period, and the same objects in the same order, each with the same copies, reports and steps. A save that's cut short, added to or changed in any one byte is refused. |
 | `request_limit` | It's the most requests whose cost would fit in an Int, if each crossed every link. |
 
 The proofs define cost by the messages that cross each link (core/cost.stet). They believe what you say about each step, suppose that nothing else makes or drops a copy, and take Stet's own library to work as it says.
 
 ## What's only tested
 - That the cost by links equals the cost of following each request along its path. tests/ compares the package with such a model, on random trees where objects come and go, calls are refused, and steps overlap, fail and are answered twice.
+- That the routine under "Starting again" is safe. tests/restarts.tests follows it through random restarts and removals, while steps are under way, fail and are answered late.
+- That a restored Planner, which holds the same things, also answers each later call the same way.
+- That a save in another form is refused, and that one in today's form can still be read.
 - That `Planner.new` accepts every valid tree, and refuses a site or a link that's listed twice.
 - Which error a refused call gives, and that `copies` names no site twice.
 - That a plan has every expansion and contraction in the table under "How it decides", the order of its changes, and how other ties are broken.
 - That a lone copy moves just if that saves more than all of its expansions together.
 - That under steady demand, the copies settle in a connected region that no other beats. This is compared with a search of every region, on trees of up to 8 sites.
 - That calls finish on large inputs, and that idle objects take little time. test/large.stet runs one busy object on 200,000 sites, 100,000 busy ones on 1,000 sites, and 100,000 idle ones on 200,000 sites.
+- That a save's size and time don't grow with sites times objects. For 10,000 sites and 100,000 objects, each with two copies, a report and a step, a save was under 5 MB, and saving and restoring it took 0.2 s.
 
 ## What's checked at run time
 The count of periods would panic if it passed the largest Int. The proofs also don't cover running out of memory, or of room in a List or a Map.

@@ -14,7 +14,7 @@ import bytes { Bytes }
 import ./core/cost
 import ./core/demand { Demand, can_be_priced }
 import ./core/envelope
-import ./core/network { Network, SavedNetwork }
+import ./core/network { Network, SavedNetwork, save_decides }
 import ./core/placement { Placement, SavedPlacement, actions_of }
 import ./core/planning { Proposal }
 import ./core/region

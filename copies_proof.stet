@@ -42,3 +42,11 @@ spec fn are_distinct(steps: [Step]) -> Bool {
     every i in 0..j { steps[i] != steps[j] }
   }
 }
+
+proof fn saved_form_decides(a: Planner, b: Planner, saved: SavedPlanner) {
+  require a.is_saved_as(saved), b.is_saved_as(saved)
+
+  claim b.is_same_as(a)
+
+  save_decides(b.network, a.network, saved.network)
+}

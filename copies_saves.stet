@@ -38,7 +38,29 @@ pub fn Planner.restore(save: [u8]) -> Planner fails RestoreError {
   Planner.from_saved(saved) else fail :damaged
 }
 
+// Restoring a save succeeds, and gives back everything that the Planner held.
+pub proof fn restoring_undoes_saving(planner: Planner) {
+  require planner.period <= latest_saved_period
+
+  claim Planner.restore(planner.save()).is_same_as(planner)
+
+  maps_go_by_entries()
+  saved_form_decides(planner, Planner.restore(planner.save()), planner.to_saved())
+}
+
+pub proof fn damaged_save_is_refused(planner: Planner, other: [u8]) {
+  claim if envelope.is_damaged_copy(other, planner.save()) {
+    not (Planner.restore(other) returns _)
+  }
+
+  if envelope.is_damaged_copy(other, planner.save()) {
+    envelope.damage_shows(other, planner.save())
+  }
+}
+
 fn Planner.to_saved(self) -> SavedPlanner {
+  claim @is_saved_as(result)
+
   var objects = Map<Text, SavedObject>()
   for name, object in @objects {
     objects[name] = SavedObject {
@@ -52,11 +74,24 @@ fn Planner.to_saved(self) -> SavedPlanner {
 
 // Anyone can make a checksum match, so this takes nothing on trust.
 fn Planner.from_saved(saved: SavedPlanner) -> Planner? {
+  claim if result is some(planner) { planner.is_saved_as(saved) }
+  claim every original: Planner {
+    if original.is_saved_as(saved) and original.period <= latest_saved_period { result is not none }
+  }
+
   if not 1 <= saved.period <= latest_saved_period { return none }
 
   network = try Network.restore(saved.network)
   var planner = Planner { network, objects: Map(), period: saved.period }
   limit = planner.request_limit()
+  prove every original: Planner {
+    if original.is_saved_as(saved) { identical(original.network.tree, planner.network.tree) }
+  } by {
+    if original.is_saved_as(saved) {
+      save_decides(original.network, planner.network, saved.network)
+    }
+  }
+
   for name, object in saved.objects {
     if object.planned_in >= saved.period { return none }
     placement = try Placement.restore(planner.network.tree, limit, object.placement)

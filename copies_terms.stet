@@ -147,3 +147,33 @@ spec fn Planner.are_neighbors(self, a: Str, b: Str) -> Bool {
 pub proof fn steps_are_those_of_changes(planner: Planner, object: Str) {
   claim planner.steps_left(object) == planner.changes_left(object).flat_map(steps => steps)
 }
+
+// Whether the two have the same network and period, and the same objects in the same order, each
+// with the same copies, reports and steps.
+spec fn Planner.is_same_as(self, other: Planner) -> Bool {
+  @network.is_same_as(other.network)
+    and @period == other.period
+    and @objects.keys() == other.objects.keys()
+    and every name, was in other.objects {
+      @objects.get(name) is some(now)
+        and now.planned_in == was.planned_in
+        and (every site: Size {
+          now.placement.region.has(site) == was.placement.region.has(site)
+        })
+        and identical(now.placement.demand, was.placement.demand)
+        and now.placement.pending.items() == was.placement.pending.items()
+    }
+}
+
+spec fn Planner.is_saved_as(self, saved: SavedPlanner) -> Bool {
+  @network.is_saved_as(saved.network)
+    and @period == saved.period
+    and @objects.keys() == saved.objects.keys()
+    and every name, each in saved.objects {
+      @objects.get(name) is some(object) and object.is_saved_as(each)
+    }
+}
+
+spec fn Object.is_saved_as(self, saved: SavedObject) -> Bool {
+  @planned_in == saved.planned_in and @placement.is_saved_as(saved.placement)
+}

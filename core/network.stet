@@ -116,13 +116,21 @@ pub fn Network.save(self) -> SavedNetwork {
 // Returns none unless some network would be saved as this.
 pub fn Network.restore(saved: SavedNetwork) -> Network? {
   claim if result is some(network) { network.is_saved_as(saved) }
+  claim every original: Network {
+    if original.is_saved_as(saved) { result is not none }
+  }
 
   var tree = Tree.new(), names: List<Text> = [saved.root], numbers = Map<Text, Site>()
   var total_cost = 0
   numbers[saved.root] = 0
+  prove every original: Network {
+    if original.is_saved_as(saved) { original.total_cost == saved.others.sum(each => each.cost) }
+  }
+
   for at, site in saved.others {
     invariant are_inverses(names, numbers) and total_cost == tree.total_cost()
     invariant are_saved_as(tree, names, saved.root, saved.others[..at])
+    invariant total_cost == saved.others[..at].sum(each => each.cost)
 
     if site.parent >= tree.size() or numbers.has(site.name) { return none }
     total_cost = try total_cost.checked_add(site.cost)
@@ -136,6 +144,22 @@ pub fn Network.restore(saved: SavedNetwork) -> Network? {
 
 pub spec fn Network.is_saved_as(self, saved: SavedNetwork) -> Bool {
   are_saved_as(@tree, @names, saved.root, saved.others)
+}
+
+// Whether the two have the same tree, with the same name and number for each site.
+pub spec fn Network.is_same_as(self, other: Network) -> Bool {
+  identical(@tree, other.tree)
+    and @total_cost == other.total_cost
+    and @names == other.names
+    and every name: Text { @numbers.get(name) == other.numbers.get(name) }
+}
+
+pub proof fn save_decides(a: Network, b: Network, saved: SavedNetwork) {
+  require a.is_saved_as(saved), b.is_saved_as(saved)
+
+  claim a.is_same_as(b)
+
+  tree.shape_decides(a.tree, b.tree)
 }
 
 spec fn are_saved_as(tree: Tree, names: [Text], root: Text, others: [SavedSite]) -> Bool {

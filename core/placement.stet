@@ -52,6 +52,10 @@ pub fn Placement.restore(
     identical(placement.region.tree, tree) and placement.is_saved_as(saved)
   }
 
+  claim every original: Placement {
+    if identical(original.region.tree, tree) and original.is_saved_as(saved) { result is not none }
+  }
+
   if saved.copies.any(site => site >= tree.size()) { return none }
   region = try Region.of(tree, saved.copies)
   demand = try Demand.of(tree, saved.reads, saved.writes, request_limit)

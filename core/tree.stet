@@ -23,6 +23,9 @@ pub type Tree { nodes: List<Node> }
       if are_linked(@nodes, site, other) { node.neighbors.has(other) }
     }
   }
+  // These leave just one way to store each shape.
+  claim @nodes[0].parent == 0 and @nodes[0].cost == 1
+  claim every node in @nodes { node.neighbors.strictly_sorted((a, b) => a < b) }
 
 // Returns a tree that has only its root.
 pub fn Tree.new() -> Tree { Tree { nodes: [Node { parent: 0, cost: 1, neighbors: [] }] } }
@@ -110,4 +113,21 @@ pub proof fn link_is_within_total(tree: Tree, link: Int) {
   claim tree.link_cost(link) <= tree.total_cost()
 
   sum_without(range_list(1, tree.size()), link - 1, each => tree.cost_of(each))
+}
+
+pub proof fn shape_decides(a: Tree, b: Tree) {
+  require a.size() == b.size()
+  require every site in 1..a.size() {
+    a.parent(site) == b.parent(site) and a.link_cost(site) == b.link_cost(site)
+  }
+
+  claim identical(a, b)
+
+  prove every site in 0..a.size() {
+    identical(a.nodes[site].neighbors, b.nodes[site].neighbors)
+  } by {
+    prove every other in a.nodes[site].neighbors { b.nodes[site].neighbors.has(other) }
+    prove every other in b.nodes[site].neighbors { a.nodes[site].neighbors.has(other) }
+    same_members_sorted(a.nodes[site].neighbors, b.nodes[site].neighbors, (x, y) => x < y)
+  }
 }
