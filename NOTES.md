@@ -1,7 +1,7 @@
 # Notes
 
 ## Open questions
-None.
+- **Should a Planner list its objects?** Here it doesn't, so after a restart you ask `next_step` about each object in your own list. One that you miss is safe, and shows up in `unfinished` if it has steps left.
 
 ## Rules that must always hold
 1. An object always has a copy, and its copies are one connected part of the tree, even between steps and when steps fail.
