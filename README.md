@@ -121,7 +121,7 @@ These are proved of the Planner's own calls, for every network and any order of 
 - A step that has been confirmed, given up or discarded is never accepted again by that Planner, even if its object is removed and added back.
 - While an object has steps left, only `confirm` and `give_up` change its steps or its copies.
 - A call that's refused changes nothing, and a call about one object changes no other.
-- Whatever bytes `restore` is given, everything in this list holds for the Planner that it returns. That's because it checks them on every call.
+- Whatever bytes `restore` is given, everything in this list holds for the Planner that it returns. That's because `restore` checks the saved network, copies, reports and steps each time that it's called.
 - Whatever has been reported, every cost and saving fits in an Int.
 - No index, sum or other check in the package's own code can panic, apart from the count of periods (see below).
 
