@@ -132,6 +132,13 @@ pub fn Planner.remove(edit self, object: Str) fails Problem {
   @objects.swap_remove(object)
 }
 
+// Returns the names of all the objects, in order.
+pub fn Planner.objects(self) -> List<Text> {
+  claim result.is_sorted() and is_permutation(result, @objects.keys())
+
+  @objects.keys().sorted()
+}
+
 // Returns the sites that hold an object, sorted by name. Only a confirmed step changes them.
 pub fn Planner.copies(self, object: Str) -> List<Text> fails Problem {
   claim succeeds == @objects.has(object)

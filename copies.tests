@@ -37,6 +37,14 @@ test "a removed object is forgotten" {
   expect planner.report("logo", "lima", reads: 1) fails :unknown_object("logo")
 }
 
+test "objects are listed in order of name" {
+  var planner = four_cities()
+  expect planner.objects().is_empty()
+  for name in ["video", "icon", "logo", "Map", ""] { planner.add(name, ["lima"]) }
+  planner.remove("icon")
+  expect planner.objects() == ["", "Map", "logo", "video"]
+}
+
 test "a report needs a known site, and counts that keep costs within an Int" {
   var planner = with_logo_at(["lima"])
   limit = Int.max_value() / 60
