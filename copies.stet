@@ -18,6 +18,7 @@ import ./core/network { Network, SavedNetwork, save_decides }
 import ./core/placement { Placement, SavedPlacement, actions_of }
 import ./core/planning { Proposal }
 import ./core/region
+import ./core/terms { Terms, can_be_charged, most_rent, most_requests }
 import ./core/tree
 
 pub type LinkCost = tree.LinkCost
@@ -54,6 +55,10 @@ pub type Problem =
   | not_connected
   | negative_count
   | too_many_requests(limit: Int)
+  | negative_size
+  | size_too_large(limit: Int)
+  | negative_rent
+  | rent_too_large(limit: Int)
   | not_next_step(Step)
 
 Problem is Shown {
@@ -67,6 +72,10 @@ Problem is Shown {
       :not_connected => "every site between two of an object's copies needs a copy too"
       :negative_count => "a count of reads or writes can't be negative"
       :too_many_requests(limit) => "an object can't have more than {limit} requests in a period"
+      :negative_size => "a size can't be negative"
+      :size_too_large(limit) => "a size can't be more than {limit}"
+      :negative_rent => "a rent can't be negative"
+      :rent_too_large(limit) => "with this period's requests, the rent can't be more than {limit}"
       :not_next_step(step) => "that isn't the next step for {step.object}"
     }
   }
@@ -109,6 +118,7 @@ pub fn Planner.add(edit self, object: Str, sites: [Text]) fails Problem {
   claim if succeeds {
     @objects.get(object) is some(added)
       and added.placement.demand.is_empty()
+      and added.placement.terms == Terms { size: 0, rent: 0 }
       and added.placement.pending.is_empty()
       and every site: Text { @holds(object, site) == sites.has(site) }
   }
@@ -120,8 +130,8 @@ pub fn Planner.add(edit self, object: Str, sites: [Text]) fails Problem {
   @objects[object] = Object { placement: Placement.new(region) }
 }
 
-// Forgets an object and its reports. It can't have steps left, since one may be under way, and a
-// drop that was forgotten could take the last copy once the object was added back.
+// Forgets all about an object. It can't have steps left, since one may be under way, and a drop
+// that was forgotten could take the last copy once the object was added back.
 pub fn Planner.remove(edit self, object: Str) fails Problem {
   claim succeeds == ((old @objects).has(object) and (old self).steps_left(object).is_empty())
   claim if fails { identical(self, old self) }
@@ -155,6 +165,57 @@ pub fn Planner.copies(self, object: Str) -> List<Text> fails Problem {
   names
 }
 
+// Sending an object over a link costs as much as this many requests. It's 0 until it's set.
+pub fn Planner.size(self, object: Str) -> Int fails Problem {
+  claim succeeds == @objects.has(object)
+  claim if succeeds { result == @terms_of(object).size }
+
+  @object(object).placement.terms.size
+}
+
+// Each copy of an object costs this much in each period. It's 0 until it's set.
+pub fn Planner.rent(self, object: Str) -> Int fails Problem {
+  claim succeeds == @objects.has(object)
+  claim if succeeds { result == @terms_of(object).rent }
+
+  @object(object).placement.terms.rent
+}
+
+// A period is priced with the size and the rent that an object has at its end.
+pub fn Planner.set_size(edit self, object: Str, size: Int) fails Problem {
+  claim succeeds == ((old @objects).has(object) and 0 <= size <= @request_limit())
+  claim if fails { identical(self, old self) }
+  claim if succeeds {
+    @terms_of(object) == Terms { ..(old self).terms_of(object), size }
+      and @differs_only_in_terms(object, old self)
+  }
+
+  limit = @request_limit()
+  edit placement = @object(object).placement
+  if size < 0 { fail :negative_size }
+  if size > limit { fail :size_too_large(limit) }
+  placement.set_terms(Terms { ..placement.terms, size })
+}
+
+// The rent at every site has to fit in an Int, along with the most that this period's requests
+// could cost.
+pub fn Planner.set_rent(edit self, object: Str, rent: Int) fails Problem {
+  claim succeeds
+    == ((old @objects).get(object) is some(was)
+      and can_be_charged(was.placement.demand.total, rent, @network.tree))
+  claim if fails { identical(self, old self) }
+  claim if succeeds {
+    @terms_of(object) == Terms { ..(old self).terms_of(object), rent }
+      and @differs_only_in_terms(object, old self)
+  }
+
+  edit placement = @object(object).placement
+  limit = most_rent(@network.tree, @network.total_cost, placement.demand.total)
+  if rent < 0 { fail :negative_rent }
+  if rent > limit { fail :rent_too_large(limit) }
+  placement.set_terms(Terms { ..placement.terms, rent })
+}
+
 // Adds to the requests for an object that began at a site in this period.
 pub fn Planner.report(edit self, object: Str, site: Str, reads: Int = 0, writes: Int = 0)
     fails Problem {
@@ -163,7 +224,7 @@ pub fn Planner.report(edit self, object: Str, site: Str, reads: Int = 0, writes:
       and reads >= 0
       and writes >= 0
       and (old @objects).get(object) is some(was)
-      and was.placement.demand.total + reads + writes <= @request_limit())
+      and was.placement.terms.allow(was.placement.demand.total + reads + writes, @network.tree))
   claim if fails { identical(self, old self) }
   claim @differs_only_in(object, old self)
   claim if succeeds {
@@ -172,23 +233,24 @@ pub fn Planner.report(edit self, object: Str, site: Str, reads: Int = 0, writes:
       and @network.find(site) is some(at)
       and now.placement.demand.is_after_report(was.placement.demand, at, reads, writes)
       and identical(now.placement.region, was.placement.region)
+      and now.placement.terms == was.placement.terms
       and now.has_same_steps(was)
   }
 
   number = @site_number(site)
-  limit = @request_limit()
   edit placement = @object(object).placement
+  limit = most_requests(@network.tree, @network.total_cost, placement.terms.rent)
   if reads < 0 or writes < 0 { fail :negative_count }
   if reads > limit - placement.demand.total - writes { fail :too_many_requests(limit) }
   placement.report(number, reads, writes)
 }
 
-// The most requests that one object can have in a period. None crosses a link twice, so up to this
-// limit every cost and saving fits in an Int.
+// The most requests that one object can have in a period, and the largest size. None crosses a link
+// twice, so up to this limit every cost, saving and price fits in an Int. Rent leaves less room.
 pub fn Planner.request_limit(self) -> Int {
   claim can_be_priced(result, @network.tree) and not can_be_priced(result + 1, @network.tree)
 
-  Int.max_value() / max(@network.total_cost, 1)
+  most_requests(@network.tree, @network.total_cost, 0)
 }
 
 // Whatever has been reported for an object, its cost fits in an Int wherever its copies might be.
@@ -308,6 +370,7 @@ pub fn Planner.confirm(edit self, step: Step) fails Problem {
   claim succeeds == (old self).is_next(step)
   claim if fails { identical(self, old self) }
   claim @differs_only_in(step.object, old self) and @has_same_reports(step.object, old self)
+  claim @terms_of(step.object) == (old self).terms_of(step.object)
   claim if succeeds {
     (old self).steps_left(step.object) == [step] + @steps_left(step.object)
   }
@@ -334,6 +397,7 @@ pub fn Planner.give_up(edit self, step: Step) fails Problem {
   claim succeeds == (old self).is_next(step)
   claim if fails { identical(self, old self) }
   claim @differs_only_in(step.object, old self) and @has_same_reports(step.object, old self)
+  claim @terms_of(step.object) == (old self).terms_of(step.object)
   claim if succeeds {
     @changes_left(step.object) == (old self).changes_left(step.object)[1..]
   }

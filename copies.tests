@@ -293,7 +293,7 @@ test "a save that's cut short, added to or changed in any byte is refused" {
 }
 
 test "a save in another form is refused" {
-  other_form = each("copies 2\n", "copies 10\n", "")
+  other_form = each("copies 3\n", "copies 10\n", "")
   save = envelope.wrap(concat([other_form, bytes.encode(about_to_move().to_saved())]))
   expect Planner.restore(save) fails :unknown_form
 }
@@ -332,6 +332,7 @@ test "a save in the first form can still be restored" {
   var planner =
     Planner.restore(codec.from_hex(save_in_form_1.replace("\n", "")) else panic("it isn't hex"))
   expect planner.save() == with_a_bit_of_everything().save()
+  expect planner.objects().all(name => planner.size(name) == 0 and planner.rent(name) == 0)
   expect planner.copies("o") == ["a", "b"] and planner.next_step("o") == step_of_o(1, :drop_at("a"))
 
   review = planner.end_period()
@@ -370,4 +371,57 @@ test "a changed save whose checksum was made to match is refused, or gives a sou
 
   // Otherwise only the unchanged copies were accepted.
   expect accepted > contents.size
+}
+
+// Adds o to a new line, with this size and rent.
+fn line_with_terms(sites: [Text], size: Int = 0, rent: Int = 0) -> Planner {
+  var planner = line_with_o_at(sites)
+  planner.set_size("o", size)
+  planner.set_rent("o", rent)
+  planner
+}
+
+test "a size and a rent are 0 until they're set, and outlive a restart but not a removal" {
+  var planner = restarted(line_with_terms(["a"], size: 7, rent: 9))
+  expect planner.size("o") == 7 and planner.rent("o") == 9
+
+  planner.remove("o")
+  expect planner.size("o") fails :unknown_object("o")
+  expect planner.rent("o") fails :unknown_object("o")
+  expect planner.set_size("o", 1) fails :unknown_object("o")
+  expect planner.set_rent("o", 1) fails :unknown_object("o")
+
+  planner.add("o", ["a"])
+  expect planner.size("o") == 0 and planner.rent("o") == 0
+}
+
+test "a size, a rent and a report are refused if a cost could pass the largest Int" {
+  var planner = line_with_o_at(["a"])
+  limit = 1_844_674_407_370_955_161
+  expect planner.request_limit() == limit
+  planner.set_size("o", limit)
+
+  before = planner.save()
+  expect planner.set_size("o", limit + 1) fails Problem.size_too_large(limit)
+  expect planner.set_size("o", -1) fails :negative_size
+  expect planner.set_rent("o", -1) fails :negative_rent
+  expect planner.save() == before and planner.size("o") == limit
+
+  planner.set_rent("o", 1)
+  expect planner.report("o", "b", reads: limit) fails Problem.too_many_requests(limit - 1)
+  planner.report("o", "b", reads: limit - 1)
+  planner.set_rent("o", 2)
+  expect planner.set_rent("o", each(3, Int.max_value())) fails :rent_too_large(2)
+  expect planner.rent("o") == 2 and planner.request_limit() == limit
+}
+
+test "with no links, the largest rent leaves room for every request" {
+  var planner = Planner.new(["a"], [])
+  planner.add("o", ["a"])
+  planner.set_size("o", Int.max_value())
+  planner.set_rent("o", Int.max_value())
+  planner.report("o", "a", reads: Int.max_value())
+  expect planner.report("o", "a", writes: 1) fails :too_many_requests(_)
+  planner = restarted(planner)
+  expect planner.end_period().plans.is_empty()
 }

@@ -5,7 +5,10 @@
 
 part of copies
 
-const form: Str = "copies 1\n"
+const form: Str = "copies 2\n"
+
+// This had no sizes or rents. The same types read it, and leave those at 0.
+const first_form: Str = "copies 1\n"
 
 // At a period each nanosecond, a Planner would take over a century to get here. A later period can
 // only be forged, and would leave the count too little room before it overflowed.
@@ -33,7 +36,8 @@ pub fn Planner.save(self) -> List<u8> { envelope.wrap(concat([form, bytes.encode
 // happened after the save, so restore the latest one, and find out what became of each next step.
 pub fn Planner.restore(save: [u8]) -> Planner fails RestoreError {
   contents = envelope.unwrap(save) else fail :damaged
-  encoded = contents.strip_prefix(form) else fail :unknown_form
+  encoded =
+    contents.strip_prefix(form) else contents.strip_prefix(first_form) else fail :unknown_form
   saved = bytes.try_decode<SavedPlanner>(encoded) else fail :damaged
   Planner.from_saved(saved) else fail :damaged
 }
@@ -83,7 +87,6 @@ fn Planner.from_saved(saved: SavedPlanner) -> Planner? {
 
   network = try Network.restore(saved.network)
   var planner = Planner { network, objects: Map(), period: saved.period }
-  limit = planner.request_limit()
   prove every original: Planner {
     if original.is_saved_as(saved) { identical(original.network.tree, planner.network.tree) }
   } by {
@@ -94,7 +97,8 @@ fn Planner.from_saved(saved: SavedPlanner) -> Planner? {
 
   for name, object in saved.objects {
     if object.planned_in >= saved.period { return none }
-    placement = try Placement.restore(planner.network.tree, limit, object.placement)
+    placement =
+      try Placement.restore(planner.network.tree, planner.network.total_cost, object.placement)
     planner.objects[name] = Object { placement, planned_in: object.planned_in }
   }
 

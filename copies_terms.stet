@@ -26,6 +26,17 @@ spec fn Planner.differs_only_in(self, object: Str, before: Planner) -> Bool {
   }
 }
 
+spec fn Planner.terms_of(self, object: Str) -> Terms {
+  found = @objects.get(object) else return Terms {}
+  found.placement.terms
+}
+
+spec fn Planner.differs_only_in_terms(self, object: Str, before: Planner) -> Bool {
+  @differs_only_in(object, before)
+    and @has_same_copies_and_steps(object, before)
+    and @has_same_reports(object, before)
+}
+
 spec fn Object.has_same_steps(self, other: Object) -> Bool {
   @planned_in == other.planned_in and identical(@placement.pending, other.placement.pending)
 }
@@ -78,11 +89,12 @@ spec fn Planner.is_busy(self, object: Str) -> Bool {
   @objects.get(object) is some(found) and not found.placement.pending.is_empty()
 }
 
-// Once a period ends, an object has the same copies and no requests. If it had steps left, it has
-// just those. Otherwise it has new ones, unless no change would have lowered the period's cost.
+// Once a period ends, an object has the same copies and terms, and no requests. If it had steps
+// left, it has just those. Otherwise it has new ones, unless no change would have lowered the cost.
 spec fn Object.is_after_period(self, was: Object, period: Int) -> Bool {
   identical(@placement.region, was.placement.region)
     and @placement.demand.is_empty()
+    and @placement.terms == was.placement.terms
     and if not was.placement.pending.is_empty() {
       @has_same_steps(was)
     } else if @placement.pending.is_empty() {
@@ -149,7 +161,7 @@ pub proof fn steps_are_those_of_changes(planner: Planner, object: Str) {
 }
 
 // Whether the two have the same network and period, and the same objects in the same order, each
-// with the same copies, reports and steps.
+// with the same copies, terms, reports and steps.
 spec fn Planner.is_same_as(self, other: Planner) -> Bool {
   @network.is_same_as(other.network)
     and @period == other.period
@@ -160,6 +172,7 @@ spec fn Planner.is_same_as(self, other: Planner) -> Bool {
         and (every site: Size {
           now.placement.region.has(site) == was.placement.region.has(site)
         })
+        and now.placement.terms == was.placement.terms
         and identical(now.placement.demand, was.placement.demand)
         and now.placement.pending.items() == was.placement.pending.items()
     }

@@ -1,10 +1,11 @@
-// One object: where its copies are, this period's demand, and the changes that are still to be
-// made.
+// One object: where its copies are, its size and rent, this period's demand, and the changes that
+// are still to be made.
 
 import ./cost { Change }
-import ./demand { Demand, Tally, can_be_priced, report_adds_to_whole }
+import ./demand { Demand, Tally, report_adds_to_whole }
 import ./planning { Proposal, are_safe, can_all_be_made, changes_in, is_good_plan, propose }
 import ./region { Region }
+import ./terms { Terms, most_rent, most_requests }
 import ./tree { Site, Tree }
 
 pub type Action = copy_to(site: Site, from: Site) | drop_at(site: Site)
@@ -12,17 +13,28 @@ pub type Action = copy_to(site: Site, from: Site) | drop_at(site: Site)
 // The region has only the copies that have been confirmed.
 pub type Placement {
   pub readonly region: Region,
+  pub readonly terms: Terms = Terms {},
   pub readonly demand: Demand,
   pub readonly pending: Deque<Change>,
 }
   claim can_all_be_made(@pending.items(), @region)
   claim @demand.is_within(@region.tree)
+  claim @terms.allow(@demand.total, @region.tree)
 
-// This leaves out the tree, which all of a network's placements share.
-pub data SavedPlacement { copies: List<Site>, reads: Tally, writes: Tally, pending: List<Change> }
+// This leaves out the tree, which all of a network's placements share. A save in the first form
+// lacks the fields that have defaults.
+pub data SavedPlacement {
+  copies: List<Site>,
+  reads: Tally,
+  writes: Tally,
+  pending: List<Change>,
+  size: Int = 0,
+  rent: Int = 0,
+}
 
 pub fn Placement.new(take region: Region) -> Placement {
   claim identical(result.region, old region)
+    and result.terms == Terms { size: 0, rent: 0 }
     and result.demand.is_empty()
     and result.pending.is_empty()
 
@@ -37,16 +49,14 @@ pub fn Placement.save(self) -> SavedPlacement {
     reads: @demand.reads,
     writes: @demand.writes,
     pending: @pending.map(change => change),
+    size: @terms.size,
+    rent: @terms.rent,
   }
 }
 
 // Returns none unless some placement on this tree would be saved as this.
-pub fn Placement.restore(
-  tree: Frozen<Tree>,
-  request_limit: Int,
-  saved: SavedPlacement,
-) -> Placement? {
-  proved require can_be_priced(request_limit, tree), not can_be_priced(request_limit + 1, tree)
+pub fn Placement.restore(tree: Frozen<Tree>, total_cost: Int, saved: SavedPlacement) -> Placement? {
+  proved require total_cost == tree.total_cost()
 
   claim if result is some(placement) {
     identical(placement.region.tree, tree) and placement.is_saved_as(saved)
@@ -58,9 +68,13 @@ pub fn Placement.restore(
 
   if saved.copies.any(site => site >= tree.size()) { return none }
   region = try Region.of(tree, saved.copies)
+  request_limit = most_requests(tree, total_cost, 0)
   demand = try Demand.of(tree, saved.reads, saved.writes, request_limit)
+  if not 0 <= saved.size <= request_limit { return none }
+  if not 0 <= saved.rent <= most_rent(tree, total_cost, demand.total) { return none }
   if not are_safe(saved.pending, region) { return none }
-  Placement { region, demand, pending: Deque.of(saved.pending) }
+  terms = Terms { size: saved.size, rent: saved.rent }
+  Placement { region, terms, demand, pending: Deque.of(saved.pending) }
 }
 
 pub spec fn Placement.is_saved_as(self, saved: SavedPlacement) -> Bool {
@@ -68,13 +82,23 @@ pub spec fn Placement.is_saved_as(self, saved: SavedPlacement) -> Bool {
     and identical(@demand.reads, saved.reads)
     and identical(@demand.writes, saved.writes)
     and @pending.items() == saved.pending
+    and @terms == Terms { size: saved.size, rent: saved.rent }
+}
+
+pub fn Placement.set_terms(edit self, terms: Terms) {
+  proved require terms.allow(@demand.total, @region.tree)
+
+  claim @terms == terms and identical(@demand, old @demand)
+  claim identical(@region, old @region) and identical(@pending, old @pending)
+
+  @terms = terms
 }
 
 pub fn Placement.report(edit self, site: Site, reads: Int, writes: Int) {
   proved require reads >= 0, writes >= 0, site < @region.tree.size()
-  proved require can_be_priced(@demand.total + reads + writes, @region.tree)
+  proved require @terms.allow(@demand.total + reads + writes, @region.tree)
 
-  claim @demand.is_after_report(old @demand, site, reads, writes)
+  claim @demand.is_after_report(old @demand, site, reads, writes) and @terms == old @terms
   claim identical(@region, old @region) and identical(@pending, old @pending)
 
   @demand.add(site, reads, writes)
@@ -85,7 +109,7 @@ pub fn Placement.report(edit self, site: Site, reads: Int, writes: Int) {
 // Returns the changes that this period's demand calls for, and starts the next period. Changes that
 // are still pending are never withdrawn or added to, since the user may be in the middle of one.
 pub fn Placement.end_period(edit self) -> List<Proposal> {
-  claim identical(@region, old @region) and @demand.is_empty()
+  claim identical(@region, old @region) and @terms == old @terms and @demand.is_empty()
   claim if (old @pending).is_empty() {
     is_good_plan(result, @region, old @demand) and @pending.items() == changes_in(result)
   } else {
@@ -167,7 +191,7 @@ pub fn Placement.next_action(self) -> Action? {
 pub fn Placement.confirm(edit self) {
   require not @pending.is_empty()
 
-  claim @actions_left() == (old self).actions_left()[1..]
+  claim @actions_left() == (old self).actions_left()[1..] and @terms == old @terms
   claim identical(@demand, old @demand) and identical(@region.tree, old @region.tree)
   claim every other: Site {
     @region.has(other) == match (old self).next_action() {
@@ -194,7 +218,7 @@ pub fn Placement.give_up(edit self) {
   require not @pending.is_empty()
 
   claim identical(@region, old @region) and identical(@demand, old @demand)
-  claim @pending.items() == (old @pending).items()[1..]
+  claim @pending.items() == (old @pending).items()[1..] and @terms == old @terms
   claim (old self).actions_left() == needed_for((old @pending)[0]) + @actions_left()
 
   _ = @pending.pop_front()

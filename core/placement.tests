@@ -43,9 +43,7 @@ test "a period that ends halfway through a move leaves the move alone" {
   expect placement.next_action() == :drop_at(1) and placement.demand.total == 0
 }
 
-fn restored(saved: SavedPlacement) -> Placement? {
-  Placement.restore(five_sites(), Int.max_value() / 4, saved)
-}
+fn restored(saved: SavedPlacement) -> Placement? { Placement.restore(five_sites(), 4, saved) }
 
 test "a placement that's saved halfway through a move goes on from there" {
   var placement = moving_from_1_to_3()
@@ -83,4 +81,14 @@ test "saved reports have to be ones that could have been made" {
   )
   expect restored(SavedPlacement { ..full, reads: wrong }) is none
   expect restored(SavedPlacement { ..full, writes: wrong }) is none
+}
+
+test "a saved size and rent have to be ones that could have been set" {
+  // There are five sites, and the links cost 4 in all.
+  (size, rent) = (Int.max_value() / 4, (Int.max_value() - 40) / 5)
+  full = SavedPlacement { ..held_at([1]).save(), reads: Tally.of_pairs([(2, 10)]), size, rent }
+  expect restored(full)?.terms == Terms { size, rent }
+
+  expect restored(SavedPlacement { ..full, size: each(-1, size + 1) }) is none
+  expect restored(SavedPlacement { ..full, rent: each(-1, rent + 1, Int.max_value()) }) is none
 }
