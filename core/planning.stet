@@ -166,38 +166,40 @@ fn gainful_changes(region: Region, demand: Demand) -> List<Proposal> {
 fn possible_changes(region: Region) -> List<Change> {
   claim every change: Change { result.has(change) == change.fits(region) }
 
-  var changes = List<Change>()
+  var changes = contractions(region)
   for holder in region.sites {
     invariant every change: Change {
-      changes.has(change) == (change.fits(region) and not _rest.has(holder_of(change)))
+      changes.has(change)
+        == (change.fits(region) and (change.kind == :contract or not _rest.has(change.anchor)))
     }
 
-    changes.append(changes_at(region, holder))
+    changes.append(changes_from(region, holder))
   }
 
   changes
 }
 
-// The copy at which a change is tested.
-spec fn holder_of(change: Change) -> Site {
-  if change.kind == :contract { change.site } else { change.anchor }
+fn contractions(region: Region) -> List<Change> {
+  claim every change: Change {
+    result.has(change) == (change.fits(region) and change.kind == :contract)
+  }
+
+  region.ends().map((site, anchor) => Change { kind: :contract, site, anchor })
 }
 
-fn changes_at(region: Region, holder: Site) -> List<Change> {
+// Returns the expansions and moves that would copy from `holder`.
+fn changes_from(region: Region, holder: Site) -> List<Change> {
   require region.has(holder)
 
   claim every change: Change {
-    result.has(change) == (change.fits(region) and holder_of(change) == holder)
+    result.has(change)
+      == (change.fits(region) and change.kind != :contract and change.anchor == holder)
   }
 
   outside = region.tree.neighbors(holder).filter(site => not region.has(site))
   var changes = outside.map(site => Change { kind: :expand, site, anchor: holder })
   if region.sites.all(site => site == holder) {
     changes.append(outside.map(site => Change { kind: :move, site, anchor: holder }))
-  }
-
-  if region.sole_neighbor(holder) is some(anchor) {
-    changes.push(Change { kind: :contract, site: holder, anchor })
   }
 
   changes

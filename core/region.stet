@@ -55,18 +55,33 @@ pub spec fn Region.can_remove(self, site: Site, anchor: Site) -> Bool {
   }
 }
 
-// Returns the one neighbor of `site` that has a copy, or none if none or several do.
-pub fn Region.sole_neighbor(self, site: Site) -> Site? {
-  require @has(site)
-
-  claim if result is some(anchor) { @can_remove(site, anchor) }
-  claim every anchor: Site {
-    if @can_remove(site, anchor) { result == anchor }
+// Returns each copy that has just one neighbor with a copy, and that neighbor. It visits the links
+// between copies, and never a site's other neighbors, of which a hub may have thousands.
+pub fn Region.ends(self) -> Map<Site, Site> {
+  claim every site, anchor in result { @can_remove(site, anchor) }
+  claim every site in @sites {
+    every anchor in @sites {
+      if @can_remove(site, anchor) { result.get(site) == anchor }
+    }
   }
 
-  neighbors = @tree.neighbors(site)
-  anchor = try neighbors.first_where(other => @has(other))
-  if neighbors.any(other => other != anchor and @has(other)) { none } else { anchor }
+  var neighbor_of = Map<Site, Site>()
+  for site in @sites {
+    parent = @tree.parent(site)
+    if site == 0 or not @has(parent) { continue }
+    neighbor_of[site] = parent
+    neighbor_of[parent] = site
+  }
+
+  // A copy isn't at an end if it has a neighbor besides the one that was noted.
+  for site in @sites {
+    parent = @tree.parent(site)
+    if site == 0 or not @has(parent) { continue }
+    if neighbor_of.get(site) != parent { neighbor_of.swap_remove(site) }
+    if neighbor_of.get(parent) != site { neighbor_of.swap_remove(parent) }
+  }
+
+  neighbor_of
 }
 
 pub fn Region.add(edit self, site: Site) {
