@@ -253,16 +253,18 @@ pub fn Planner.request_limit(self) -> Int {
   most_requests(@network.tree, @network.total_cost, 0)
 }
 
-// Whatever has been reported for an object, its cost fits in an Int wherever its copies might be.
-// A saving is the difference between two such costs.
+// Whatever has been reported or set for an object, its cost fits in an Int wherever its copies
+// might be. A saving is the difference between two such costs.
 pub proof fn every_cost_fits(planner: Planner, object: Str, anywhere: Region) {
   require identical(anywhere.tree, planner.network.tree)
 
   claim if planner.objects.get(object) is some(found) {
-    0 <= cost.cost(anywhere, found.placement.demand) <= Int.max_value()
+    0 <= cost.cost(anywhere, found.placement.demand, found.placement.terms.rent) <= Int.max_value()
   }
 
-  if planner.objects.get(object) is some(found) { cost.cost_fits(anywhere, found.placement.demand) }
+  if planner.objects.get(object) is some(found) {
+    cost.cost_fits(anywhere, found.placement.demand, found.placement.terms.rent)
+  }
 }
 
 // Plans for each object from this period's requests, and starts a new period with no requests. An

@@ -425,3 +425,46 @@ test "with no links, the largest rent leaves room for every request" {
   planner = restarted(planner)
   expect planner.end_period().plans.is_empty()
 }
+
+test "an idle object with rent drops the copies at its ends, and keeps its last" {
+  var planner = line_with_terms(["a", "b", "c"], rent: 3)
+  expect planner.planned() == [(:contract, :drop_at("a"), 3), (:contract, :drop_at("c"), 3)]
+
+  planner = line_with_terms(["b", "c"], rent: 3)
+  expect planner.planned() == [(:contract, :drop_at("b"), 3)]
+  planner.confirm_all()
+  expect planner.end_period().plans.is_empty() and planner.copies("o") == ["c"]
+}
+
+fn Planner.confirm_all(edit self) {
+  while @next_step("o") is some(step) { @confirm(step) }
+}
+
+test "a copy isn't dropped in a plan that expands from it" {
+  var planner = line_with_terms(["a", "b"], rent: 5)
+  planner.report("o", "a", reads: 3)
+  planner.report("o", "c", reads: 2)
+  expect planner.planned() == [(:expand, :copy_to("c", "b"), 1)]
+}
+
+test "the other of a pair goes instead, though dropping it saves less" {
+  var planner = line_with_terms(["a", "b"], rent: 20)
+  planner.report("o", "a", reads: 9)
+  planner.report("o", "c", reads: 7)
+  expect planner.planned() == [(:expand, :copy_to("c", "b"), 1), (:contract, :drop_at("a"), 2)]
+}
+
+test "a lone copy with rent moves only if that saves more than all of its expansions together" {
+  rent = each(9, 10, 11)
+  var planner = line_with_terms(["b"], rent: 99)
+  planner.report("o", "a", reads: 10)
+  planner.report("o", "c", reads: 4)
+  planner.set_rent("o", rent)
+  match rent {
+    9 => expect planner.planned()
+      == [(:expand, :copy_to("a", "b"), 11), (:expand, :copy_to("c", "b"), 3)]
+    10 => expect planner.planned()
+      == [(:expand, :copy_to("a", "b"), 10), (:expand, :copy_to("c", "b"), 2)]
+    else => expect planner.planned() == [(:move, :copy_to("a", "b"), 12)]
+  }
+}

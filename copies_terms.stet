@@ -98,28 +98,24 @@ spec fn Object.is_after_period(self, was: Object, period: Int) -> Bool {
     and if not was.placement.pending.is_empty() {
       @has_same_steps(was)
     } else if @placement.pending.is_empty() {
-      planning.nothing_saves(was.placement.region, was.placement.demand)
+      planning.nothing_saves(was.placement.region, was.placement.demand, was.placement.terms.rent)
     } else {
       @planned_in == period
     }
 }
 
-// Whether the plan lists the object's pending changes, each with its steps and its exact saving,
-// and begins with a lone copy's best.
+// Whether the plan lists the object's pending changes, each with its steps and its exact saving.
 spec fn Plan.describes(self, now: Object, demand: Demand, network: Network) -> Bool {
   opaque
 
   pending = now.placement.pending.items()
-  @changes.size == pending.size
-    and @changes.first() is some(first)
-    and planning.is_best_start(first.kind, first.saving, now.placement.region, demand)
-    and every at, change in @changes {
-      change.kind == pending[at].kind
-        and change.steps
-          == steps_for(network, @object, now.planned_in, placement.needed_for(pending[at]))
-        and change.saving > 0
-        and pending[at].saves(change.saving, network.tree, demand)
-    }
+  @changes.size == pending.size and every at, change in @changes {
+    change.kind == pending[at].kind
+      and change.steps
+        == steps_for(network, @object, now.planned_in, placement.needed_for(pending[at]))
+      and change.saving > 0
+      and pending[at].saves(change.saving, network.tree, demand, now.placement.terms.rent)
+  }
 }
 
 spec fn Planner.is_next(self, step: Step) -> Bool {

@@ -1,11 +1,13 @@
 // What a period costs, and what one change to a region saves.
 //
 // A read travels to the nearest copy. A write travels to every copy, and crosses each link once.
+// Every copy pays rent.
 
 part cost_proof
 
 import ./demand { Demand, Totals, count_on_side, part_is_within_whole }
 import ./region { Region }
+import ./terms { can_be_charged }
 import ./tree { Site, Tree, link_is_within_total }
 
 pub type Kind = expand | contract | move
@@ -14,15 +16,21 @@ pub type Kind = expand | contract | move
 // neighbor `anchor` has a copy beforehand, and only loses it in a move.
 pub data Change { kind: Kind, site: Site, anchor: Site }
 
-// A period's demand, ready for pricing changes.
-pub type Traffic { tree: Frozen<Tree>, reads: Totals, writes: Totals, source: ProofOnly<Demand> }
-  claim @source.is_within(@tree)
+// A period's demand and rent, ready for pricing changes.
+pub type Traffic {
+  tree: Frozen<Tree>,
+  reads: Totals,
+  writes: Totals,
+  rent: Int,
+  source: ProofOnly<Demand>,
+}
+  claim @source.is_within(@tree) and can_be_charged(@source.total, @rent, @tree)
   claim @reads.is_of(@tree, @source.reads) and @writes.is_of(@tree, @source.writes)
 
-pub fn Traffic.of(tree: Frozen<Tree>, demand: Demand) -> Traffic {
-  proved require demand.is_within(tree)
+pub fn Traffic.of(tree: Frozen<Tree>, demand: Demand, rent: Int) -> Traffic {
+  proved require demand.is_within(tree), can_be_charged(demand.total, rent, tree)
 
-  claim result.is_of(tree, demand)
+  claim result.is_of(tree, demand, rent)
 
   // Neither count is negative, so each fits in an Int as their total does.
   proof part_is_within_whole(tree, demand.reads, 0)
@@ -31,20 +39,21 @@ pub fn Traffic.of(tree: Frozen<Tree>, demand: Demand) -> Traffic {
     tree,
     reads: Totals.of(tree, demand.reads),
     writes: Totals.of(tree, demand.writes),
+    rent,
     source: proof_only(demand),
   }
 }
 
 // Returns how much a change lowers the period's cost, which is negative if it raises it. Only the
-// traffic on its own link differs, so this doesn't depend on where the other copies are.
+// traffic on its own link differs, and one rent, so this doesn't depend on the other copies.
 pub fn Traffic.saving(self, change: Change) -> Int {
   proved require @tree.has_link(change.site, change.anchor)
 
   claim every demand: Demand {
-    if @is_of(@tree, demand) { result == saving_on_link(@tree, demand, change) }
+    if @is_of(@tree, demand, @rent) { result == saving_of(@tree, demand, @rent, change) }
   }
 
-  proof saving_fits(@tree, @source, change)
+  proof saving_fits(@tree, @source, @rent, change)
   Change { kind, site, anchor } = change
   site_reads = @reads.on_side(site, anchor)
   site_writes = @writes.on_side(site, anchor)
@@ -56,15 +65,44 @@ pub fn Traffic.saving(self, change: Change) -> Int {
     :move => (site_reads + site_writes) - (anchor_reads + anchor_writes)
   }
 
-  fewer_crossings * @tree.link_cost(max(site, anchor))
+  fewer_crossings * @tree.link_cost(max(site, anchor)) + rent_saved(kind, @rent)
 }
 
-pub spec fn Traffic.is_of(self, tree: Tree, demand: Demand) -> Bool {
-  identical(@tree, tree) and @reads.is_of(tree, demand.reads) and @writes.is_of(tree, demand.writes)
+// In a period with no requests, this is all that a change saves.
+pub fn rent_saved(kind: Kind, rent: Int) -> Int {
+  proved require rent >= 0
+
+  match kind {
+    :expand => -rent
+    :contract => rent
+    :move => 0
+  }
 }
 
-// The cost of a period whose copies are in `region`: each link's cost, times its crossings.
-pub spec fn cost(region: Region, demand: Demand) -> Int {
+pub spec fn Traffic.is_of(self, tree: Tree, demand: Demand, rent: Int) -> Bool {
+  identical(@tree, tree)
+    and @reads.is_of(tree, demand.reads)
+    and @writes.is_of(tree, demand.writes)
+    and @rent == rent
+}
+
+// The cost of a period whose copies are in `region`.
+pub spec fn cost(region: Region, demand: Demand, rent: Int) -> Int {
+  traffic_cost(region, demand) + rent * copy_count(region)
+}
+
+spec fn copy_count(region: Region) -> Int {
+  opaque
+
+  range_list(0, region.tree.size()).sum(site => copies_at(region, site))
+}
+
+spec fn copies_at(region: Region, site: Int) -> Int {
+  if 0 <= site < region.tree.size() and region.has(site) { 1 } else { 0 }
+}
+
+// Each link's cost, times its crossings.
+spec fn traffic_cost(region: Region, demand: Demand) -> Int {
   opaque
 
   range_list(1, region.tree.size()).sum(link => cost_on_link(region, demand, link))
@@ -117,13 +155,13 @@ pub spec fn Change.turns(self, before: Region, after: Region) -> Bool {
 
 // Whether the change lowers the period's cost by `saving`, in every region of the tree that it
 // fits.
-pub spec fn Change.saves(self, saving: Int, tree: Tree, demand: Demand) -> Bool {
+pub spec fn Change.saves(self, saving: Int, tree: Tree, demand: Demand, rent: Int) -> Bool {
   opaque
 
   every before: Region {
     every after: Region {
       if identical(before.tree, tree) and @fits(before) and @turns(before, after) {
-        cost(before, demand) - cost(after, demand) == saving
+        cost(before, demand, rent) - cost(after, demand, rent) == saving
       }
     }
   }

@@ -1,9 +1,22 @@
-// Why the traffic on one link tells how much a change lowers the whole cost, and why both fit in an
-// Int.
+// Why one link's traffic and one rent tell how much a change lowers the whole cost, and why both
+// fit in an Int.
 
 part of cost
 
-pub spec fn saving_on_link(tree: Tree, demand: Demand, change: Change) -> Int {
+// What a change saves in a period, as `saving_is_exact` shows.
+pub spec fn saving_of(tree: Tree, demand: Demand, rent: Int, change: Change) -> Int {
+  saving_on_link(tree, demand, change) - rent * copies_added(change.kind)
+}
+
+spec fn copies_added(kind: Kind) -> Int {
+  match kind {
+    :expand => 1
+    :contract => -1
+    :move => 0
+  }
+}
+
+spec fn saving_on_link(tree: Tree, demand: Demand, change: Change) -> Int {
   if not tree.has_link(change.site, change.anchor) { return 0 }
   site_reads = count_on_side(tree, demand.reads, change.site, change.anchor)
   site_writes = count_on_side(tree, demand.writes, change.site, change.anchor)
@@ -18,24 +31,49 @@ pub spec fn saving_on_link(tree: Tree, demand: Demand, change: Change) -> Int {
   fewer_crossings * tree.link_cost(max(change.site, change.anchor))
 }
 
-pub proof fn saving_is_exact(tree: Tree, demand: Demand, change: Change) {
-  claim change.saves(saving_on_link(tree, demand, change), tree, demand)
+pub proof fn saving_is_exact(tree: Tree, demand: Demand, rent: Int, change: Change) {
+  spec saving = saving_of(tree, demand, rent, change)
+
+  claim change.saves(saving, tree, demand, rent)
 
   prove every before: Region {
     every after: Region {
       if identical(before.tree, tree) and change.fits(before) and change.turns(before, after) {
-        cost(before, demand) - cost(after, demand) == saving_on_link(tree, demand, change)
+        cost(before, demand, rent) - cost(after, demand, rent) == saving
       }
     }
   } by {
-    whole_cost_differs(before, after, demand, change)
+    traffic_cost_differs(before, after, demand, change)
+    copy_count_differs(before, after, change)
   }
 }
 
-proof fn whole_cost_differs(before: Region, after: Region, demand: Demand, change: Change) {
+proof fn copy_count_differs(before: Region, after: Region, change: Change) {
   require change.fits(before), change.turns(before, after)
 
-  claim cost(before, demand) - cost(after, demand) == saving_on_link(before.tree, demand, change)
+  claim copy_count(after) == copy_count(before) + copies_added(change.kind)
+
+  // A move differs at two sites, so this goes by way of the copies between its steps.
+  sites = range_list(0, before.tree.size())
+  sum_differs_at(
+    sites,
+    change.site,
+    site => copies_at(before, site),
+    site => copies_at(if site == change.site { after } else { before }, site),
+  )
+  sum_differs_at(
+    sites,
+    change.anchor,
+    site => copies_at(if site == change.site { after } else { before }, site),
+    site => copies_at(after, site),
+  )
+}
+
+proof fn traffic_cost_differs(before: Region, after: Region, demand: Demand, change: Change) {
+  require change.fits(before), change.turns(before, after)
+
+  claim traffic_cost(before, demand) - traffic_cost(after, demand)
+    == saving_on_link(before.tree, demand, change)
 
   own_link_differs(before, after, demand, change)
   prove every link in 1..before.tree.size() {
@@ -128,11 +166,20 @@ proof fn is_on_inner_side(region: Region, outside: Site, inside: Site, site: Sit
   }
 }
 
-// No request crosses a link twice.
-pub proof fn cost_fits(region: Region, demand: Demand) {
+// No request crosses a link twice, and no site has two copies.
+pub proof fn cost_fits(region: Region, demand: Demand, rent: Int) {
+  require demand.is_within(region.tree), can_be_charged(demand.total, rent, region.tree)
+
+  claim 0 <= cost(region, demand, rent) <= Int.max_value()
+
+  traffic_cost_fits(region, demand)
+  prove 0 <= copy_count(region) <= region.tree.size()
+}
+
+proof fn traffic_cost_fits(region: Region, demand: Demand) {
   require demand.is_within(region.tree)
 
-  claim 0 <= cost(region, demand) <= demand.total * region.tree.total_cost() <= Int.max_value()
+  claim 0 <= traffic_cost(region, demand) <= demand.total * region.tree.total_cost()
 
   tree = region.tree
   prove every link in 1..tree.size() {
@@ -146,16 +193,31 @@ pub proof fn cost_fits(region: Region, demand: Demand) {
     == demand.total * tree.total_cost()
 }
 
-pub proof fn saving_fits(tree: Tree, demand: Demand, change: Change) {
-  require demand.is_within(tree)
+proof fn saving_fits(tree: Tree, demand: Demand, rent: Int, change: Change) {
+  require demand.is_within(tree), can_be_charged(demand.total, rent, tree)
 
-  claim -Int.max_value() <= saving_on_link(tree, demand, change) <= Int.max_value()
+  spec room = Int.max_value() - rent
+
+  claim -room <= saving_on_link(tree, demand, change) <= room
 
   if tree.has_link(change.site, change.anchor) {
     link = max(change.site, change.anchor)
     part_is_within_whole(tree, demand.reads, link)
     part_is_within_whole(tree, demand.writes, link)
     link_is_within_total(tree, link)
-    prove demand.total * tree.link_cost(link) <= Int.max_value()
+    prove demand.total * tree.link_cost(link) <= room
+  }
+}
+
+pub proof fn only_rent_is_saved_when_idle(tree: Tree, demand: Demand, rent: Int) {
+  require demand.is_within(tree), demand.total == 0, rent >= 0
+
+  claim every change: Change {
+    saving_of(tree, demand, rent, change) == rent_saved(change.kind, rent)
+  }
+
+  prove every change: Change { saving_on_link(tree, demand, change) == 0 } by {
+    part_is_within_whole(tree, demand.reads, max(change.site, change.anchor))
+    part_is_within_whole(tree, demand.writes, max(change.site, change.anchor))
   }
 }

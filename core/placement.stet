@@ -3,7 +3,7 @@
 
 import ./cost { Change }
 import ./demand { Demand, Tally, report_adds_to_whole }
-import ./planning { Proposal, are_safe, can_all_be_made, changes_in, is_good_plan, propose }
+import ./planning { Proposal, are_priced, are_safe, can_all_be_made, changes_in, propose }
 import ./region { Region }
 import ./terms { Terms, most_rent, most_requests }
 import ./tree { Site, Tree }
@@ -111,23 +111,19 @@ pub fn Placement.report(edit self, site: Site, reads: Int, writes: Int) {
 pub fn Placement.end_period(edit self) -> List<Proposal> {
   claim identical(@region, old @region) and @terms == old @terms and @demand.is_empty()
   claim if (old @pending).is_empty() {
-    is_good_plan(result, @region, old @demand) and @pending.items() == changes_in(result)
+    are_priced(result, @region, old @demand, @terms.rent) and @pending.items() == changes_in(result)
   } else {
     result.is_empty() and identical(@pending, old @pending)
   }
 
-  // Pricing changes walks the whole tree, which an idle object can do without.
-  claim if (old @demand).total == 0 { propose never called }
+  // An idle object with no rent has nothing to gain.
+  claim if (old @demand).total == 0 and @terms.rent == 0 { propose never called }
 
   demand = replace(edit @demand, Demand.new())
   if not @pending.is_empty() { return [] }
+  if demand.total == 0 and @terms.rent == 0 { return [] }
 
-  if demand.total == 0 {
-    proof planning.nothing_saves_when_idle(@region, demand)
-    return []
-  }
-
-  proposals = propose(@region, demand)
+  proposals = propose(@region, demand, @terms)
   for at, proposal in proposals {
     invariant @pending.items() == changes_in(proposals[..at])
 

@@ -1,91 +1,71 @@
 // Tests each edge of a region against a period's demand, and chooses the changes to make.
 
-import ./cost { Change, Kind, Traffic, cost, cost_fits, saving_is_exact, saving_on_link }
+import ./cost { Change, Traffic, rent_saved, saving_of }
 import ./demand { Demand }
 import ./region { Region }
+import ./terms { Terms, can_be_charged }
 import ./tree { Site }
 
 pub data Proposal { change: Change, saving: Int }
 
+// Returns the plan for a period.
+pub fn propose(region: Region, demand: Demand, terms: Terms) -> List<Proposal> {
+  proved require demand.is_within(region.tree), terms.allow(demand.total, region.tree)
+
+  claim can_all_be_made(changes_in(result), region)
+  claim are_priced(result, region, demand, terms.rent) and every each in result { each.saving > 0 }
+  claim if result.is_empty() { nothing_saves(region, demand, terms.rent) }
+
+  // These take time for sites that an idle object has nothing to do with.
+  claim if demand.total == 0 { Traffic.of never called and changes_from never called }
+
+  priced = if demand.total == 0 {
+    idle_savings(region, terms.rent)
+  } else {
+    busy_savings(region, demand, terms.rent)
+  }
+
+  choose(priced.filter(each => each.saving > 0))
+}
+
 // Returns expansions and then contractions, each with the largest saving first. A lone copy moves
-// instead if that saves more than expanding.
-pub fn propose(region: Region, demand: Demand) -> List<Proposal> {
-  proved require demand.is_within(region.tree)
+// instead if that saves more than all of its expansions together.
+fn choose(due: [Proposal]) -> List<Proposal> {
+  proved require every each in due { each.saving > 0 }
 
-  claim is_good_plan(result, region, demand)
+  var candidates = due.filter(each => each.change.kind != :move)
+  candidates.sort_by(each => (each.change.kind == :contract, -each.saving, each.change.site))
+  plan = without_conflicts(candidates)
 
-  prove every change: Change {
-    change.saves(saving_on_link(region.tree, demand, change), region.tree, demand)
-  } by {
-    saving_is_exact(region.tree, demand, change)
+  // Only a lone copy can move, and it has no contractions.
+  move = due.filter(each => each.change.kind == :move).max_by(each => each.saving) else return plan
+  if exceeds_total(move.saving, plan) { [move] } else { plan }
+}
+
+fn exceeds_total(saving: Int, proposals: [Proposal]) -> Bool {
+  proved require saving > 0, every each in proposals { each.saving > 0 }
+
+  claim result == (saving > proposals.sum(each => each.saving))
+
+  var margin = saving
+  for each in proposals {
+    if each.saving >= margin { return false }
+    margin -= each.saving
   }
 
-  // A move is ranked among the expansions, and is only kept if it comes first. It then beats them
-  // all together: the writes from its side outnumber the reads from the rest, so no expansion in
-  // another direction saves anything.
-  var candidates = gainful_changes(region, demand)
-  candidates.sort_by(each => {
-    Change { kind, site, .. } = each.change
-    (kind == :contract, -each.saving, kind == :move, site)
-  })
-
-  without_conflicts(candidates)
+  true
 }
 
-pub spec fn is_good_plan(proposals: [Proposal], region: Region, demand: Demand) -> Bool {
-  can_all_be_made(changes_in(proposals), region)
-    and all_save(proposals, region, demand)
-    and if proposals.first() is some(first) {
-      is_best_start(first.change.kind, first.saving, region, demand)
-    } else {
-      nothing_saves(region, demand)
-    }
-}
-
-// If the copy is a lone one, no change would save more than its plan's first. If that's a move,
-// every expansion would save less.
-pub spec fn is_best_start(kind: Kind, saving: Int, region: Region, demand: Demand) -> Bool {
-  every change: Change {
-    every after: Region {
-      if region.is_lone(change.anchor) and change.fits(region) and change.turns(region, after) {
-        other_saving = cost(region, demand) - cost(after, demand)
-        if kind == :move and change.kind == :expand {
-          other_saving < saving
-        } else {
-          other_saving <= saving
-        }
-      }
-    }
-  }
-}
-
-// Each change lowers the cost by just what it predicts, whichever of the others have been made.
-spec fn all_save(proposals: [Proposal], region: Region, demand: Demand) -> Bool {
+// Whether each change fits the region, and shows what it would save.
+pub spec fn are_priced(proposals: [Proposal], region: Region, demand: Demand, rent: Int) -> Bool {
   every each in proposals {
-    each.saving > 0 and each.change.saves(each.saving, region.tree, demand)
+    each.change.fits(region) and each.saving == saving_of(region.tree, demand, rent, each.change)
   }
 }
 
-pub spec fn nothing_saves(region: Region, demand: Demand) -> Bool {
+pub spec fn nothing_saves(region: Region, demand: Demand, rent: Int) -> Bool {
   every change: Change {
-    every after: Region {
-      if change.fits(region) and change.turns(region, after) {
-        cost(after, demand) >= cost(region, demand)
-      }
-    }
-  }
-}
-
-// A period with no requests costs nothing, wherever the copies are.
-pub proof fn nothing_saves_when_idle(region: Region, demand: Demand) {
-  require demand.is_within(region.tree), demand.total == 0
-
-  claim nothing_saves(region, demand)
-
-  prove every other: Region {
-    if identical(other.tree, region.tree) { cost(other, demand) == 0 }
-  } by {
-    cost_fits(other, demand)
+    if change.fits(region) { saving_of(region.tree, demand, rent, change) <= 0 }
   }
 }
 
@@ -142,25 +122,22 @@ spec fn are_independent(changes: [Change]) -> Bool {
 pub spec fn changes_in(proposals: [Proposal]) -> [Change] { proposals.map(each => each.change) }
 
 // Returns every change that fits the region and saves something.
-fn gainful_changes(region: Region, demand: Demand) -> List<Proposal> {
-  proved require demand.is_within(region.tree)
+fn busy_savings(region: Region, demand: Demand, rent: Int) -> List<Proposal> {
+  proved require demand.is_within(region.tree), can_be_charged(demand.total, rent, region.tree)
 
-  claim every each in result {
-    each.change.fits(region)
-      and each.saving > 0
-      and each.saving == saving_on_link(region.tree, demand, each.change)
-  }
+  claim are_priced(result, region, demand, rent)
 
-  claim every change: Change {
-    if change.fits(region) and saving_on_link(region.tree, demand, change) > 0 {
-      result.any(each => each.change == change)
-    }
-  }
-
-  traffic = Traffic.of(region.tree, demand)
+  traffic = Traffic.of(region.tree, demand, rent)
   possible_changes(region)
     .map(change => Proposal { change, saving: traffic.saving(change) })
     .filter(proposal => proposal.saving > 0)
+}
+
+// With no requests, only a contraction can save anything.
+fn idle_savings(region: Region, rent: Int) -> List<Proposal> {
+  proved require rent >= 0
+
+  contractions(region).map(change => Proposal { change, saving: rent_saved(change.kind, rent) })
 }
 
 fn possible_changes(region: Region) -> List<Change> {
@@ -206,8 +183,10 @@ fn changes_from(region: Region, holder: Site) -> List<Change> {
 }
 
 // Keeps each candidate that doesn't conflict with one that was kept before it. For example, each of
-// two copies may be worth dropping, but only while the other stays.
+// two copies may be worth dropping, but only while the other stays, and not if it's to be copied.
 fn without_conflicts(candidates: [Proposal]) -> List<Proposal> {
+  proved require every each in candidates { each.change.kind != :move }
+
   claim are_independent(changes_in(result))
   claim every proposal in result { candidates.has(proposal) }
   claim result.first() == candidates.first()
@@ -216,23 +195,17 @@ fn without_conflicts(candidates: [Proposal]) -> List<Proposal> {
   for at, candidate in candidates {
     // The two sets have all that a new change could conflict with.
     invariant every each in kept {
-      candidates.has(each)
-        and each.change.kind != :move
-        and changed.has(each.change.site)
-        and anchors.has(each.change.anchor)
+      candidates.has(each) and changed.has(each.change.site) and anchors.has(each.change.anchor)
     }
 
     invariant if kept.is_empty() { at == 0 and changed.is_empty() and anchors.is_empty() }
     invariant kept.is_empty() or kept.first() == candidates.first()
 
-    Change { kind, site, anchor } = candidate.change
-    if kind == :move {
-      if kept.is_empty() { return [candidate] }
-    } else if not (changed.has(site) or changed.has(anchor) or anchors.has(site)) {
-      kept.push(candidate)
-      _ = changed.add(site)
-      _ = anchors.add(anchor)
-    }
+    Change { site, anchor, .. } = candidate.change
+    if changed.has(site) or changed.has(anchor) or anchors.has(site) { continue }
+    kept.push(candidate)
+    _ = changed.add(site)
+    _ = anchors.add(anchor)
   }
 
   kept
