@@ -12,6 +12,7 @@ part copies_proof, copies_saves, copies_terms
 
 import bytes { Bytes }
 import ./core/cost
+import ./core/credit
 import ./core/demand { Demand, can_be_priced }
 import ./core/envelope
 import ./core/network { Network, SavedNetwork, save_decides }
@@ -41,6 +42,10 @@ pub data Step { object: Text, period: Int, action: Action }
 pub data Change { kind: Kind, saving: Int, steps: List<Step> }
 
 pub data Plan { object: Text, changes: List<Change> }
+
+// What a change has saved toward its price. The change would give `site` a copy, or in a
+// contraction drop that copy, and `neighbor` is the site with a copy at the other end of its link.
+pub data Credit { kind: Kind, site: Text, neighbor: Text, amount: Int }
 
 // An object is unfinished if it still has steps from an earlier period. It gets no new plan until
 // each of those has been confirmed or given up.
@@ -216,6 +221,17 @@ pub fn Planner.set_rent(edit self, object: Str, rent: Int) fails Problem {
   placement.set_terms(Terms { ..placement.terms, rent })
 }
 
+// Returns each of an object's changes whose credit is above 0: expansions, then contractions, then
+// moves, each in order of its site's name.
+pub fn Planner.credits(self, object: Str) -> List<Credit> fails Problem {
+  claim succeeds == @objects.has(object)
+
+  @object(object).placement.credits
+    .list()
+    .map(each => named_credit(@network, each))
+    .sorted_by(each => (Int(each.kind), each.site[..]))
+}
+
 // Adds to the requests for an object that began at a site in this period.
 pub fn Planner.report(edit self, object: Str, site: Str, reads: Int = 0, writes: Int = 0)
     fails Problem {
@@ -268,7 +284,8 @@ pub proof fn every_cost_fits(planner: Planner, object: Str, anywhere: Region) {
 }
 
 // Plans for each object from this period's requests, and starts a new period with no requests. An
-// object with nothing to gain has no plan.
+// object has no plan unless one of its changes is due: it saves something, and has earned its
+// price.
 pub fn Planner.end_period(edit self) -> Review {
   spec before = old self
 
@@ -444,6 +461,13 @@ fn named_change(network: Network, object: Str, period: Int, proposal: Proposal) 
   steps = actions_of(proposal.change)
     .map(each => Step { object, period, action: named_action(network, each) })
   Change { kind: proposal.change.kind, saving: proposal.saving, steps }
+}
+
+fn named_credit(network: Network, earned: credit.Credit) -> Credit {
+  proved require network.tree.has_link(earned.change.site, earned.change.anchor)
+
+  cost.Change { kind, site, anchor } = earned.change
+  Credit { kind, site: network.name(site), neighbor: network.name(anchor), amount: earned.amount }
 }
 
 fn named_action(network: Network, action: placement.Action) -> Action {

@@ -468,3 +468,104 @@ test "a lone copy with rent moves only if that saves more than all of its expans
     else => expect planner.planned() == [(:move, :copy_to("a", "b"), 12)]
   }
 }
+
+// Ends a period with these requests at one site, and expects it to have no plan.
+fn Planner.wait(edit self, site: Str = "a", reads: Int = 0, writes: Int = 0) {
+  @report("o", site, reads, writes)
+  expect @end_period() == Review { plans: [], unfinished: [] }
+}
+
+// The same credit for expanding and for moving from a to b.
+fn toward_b(amount: Int) -> List<Credit> {
+  [Kind.expand, Kind.move].map(kind => Credit { kind, site: "b", neighbor: "a", amount })
+}
+
+test "a change waits until its savings add up to its price" {
+  var planner = line_with_terms(["a"], size: 10)
+  for credit in [8, 16] {
+    planner.wait("b", reads: 4)
+    expect planner.credits("o") == toward_b(credit)
+  }
+
+  planner.report("o", "b", reads: 4)
+  expect planner.planned() == [(:expand, :copy_to("b", "a"), 8)]
+  planner.confirm_all()
+  expect planner.credits("o").is_empty()
+  expect planner.credits("p") fails :unknown_object("p")
+}
+
+test "a loss wears credit away, but not below 0" {
+  var planner = line_with_terms(["a"], size: 10)
+  planner.wait("b", reads: 4)
+  planner.wait("a", writes: 3)
+  expect planner.credits("o") == toward_b(2)
+  planner.wait("a", writes: 50)
+  expect planner.credits("o").is_empty()
+  planner.report("o", "b", reads: 10)
+  expect planner.planned() == [(:expand, :copy_to("b", "a"), 20)]
+}
+
+test "credit outlasts an unfinished period and a step that's given up" {
+  var planner = line_with_terms(["a"], size: 10)
+  planner.report("o", "b", reads: 11)
+  expect planner.planned() == [(:expand, :copy_to("b", "a"), 22)]
+  expect planner.credits("o") == toward_b(20)
+
+  planner.report("o", "a", writes: 50)
+  expect planner.end_period() == Review { plans: [], unfinished: ["o"] }
+  expect planner.credits("o") == toward_b(20)
+
+  planner.give_up(step_of_o(1, :copy_to("b", "a")))
+  planner.wait()
+  planner.report("o", "b", reads: 1)
+  expect planner.planned() == [(:expand, :copy_to("b", "a"), 2)]
+}
+
+test "an idle object's copies go once their rent has reached their price" {
+  var planner = line_with_terms(["a", "b", "c"], size: 2, rent: 3)
+  planner.wait()
+  expect planner.credits("o")
+    == ["a", "c"].map(site => Credit { kind: :contract, site, neighbor: "b", amount: 3 })
+  expect planner.planned() == [(:contract, :drop_at("a"), 3), (:contract, :drop_at("c"), 3)]
+  planner.confirm_all()
+  for _ in 0..5 { planner.wait() }
+  expect planner.copies("o") == ["b"]
+}
+
+test "a move's drop doesn't wait for credit" {
+  var planner = line_with_terms(["a"], size: 10)
+  planner.report("o", "b", writes: 10)
+  expect planner.planned() == [(:move, :copy_to("b", "a"), 20)]
+  planner.confirm(step_of_o(1, :copy_to("b", "a")))
+  expect planner.credits("o").is_empty() and planner.next_step("o") == step_of_o(1, :drop_at("a"))
+}
+
+test "a period with no requests takes rent from an expansion's credit, and none from a move's" {
+  var planner = line_with_terms(["a"], size: 10)
+  planner.wait("b", reads: 4)
+  planner.set_rent("o", 5)
+  planner.wait()
+  expect planner.credits("o").map(each => each.amount) == [3, 8]
+  planner.wait()
+  expect planner.credits("o") == toward_b(8)[1..]
+}
+
+test "a period with no requests lowers a credit to the price at its end" {
+  (size, credit) = each((0, 0), (3, 6), (4, 8), (99, 8))
+  var planner = line_with_terms(["a"], size: 10)
+  planner.wait("b", reads: 4)
+  planner.set_size("o", 1)
+  planner.set_size("o", size)
+  planner.wait()
+  expect planner.credits("o") == toward_b(credit).filter(each => each.amount > 0)
+}
+
+test "a credit and a saving may together pass the largest Int" {
+  var planner = Planner.new(["a", "b"], [Link { a: "a", b: "b", cost: 1 }])
+  planner.add("o", ["a"])
+  planner.set_size("o", Int.max_value())
+  planner.wait("b", reads: Int.max_value() - 1)
+  planner.report("o", "b", reads: Int.max_value())
+  expect planner.planned() == [(:expand, :copy_to("b", "a"), Int.max_value())]
+  expect planner.credits("o") == toward_b(Int.max_value())
+}

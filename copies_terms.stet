@@ -90,17 +90,15 @@ spec fn Planner.is_busy(self, object: Str) -> Bool {
 }
 
 // Once a period ends, an object has the same copies and terms, and no requests. If it had steps
-// left, it has just those. Otherwise it has new ones, unless no change would have lowered the cost.
+// left, it has just those. Otherwise any that it has are new.
 spec fn Object.is_after_period(self, was: Object, period: Int) -> Bool {
   identical(@placement.region, was.placement.region)
     and @placement.demand.is_empty()
     and @placement.terms == was.placement.terms
     and if not was.placement.pending.is_empty() {
       @has_same_steps(was)
-    } else if @placement.pending.is_empty() {
-      planning.nothing_saves(was.placement.region, was.placement.demand, was.placement.terms.rent)
     } else {
-      @planned_in == period
+      @placement.pending.is_empty() or @planned_in == period
     }
 }
 

@@ -74,6 +74,10 @@ pub spec fn Credits.fit(self, region: Region) -> Bool {
   }
 }
 
+pub spec fn Credits.are_within_prices(self, tree: Tree, size: Int) -> Bool {
+  every change: Change { @amount(change) <= price_of(tree, size, change) }
+}
+
 pub fn Credits.put(edit self, region: ProofOnly<Region>, change: Change, amount: Int) {
   proved require @fit(region), change.fits(region), amount > 0
 

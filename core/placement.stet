@@ -1,7 +1,8 @@
-// One object: where its copies are, its size and rent, this period's demand, and the changes that
-// are still to be made.
+// One object: where its copies are, its size and rent, this period's demand, the credit that each
+// change has earned, and the changes that are still to be made.
 
 import ./cost { Change }
+import ./credit { Credits }
 import ./demand { Demand, Tally, report_adds_to_whole }
 import ./planning { Proposal, are_priced, are_safe, can_all_be_made, changes_in, propose }
 import ./region { Region }
@@ -10,16 +11,21 @@ import ./tree { Site, Tree }
 
 pub type Action = copy_to(site: Site, from: Site) | drop_at(site: Site)
 
-// The region has only the copies that have been confirmed.
+// The region has only the copies that have been confirmed. `has_shrunk` is true if the size
+// may have been lowered since a period was last priced.
 pub type Placement {
   pub readonly region: Region,
   pub readonly terms: Terms = Terms {},
   pub readonly demand: Demand,
+  pub readonly credits: Credits = Credits.new(),
   pub readonly pending: Deque<Change>,
+  has_shrunk: Bool = false,
 }
   claim can_all_be_made(@pending.items(), @region)
   claim @demand.is_within(@region.tree)
   claim @terms.allow(@demand.total, @region.tree)
+  claim @credits.fit(@region)
+  claim @has_shrunk or @credits.are_within_prices(@region.tree, @terms.size)
 
 // This leaves out the tree, which all of a network's placements share. A save in the first form
 // lacks the fields that have defaults.
@@ -91,6 +97,7 @@ pub fn Placement.set_terms(edit self, terms: Terms) {
   claim @terms == terms and identical(@demand, old @demand)
   claim identical(@region, old @region) and identical(@pending, old @pending)
 
+  if terms.size < @terms.size { @has_shrunk = true }
   @terms = terms
 }
 
@@ -116,14 +123,19 @@ pub fn Placement.end_period(edit self) -> List<Proposal> {
     result.is_empty() and identical(@pending, old @pending)
   }
 
-  // An idle object with no rent has nothing to gain.
-  claim if (old @demand).total == 0 and @terms.rent == 0 { propose never called }
+  // An idle object with no rent takes no time, however many copies and credits it has.
+  claim if (old @demand).total == 0 and @terms.rent == 0 and not old @has_shrunk {
+    propose never called
+  }
 
   demand = replace(edit @demand, Demand.new())
   if not @pending.is_empty() { return [] }
-  if demand.total == 0 and @terms.rent == 0 { return [] }
 
-  proposals = propose(@region, demand, @terms)
+  // Every change saves 0, and no credit is above its price, so pricing would change nothing.
+  if demand.total == 0 and @terms.rent == 0 and not @has_shrunk { return [] }
+
+  proposals = propose(@region, demand, @terms, edit @credits)
+  @has_shrunk = false
   for at, proposal in proposals {
     invariant @pending.items() == changes_in(proposals[..at])
 
@@ -198,14 +210,17 @@ pub fn Placement.confirm(edit self) {
   }
 
   Change { kind, site, anchor } = @pending.pop_front() else never
-  match kind {
-    :expand => @region.add(site)
-    :contract => @region.remove(site)
-    :move => {
-      // A move's drop isn't pending until here, when its replacement is known to exist.
-      @region.add(site)
-      @pending.push_front(Change { kind: :contract, site: anchor, anchor: site })
-    }
+  if kind == :contract {
+    @credits.forget_for_drop(@region, site, anchor)
+    @region.remove(site)
+  } else {
+    @credits.forget_for_copy(@region, site, anchor)
+    @region.add(site)
+  }
+
+  // A move's drop isn't pending until here, when its replacement is known to exist.
+  if kind == :move {
+    @pending.push_front(Change { kind: :contract, site: anchor, anchor: site })
   }
 }
 

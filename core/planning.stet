@@ -1,6 +1,7 @@
 // Tests each edge of a region against a period's demand, and chooses the changes to make.
 
 import ./cost { Change, Traffic, rent_saved, saving_of }
+import ./credit { Credits, next_credit, price, price_of }
 import ./demand { Demand }
 import ./region { Region }
 import ./terms { Terms, can_be_charged }
@@ -8,24 +9,44 @@ import ./tree { Site }
 
 pub data Proposal { change: Change, saving: Int }
 
-// Returns the plan for a period.
-pub fn propose(region: Region, demand: Demand, terms: Terms) -> List<Proposal> {
+// Adds what each change would have saved in a period to its credit, and returns the period's plan.
+pub fn propose(
+  region: Region,
+  demand: Demand,
+  terms: Terms,
+  edit credits: Credits,
+) -> List<Proposal> {
   proved require demand.is_within(region.tree), terms.allow(demand.total, region.tree)
+  proved require credits.fit(region)
 
   claim can_all_be_made(changes_in(result), region)
   claim are_priced(result, region, demand, terms.rent) and every each in result { each.saving > 0 }
-  claim if result.is_empty() { nothing_saves(region, demand, terms.rent) }
 
   // These take time for sites that an idle object has nothing to do with.
   claim if demand.total == 0 { Traffic.of never called and changes_from never called }
 
   priced = if demand.total == 0 {
-    idle_savings(region, terms.rent)
+    idle_savings(region, terms.rent, credits)
   } else {
-    busy_savings(region, demand, terms.rent)
+    busy_savings(region, demand, terms.rent, credits)
   }
 
-  choose(priced.filter(each => each.saving > 0))
+  credits = credited(region, terms.size, credits, priced)
+  choose(priced.filter(each => {
+    each.saving > 0 and credits.amount(each.change) == price(region.tree, terms.size, each.change)
+  }))
+}
+
+// Returns the credits after these savings. A change that isn't listed has none.
+fn credited(region: Region, size: Int, before: Credits, priced: [Proposal]) -> Credits {
+  var after = Credits.new()
+  for each in priced {
+    Proposal { change, saving } = each
+    amount = next_credit(before.amount(change), saving, price(region.tree, size, change))
+    if amount > 0 { after.put(proof_only(region), change, amount) }
+  }
+
+  after
 }
 
 // Returns expansions and then contractions, each with the largest saving first. A lone copy moves
@@ -60,12 +81,6 @@ fn exceeds_total(saving: Int, proposals: [Proposal]) -> Bool {
 pub spec fn are_priced(proposals: [Proposal], region: Region, demand: Demand, rent: Int) -> Bool {
   every each in proposals {
     each.change.fits(region) and each.saving == saving_of(region.tree, demand, rent, each.change)
-  }
-}
-
-pub spec fn nothing_saves(region: Region, demand: Demand, rent: Int) -> Bool {
-  every change: Change {
-    if change.fits(region) { saving_of(region.tree, demand, rent, change) <= 0 }
   }
 }
 
@@ -121,8 +136,8 @@ spec fn are_independent(changes: [Change]) -> Bool {
 
 pub spec fn changes_in(proposals: [Proposal]) -> [Change] { proposals.map(each => each.change) }
 
-// Returns every change that fits the region and saves something.
-fn busy_savings(region: Region, demand: Demand, rent: Int) -> List<Proposal> {
+// Returns every change that fits the region, and either saves something or has credit.
+fn busy_savings(region: Region, demand: Demand, rent: Int, credits: Credits) -> List<Proposal> {
   proved require demand.is_within(region.tree), can_be_charged(demand.total, rent, region.tree)
 
   claim are_priced(result, region, demand, rent)
@@ -130,14 +145,19 @@ fn busy_savings(region: Region, demand: Demand, rent: Int) -> List<Proposal> {
   traffic = Traffic.of(region.tree, demand, rent)
   possible_changes(region)
     .map(change => Proposal { change, saving: traffic.saving(change) })
-    .filter(proposal => proposal.saving > 0)
+    .filter(each => each.saving > 0 or credits.amount(each.change) > 0)
 }
 
-// With no requests, only a contraction can save anything.
-fn idle_savings(region: Region, rent: Int) -> List<Proposal> {
+// With no requests, only a contraction can save anything, so any other matters only if it has
+// credit.
+fn idle_savings(region: Region, rent: Int, credits: Credits) -> List<Proposal> {
   proved require rent >= 0
 
-  contractions(region).map(change => Proposal { change, saving: rent_saved(change.kind, rent) })
+  others = credits.list().map(each => each.change).filter(change => change.kind != :contract)
+  (contractions(region) + others).map(change => Proposal {
+    change,
+    saving: rent_saved(change.kind, rent),
+  })
 }
 
 fn possible_changes(region: Region) -> List<Change> {

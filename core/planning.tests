@@ -5,7 +5,8 @@ import ./samples { five_sites }
 fn proposed(sites: [Site], reports: [(Site, Int, Int)]) -> List<Proposal> {
   var demand = Demand.new()
   for (site, reads, writes) in reports { demand.add(site, reads, writes) }
-  propose(Region.of(five_sites(), sites) else panic("has a gap"), demand, Terms {})
+  var credits = Credits.new()
+  propose(Region.of(five_sites(), sites) else panic("has a gap"), demand, Terms {}, edit credits)
 }
 
 fn proposal(kind: Kind, site: Site, anchor: Site, saving: Int) -> Proposal {
