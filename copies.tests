@@ -306,8 +306,8 @@ test "a save with a matching checksum is refused if its periods are impossible" 
   expect Planner.restore(envelope.wrap(concat([form, bytes.encode(saved)]))) fails :damaged
 }
 
-// This has every part of a save: each kind of change, a half-done move, and reads and writes.
-fn with_a_bit_of_everything() -> Planner {
+// This has each kind of change, a half-done move, and reads and writes.
+fn with_all_of_form_1() -> Planner {
   var planner = line_with_o_at(["a"])
   planner.add("p", ["c"])
   planner.add("q", ["b", "a"])
@@ -317,6 +317,23 @@ fn with_a_bit_of_everything() -> Planner {
   planner.add("r", ["b"])
   planner.report("r", "c", reads: 300)
   planner.report("r", "a", writes: 7)
+  planner
+}
+
+// This adds sizes, rents and each kind of credit, one of which is above its price.
+fn with_a_bit_of_everything() -> Planner {
+  var planner = with_all_of_form_1()
+  planner.add("s", ["a"])
+  planner.add("t", ["a", "b"])
+  for name in ["s", "t"] {
+    planner.set_size(name, 10)
+    planner.set_rent(name, 1)
+    planner.report(name, "b", reads: 4)
+  }
+
+  _ = planner.end_period()
+  planner.set_size("s", 2)
+  planner.report("t", "c", reads: 300, writes: 7)
   planner
 }
 
@@ -331,13 +348,35 @@ const save_in_form_1 = """
 test "a save in the first form can still be restored" {
   var planner =
     Planner.restore(codec.from_hex(save_in_form_1.replace("\n", "")) else panic("it isn't hex"))
-  expect planner.save() == with_a_bit_of_everything().save()
+  expect planner.save() == with_all_of_form_1().save()
   expect planner.objects().all(name => planner.size(name) == 0 and planner.rent(name) == 0)
+  expect planner.objects().all(name => planner.credits(name).is_empty())
   expect planner.copies("o") == ["a", "b"] and planner.next_step("o") == step_of_o(1, :drop_at("a"))
 
   review = planner.end_period()
   expect review.unfinished == ["o", "p", "q"]
   expect review.plans is [Plan { object: "r", changes: [Change { saving: 879, .. }] }]
+}
+
+// The same goes for these.
+const save_in_form_2 = """
+  00000000000001524c22b9e6636f7069657320320a83ad88ddd4cdde6c416f82bd4a1a81873113247023a4aacb8cd783
+  e6fcfa60420001600060a103503b5988dfd9c05d7801000001417082bd4a1a81873113247023a4aacb8cd783e6fcfa60
+  4102600060a103503b5988dfd9c05f1802010001417182bd4a1a81873113247023a4aacb8cd783e6fcfa604201006000
+  60a203503b5988dfd9c01b590102c05d7801000001417282bd4a1a81873113247023a4aacb8cd783e6fcfa6041016000
+  60a103503b5988dfd9c01b5901020002417382bd4a1a81873113247023a4aacb8cd783e6fcfa604100a202cc39207307
+  83503b5988dfd9c01b5900010883503b5988dfd9c05f1800010160600200417482bd4a1a81873113247023a4aacb8cd7
+  83e6fcfa620207420001a102cc3920730183503b5988dfd9c05d780100016202192c01600a0082b82e57ea4161a20330
+  16df3064db004162020141630303
+  """
+
+test "a save in the second form can still be restored" {
+  planner =
+    Planner.restore(codec.from_hex(save_in_form_2.replace("\n", "")) else panic("it isn't hex"))
+  expect planner.save() == with_a_bit_of_everything().save()
+  expect planner.size("s") == 2 and planner.rent("s") == 1
+  expect planner.credits("s").map(each => (each.kind, each.amount)) == [(:expand, 7), (:move, 8)]
+  expect planner.credits("t") == [Credit { kind: :contract, site: "a", neighbor: "b", amount: 1 }]
 }
 
 // Takes every step of two periods. `add` only accepts copies that are connected and not empty.
@@ -568,4 +607,42 @@ test "a credit and a saving may together pass the largest Int" {
   planner.report("o", "b", reads: Int.max_value())
   expect planner.planned() == [(:expand, :copy_to("b", "a"), Int.max_value())]
   expect planner.credits("o") == toward_b(Int.max_value())
+}
+
+test "credit outlives a restart and a new size, but not a removal" {
+  var planner = line_with_terms(["a"], size: 10)
+  for _ in 0..2 { planner.wait("b", reads: 4) }
+  planner = restarted(planner)
+  expect planner.size("o") == 10 and planner.credits("o") == toward_b(16)
+  planner.set_size("o", 5)
+  expect planner.credits("o") == toward_b(16)
+
+  planner.report("o", "b", reads: 1)
+  expect planner.planned() == [(:expand, :copy_to("b", "a"), 2)]
+  expect planner.credits("o") == toward_b(10)
+
+  planner.give_up(step_of_o(3, :copy_to("b", "a")))
+  planner.remove("o")
+  planner.add("p", ["c"])
+  planner.add("o", ["a"])
+  expect planner.objects() == ["o", "p"]
+  expect planner.size("o") == 0 and planner.rent("o") == 0 and planner.credits("o").is_empty()
+}
+
+test "a size that was lowered before a restart still lowers an idle object's credit" {
+  var planner = line_with_terms(["a"], size: 10)
+  planner.wait("b", reads: 4)
+  planner.set_size("o", 3)
+  planner = restarted(planner)
+  planner.wait()
+  expect planner.credits("o") == toward_b(6)
+}
+
+test "a save doesn't grow for a credit of 0" {
+  var planner = line_with_terms(["a"], size: 10)
+  size = planner.save().size
+  planner.wait("b", reads: 4)
+  expect planner.save().size > size
+  planner.wait("a", writes: 4)
+  expect planner.save().size == size
 }

@@ -7,7 +7,7 @@ part of copies
 
 const form: Str = "copies 2\n"
 
-// This had no sizes or rents. The same types read it, and leave those at 0.
+// This had no sizes, rents or credits. The same types read it, and leave those at 0.
 const first_form: Str = "copies 1\n"
 
 // At a period each nanosecond, a Planner would take over a century to get here. A later period can

@@ -155,7 +155,7 @@ pub proof fn steps_are_those_of_changes(planner: Planner, object: Str) {
 }
 
 // Whether the two have the same network and period, and the same objects in the same order, each
-// with the same copies, terms, reports and steps.
+// with the same copies, terms, credits, reports and steps.
 spec fn Planner.is_same_as(self, other: Planner) -> Bool {
   @network.is_same_as(other.network)
     and @period == other.period
@@ -167,6 +167,9 @@ spec fn Planner.is_same_as(self, other: Planner) -> Bool {
           now.placement.region.has(site) == was.placement.region.has(site)
         })
         and now.placement.terms == was.placement.terms
+        and (every change: cost.Change {
+          now.placement.credits.amount(change) == was.placement.credits.amount(change)
+        })
         and identical(now.placement.demand, was.placement.demand)
         and now.placement.pending.items() == was.placement.pending.items()
     }

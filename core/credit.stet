@@ -45,6 +45,36 @@ pub fn Credits.new() -> Credits {
   Credits {}
 }
 
+// Returns none unless each credit is above 0, and is for a different change that fits the region.
+pub fn Credits.restore(region: Region, saved: [Credit]) -> Credits? {
+  claim (result is not none)
+    == (saved.all_distinct(each => each.change)
+      and every each in saved { each.amount > 0 and each.change.fits(region) })
+  claim if result is some(credits) { credits.fit(region) and credits.are_listed_in(saved) }
+
+  var credits = Credits.new()
+  if saved.is_empty() { return credits }
+
+  ends = region.ends()
+  for at, each in saved {
+    invariant credits.fit(region) and credits.are_listed_in(saved[..at])
+
+    Change { kind, site, anchor } = each.change
+    can_add =
+      region.tree.are_neighbors(site, anchor) and region.has(anchor) and not region.has(site)
+    fits = match kind {
+      :expand => can_add
+      :contract => ends.get(site) == anchor
+      :move => can_add and region.sites.all(holder => holder == anchor)
+    }
+
+    if not fits or each.amount <= 0 or credits.amount(each.change) > 0 { return none }
+    credits.put(proof_only(region), each.change, each.amount)
+  }
+
+  credits
+}
+
 pub fn Credits.amount(self, change: Change) -> Int {
   claim result >= 0
 

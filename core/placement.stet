@@ -2,7 +2,7 @@
 // change has earned, and the changes that are still to be made.
 
 import ./cost { Change }
-import ./credit { Credits }
+import ./credit { Credit, Credits }
 import ./demand { Demand, Tally, report_adds_to_whole }
 import ./planning { Proposal, are_priced, are_safe, can_all_be_made, changes_in, propose }
 import ./region { Region }
@@ -36,6 +36,7 @@ pub data SavedPlacement {
   pending: List<Change>,
   size: Int = 0,
   rent: Int = 0,
+  credits: List<Credit> = [],
 }
 
 pub fn Placement.new(take region: Region) -> Placement {
@@ -57,6 +58,7 @@ pub fn Placement.save(self) -> SavedPlacement {
     pending: @pending.map(change => change),
     size: @terms.size,
     rent: @terms.rent,
+    credits: @credits.list(),
   }
 }
 
@@ -80,7 +82,9 @@ pub fn Placement.restore(tree: Frozen<Tree>, total_cost: Int, saved: SavedPlacem
   if not 0 <= saved.rent <= most_rent(tree, total_cost, demand.total) { return none }
   if not are_safe(saved.pending, region) { return none }
   terms = Terms { size: saved.size, rent: saved.rent }
-  Placement { region, terms, demand, pending: Deque.of(saved.pending) }
+  credits = try Credits.restore(region, saved.credits)
+  has_shrunk = not saved.credits.is_empty()
+  Placement { region, terms, demand, credits, pending: Deque.of(saved.pending), has_shrunk }
 }
 
 pub spec fn Placement.is_saved_as(self, saved: SavedPlacement) -> Bool {
@@ -89,6 +93,7 @@ pub spec fn Placement.is_saved_as(self, saved: SavedPlacement) -> Bool {
     and identical(@demand.writes, saved.writes)
     and @pending.items() == saved.pending
     and @terms == Terms { size: saved.size, rent: saved.rent }
+    and @credits.are_listed_in(saved.credits)
 }
 
 pub fn Placement.set_terms(edit self, terms: Terms) {

@@ -1,3 +1,4 @@
+import ./cost { Kind }
 import ./samples { five_sites }
 
 fn held_at(sites: [Site]) -> Placement {
@@ -91,4 +92,24 @@ test "a saved size and rent have to be ones that could have been set" {
 
   expect restored(SavedPlacement { ..full, size: each(-1, size + 1) }) is none
   expect restored(SavedPlacement { ..full, rent: each(-1, rent + 1, Int.max_value()) }) is none
+}
+
+// Each credit is a kind, a site, an anchor and an amount.
+fn can_have_credits(sites: [Site], saved: [(Kind, Site, Site, Int)]) -> Bool {
+  credits = saved.map(((kind, site, anchor, amount)) => {
+    Credit { change: Change { kind, site, anchor }, amount }
+  })
+
+  restored(SavedPlacement { ..held_at(sites).save(), credits }) is not none
+}
+
+test can_have_credits {
+  [1], [(:expand, 3, 1, 5), (:move, 3, 1, 2), (:move, 0, 1, 1)] => true
+  [0, 1], [(:contract, 0, 1, 5), (:contract, 1, 0, 5), (:expand, 3, 1, 5)] => true
+  [1], [(:expand, 3, 1, each(0, -1))]                           => false
+  [1], [(:expand, 3, 1, 5), (:expand, 3, 1, each(5, 6))]        => false
+  [1], [(each(Kind.all), each(1, 2, 5), 1, 5)]                  => false
+  [1], [(each(Kind.all), 1, 0, 5)]                              => false
+  [0, 1], [(:move, 3, 1, 5)]                                    => false
+  [0, 1, 3], [(:contract, 1, each(0, 3), 5)]                    => false
 }

@@ -1,4 +1,4 @@
-import copies { Link, Planner, Problem, Review, Step }
+import copies { Credit, Link, Planner, Problem, Review, Step }
 import random { Rng }
 import ./model { World }
 
@@ -74,9 +74,9 @@ test "no restart, and no removing and adding back, loses a copy or drops one ear
   }
 
   user.store()
-  for _ in 0..400 {
+  for _ in 0..420 {
     object = objects[rng.below(objects.size)]
-    match rng.below(20) {
+    match rng.below(21) {
       0..=3 => {
         user.add(world, object)
         report = world.random_report(edit rng)
@@ -98,6 +98,11 @@ test "no restart, and no removing and adding back, loses a copy or drops one ear
       14..=16 => if user.next_step(object) is some(step) { user.answer(step) }
       17 => if rng.choice(user.has_happened.keys()) is some(step) { user.answer(step) }
       18 => user.planner.remove(object) catch _ {}
+      19 => {
+        user.add(world, object)
+        user.planner.set_size(object, rng.below(2) * rng.below(5))
+        user.planner.set_rent(object, rng.below(2) * rng.below(9))
+      }
       else => user.planner = Planner.restore(user.stored)
     }
 
@@ -105,13 +110,20 @@ test "no restart, and no removing and adding back, loses a copy or drops one ear
   }
 }
 
-type Answer = done | refused(Problem) | reviewed(Review) | held_at(List<Text>) | next(Step?)
+type Answer =
+  | done
+  | refused(Problem)
+  | reviewed(Review)
+  | held_at(List<Text>)
+  | next(Step?)
+  | listed(List<Text>)
+  | account(size: Int, rent: Int, credits: List<Credit>)
 
 // Makes one call, which depends only on the seed and on the planner's answers.
 fn call(edit planner: Planner, world: World, seed: u64) -> Answer fails Problem {
   var rng = random.new(seed)
   object = "o{rng.below(5)}"
-  match rng.below(16) {
+  match rng.below(21) {
     0 | 1 => {
       holders = rng.choice(world.all_regions()) else panic("every site is a region")
       var sites = world.names_of(holders)
@@ -128,6 +140,10 @@ fn call(edit planner: Planner, world: World, seed: u64) -> Answer fails Problem 
     9..=12 => if planner.next_step(object) is some(step) { planner.confirm(step) }
     13 => if planner.next_step(object) is some(step) { planner.give_up(step) }
     14 => return :held_at(planner.copies(object))
+    15 => planner.set_size(object, rng.below(12))
+    16 => planner.set_rent(object, rng.below(2) * rng.below(9))
+    17 => return :listed(planner.objects())
+    18 | 19 => return :account(planner.size(object), planner.rent(object), planner.credits(object))
     else => return :next(planner.next_step(object))
   }
 
@@ -143,7 +159,7 @@ test "a planner that's restored before every call answers as one that never stop
   world = World.random(edit rng, 6)
   var original = world.planner(edit rng)
   var restored = copy original
-  for _ in 0..200 {
+  for _ in 0..260 {
     restored = Planner.restore(restored.save())
     next = u64(rng.below(1 << 32))
     expect answer_to(edit restored, world, next) == answer_to(edit original, world, next)
