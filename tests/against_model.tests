@@ -1,16 +1,28 @@
-import copies { Action, Change, Planner, Problem, Step }
+import copies { Action, Change, Credit, Kind, Planner, Problem, Step }
 import random { Rng }
-import ./model { Report, World }
+import ./model { Choice, Report, World }
 
-// What's really true of an object, as its user would know it.
+// A change is known by its kind, the site that it would change, and that site's neighbor.
+type ChangeKey = (Kind, Size, Size)
+
+fn key_of(choice: Choice) -> ChangeKey { (choice.kind, choice.site, choice.neighbor) }
+
+// What's really true of an object, as its user would know it. `savings` has what each change would
+// have saved in each priced period since it became possible.
 data Truth {
   name: Text,
   holders: Set<Size>,
   reports: List<Report> = [],
   planned_for: List<Report> = [],
+  planned_rent: Int = 0,
   changes: List<Change> = [],
   steps_done: Size = 0,
   cost_before_change: Int = 0,
+  size: Int = 0,
+  rent: Int = 0,
+  was_always_free: Bool = true,
+  credits: Map<ChangeKey, Int> = Map(),
+  savings: Map<ChangeKey, List<Int>> = Map(),
 }
 
 fn add_object(edit planner: Planner, world: World, edit rng: Rng, name: Str) -> Truth {
@@ -27,7 +39,10 @@ fn Truth.end_change(edit self) {
 }
 
 fn Truth.take_step(edit self, world: World, action: Action) {
-  if @steps_done == 0 { @cost_before_change = world.cost(@holders, @planned_for) }
+  if @steps_done == 0 {
+    @cost_before_change = world.cost(@holders, @planned_for, @planned_rent)
+  }
+
   match action {
     :copy_to(site, from) => {
       expect @holders.has(world.site(from)) and not @holders.has(world.site(site))
@@ -41,12 +56,84 @@ fn Truth.take_step(edit self, world: World, action: Action) {
   }
 
   expect world.is_region(@holders)
+  possible = world.choices(@holders).map(key_of)
+  @credits.retain((key, _) => possible.has(key))
+  @savings.retain((key, _) => possible.has(key))
+
   @steps_done += 1
   if @steps_done == @changes[0].steps.size {
-    saving = @cost_before_change - world.cost(@holders, @planned_for)
+    saving = @cost_before_change - world.cost(@holders, @planned_for, @planned_rent)
     expect saving > 0 and saving == @changes[0].saving
     @end_change()
   }
+}
+
+// Adds this period's savings to the credits. Returns the changes that are due, with their savings.
+fn Truth.price_period(edit self, world: World) -> Map<ChangeKey, Int> {
+  var due = Map<ChangeKey, Int>()
+  for choice in world.choices(@holders) {
+    key = key_of(choice)
+    saving = world.cost(@holders, @reports, @rent) - world.cost(choice.holders, @reports, @rent)
+    price = @size * world.distance(choice.site, choice.neighbor)
+    @credits[key] = ((@credits.get(key) else 0) + saving).clamp(0, price)
+    @savings.get_or_insert(key, []).push(saving)
+    if @credits[key] == price and saving > 0 { due[key] = saving }
+  }
+
+  due
+}
+
+fn Truth.key_of(self, world: World, change: Change) -> ChangeKey {
+  match change.steps[0].action {
+    :copy_to(site, from) => (change.kind, world.site(site), world.site(from))
+    :drop_at(name) => {
+      site = world.site(name)
+      neighbor = @holders.keys().first_where(other => world.are_neighbors(site, other))
+      (change.kind, site, neighbor else panic("a last copy would be dropped"))
+    }
+  }
+}
+
+// The plan is the due changes, apart from those that give way to others.
+fn Truth.expect_plan_from(self, world: World, due: Map<ChangeKey, Int>) {
+  plan = Map.of(@changes, change => (@key_of(world, change), change.saving))
+  expect plan.size == @changes.size
+
+  expansions = due.filter((key, _) => key.0 == :expand)
+  moves = due.filter((key, saving) => key.0 == :move and saving > expansions.values().sum())
+  drops = due.filter((key, _) => {
+    key.0 == :contract and not expansions.any((other, _) => other.2 == key.1)
+  })
+
+  expect plan.all((key, saving) => due.get(key) == saving)
+  expect plan.filter((key, _) => key.0 == :move) == moves
+  expect plan.filter((key, _) => key.0 == :expand) == expansions.filter((_, _) => moves.is_empty())
+
+  dropped = plan.filter((key, _) => key.0 == :contract)
+  if @holders.size == 2 and drops.size == 2 {
+    expect dropped.values() is [saving] and saving == drops.values().max()
+  } else {
+    expect dropped == drops
+  }
+}
+
+// This takes no notice of credit.
+fn Truth.expect_prices_earned(self, world: World) {
+  for change in @changes {
+    key = @key_of(world, change)
+    savings = @savings[key]
+    runs = List.filled_by(savings.size, start => savings[start..].sum())
+    expect runs.any(saved => saved >= @size * world.distance(key.1, key.2))
+  }
+}
+
+fn Truth.listed_credits(self, world: World) -> List<Credit> {
+  @credits
+    .map((key, amount) => {
+      Credit { kind: key.0, site: world.names[key.1], neighbor: world.names[key.2], amount }
+    })
+    .filter(credit => credit.amount > 0)
+    .sorted_by(credit => (Int(credit.kind), credit.site[..]))
 }
 
 // Every region with one copy more or less that costs less is proposed, unless it's one of a pair of
@@ -106,8 +193,14 @@ fn end_period(edit planner: Planner, world: World, edit objects: List<Truth>) {
       if plan is some(given) { object.changes = given.changes }
       expect_in_order(object.changes)
       object.planned_for = object.reports
-      object.expect_nothing_missed(world)
-      object.expect_larger_saving(world)
+      object.planned_rent = object.rent
+      due = object.price_period(world)
+      object.expect_plan_from(world, due)
+      object.expect_prices_earned(world)
+      if object.was_always_free {
+        object.expect_nothing_missed(world)
+        object.expect_larger_saving(world)
+      }
     } else {
       expect plan is none
     }
@@ -119,14 +212,30 @@ fn end_period(edit planner: Planner, world: World, edit objects: List<Truth>) {
 // Makes one call that has to be refused. The model takes no notice of it.
 fn make_bad_call(edit planner: Planner, world: World, edit rng: Rng, object: Truth) {
   site = world.names[rng.below(world.names.size)]
-  limit = Int.max_value() / max(world.links.sum(link => link.cost), 1)
-  room = limit - object.reports.sum(report => report.reads + report.writes)
-  match rng.below(6) {
+  total_cost = world.links.sum(link => link.cost)
+  requests = object.reports.sum(report => report.reads + report.writes)
+  largest = Int.max_value()
+  size_limit = largest / max(total_cost, 1)
+  rent_limit = (largest - requests * total_cost) / world.names.size
+  limit = if total_cost == 0 {
+    largest
+  } else {
+    (largest - object.rent * world.names.size) / total_cost
+  }
+
+  room = limit - requests
+  match rng.below(10) {
     0 => expect planner.report(object.name, "nowhere", 5, 5) fails :unknown_site("nowhere")
     1 => expect planner.report(object.name, site, 50, -1) fails :negative_count
     2 => expect planner.report(object.name, site, -1, 50) fails :negative_count
     3 => expect planner.report(object.name, site, room, 1) fails Problem.too_many_requests(limit)
     4 => expect planner.report(object.name, site, 1, room) fails Problem.too_many_requests(limit)
+    5 => expect planner.set_size(object.name, -1) fails :negative_size
+    6 => expect planner.set_rent(object.name, -1) fails :negative_rent
+    7 if size_limit < largest =>
+      expect planner.set_size(object.name, size_limit + 1) fails Problem.size_too_large(size_limit)
+    8 if rent_limit < largest =>
+      expect planner.set_rent(object.name, rent_limit + 1) fails Problem.rent_too_large(rent_limit)
     else => expect planner.add(object.name, [site]) fails Problem.repeated_object(object.name)
   }
 }
@@ -140,7 +249,20 @@ fn expect_unknown(edit planner: Planner, world: World, name: Str) {
   expect planner.copies(name) fails Problem.unknown_object(name)
 }
 
-test "objects that come and go, and whose steps overlap and fail, keep to the model" (seed: u64) {
+fn set_terms(edit planner: Planner, edit rng: Rng, edit object: Truth) {
+  if rng.below(2) == 0 {
+    object.size = rng.below(12)
+    planner.set_size(object.name, object.size)
+  } else {
+    object.rent = rng.below(3) * rng.below(9)
+    planner.set_rent(object.name, object.rent)
+  }
+
+  if object.size > 0 or object.rent > 0 { object.was_always_free = false }
+}
+
+// Makes random calls, with objects that come and go, and whose steps overlap and fail.
+fn expect_to_keep_to_model(seed: u64, has_terms: Bool) {
   // A step is stale once it has been answered, or discarded with its change.
   var rng = random.new(seed), stale = List<Step>()
   world = World.random(edit rng, 7)
@@ -148,8 +270,8 @@ test "objects that come and go, and whose steps overlap and fail, keep to the mo
   names = ["a", "b", "c"]
   var objects = names.map(name => add_object(edit planner, world, edit rng, name))
   for _ in 0..300 {
-    choice = rng.below(28)
-    if choice <= 1 { end_period(edit planner, world, edit objects) }
+    choice = rng.below(if has_terms { 33 } else { 28 })
+    if choice is 0 | 1 | 28 | 29 { end_period(edit planner, world, edit objects) }
 
     name = names[rng.below(names.size)]
     at = objects.find_where(each => each.name == name) else {
@@ -185,6 +307,7 @@ test "objects that come and go, and whose steps overlap and fail, keep to the mo
       } else {
         expect planner.remove(name) fails Problem.has_steps_left(name)
       }
+      30..=32 => set_terms(edit planner, edit rng, edit object)
       else => if rng.choice(stale) is some(step) {
         is_known = objects.any(each => each.name == step.object)
         problem = if is_known { Problem.not_next_step(step) } else { :unknown_object(step.object) }
@@ -197,8 +320,20 @@ test "objects that come and go, and whose steps overlap and fail, keep to the mo
     for each in objects {
       expect planner.next_step(each.name) == each.next_step()
       expect planner.copies(each.name) == world.names_of(each.holders)
+      expect planner.size(each.name) == each.size and planner.rent(each.name) == each.rent
+      expect planner.credits(each.name) == each.listed_credits(world)
     }
+
+    expect planner.objects() == objects.map(each => each.name).sorted()
   }
+}
+
+test "objects with no size or rent keep to the model" (seed: u64) {
+  expect_to_keep_to_model(seed, has_terms: false)
+}
+
+test "objects whose sizes and rents change keep to the model" (seed: u64) {
+  expect_to_keep_to_model(seed, has_terms: true)
 }
 
 test "under steady demand, copies settle in a region that no other beats" (seed: u64) {

@@ -1,12 +1,15 @@
 // A slow model, which follows each request along its path. It shares no code with the package.
 
-import copies { Link, Planner }
+import copies { Kind, Link, Planner }
 import random { Rng }
 
 // `paths[a][b]` has the positions in `links` of the links from site a to site b.
 pub data World { names: List<Text>, links: List<Link>, paths: List<List<Set<Size>>> }
 
 pub data Report { site: Size, reads: Int, writes: Int }
+
+// A change that could be made, and where it would leave the copies.
+pub data Choice { kind: Kind, site: Size, neighbor: Size, holders: Set<Size> }
 
 // Makes a tree of up to `most` sites. Each new site is linked to an earlier one.
 pub fn World.random(edit rng: Rng, most: Size) -> World {
@@ -61,8 +64,8 @@ pub fn World.all_regions(self) -> List<Set<Size>> {
     .filter(subset => @is_region(subset))
 }
 
-pub fn World.cost(self, holders: Set<Size>, reports: [Report]) -> Int {
-  reports.sum(report => {
+pub fn World.cost(self, holders: Set<Size>, reports: [Report], rent: Int = 0) -> Int {
+  rent * holders.size + reports.sum(report => {
     paths = holders.map(holder => @paths[report.site][holder])
     to_nearest = paths.map(path => @price(path)).min() else panic("no copies")
     var to_all = Set<Size>()
@@ -70,5 +73,28 @@ pub fn World.cost(self, holders: Set<Size>, reports: [Report]) -> Int {
     report.reads * to_nearest + report.writes * @price(to_all)
   })
 }
+
+// Tries each kind of change in both directions of every link.
+pub fn World.choices(self, holders: Set<Size>) -> List<Choice> {
+  var choices = List<Choice>()
+  for site, _ in @names {
+    for neighbor in holders {
+      if not @are_neighbors(site, neighbor) { continue }
+      one = Set<Size>.of([site])
+      if not holders.has(site) {
+        choices.push(Choice { kind: :expand, site, neighbor, holders: holders.union(one) })
+        if holders.size == 1 {
+          choices.push(Choice { kind: :move, site, neighbor, holders: one })
+        }
+      } else if @is_region(holders.difference(one)) {
+        choices.push(Choice { kind: :contract, site, neighbor, holders: holders.difference(one) })
+      }
+    }
+  }
+
+  choices
+}
+
+pub fn World.distance(self, a: Size, b: Size) -> Int { @price(@paths[a][b]) }
 
 fn World.price(self, links: Set<Size>) -> Int { links.keys().sum(link => @links[link].cost) }
