@@ -63,11 +63,50 @@ fn idle_objects_are_quick(size: Int, children: Int, objects: Int) -> Bool {
   settle(edit planner, "many objects are idle") == 1 and Clock.monotonic() - start < 5s
 }
 
+// Every object has a copy at site 0 and one beside it, and drops the first in the second period.
+fn idle_objects_with_rent_are_quick(size: Int, children: Int, objects: Int) -> Bool {
+  var planner = planner_with(size, site => (site - 1) / children)
+  for object in 0..objects {
+    planner.add("{object}", ["0", "1"])
+    planner.set_size("{object}", 2)
+    planner.set_rent("{object}", 1)
+  }
+
+  start = Clock.monotonic()
+  steps = List.filled_by(3, _ => settle(edit planner, "many idle objects pay rent"))
+  steps == [0, objects, 0] and Clock.monotonic() - start < 5s
+}
+
+// Each step has to find the credits that it ends without looking through them all.
+fn star_earns_its_changes(size: Int) -> Bool {
+  var planner = planner_with(size, _ => 0)
+  planner.add("a", ["0"])
+  planner.set_size("a", 2)
+  start = Clock.monotonic()
+  for site in 1..size { planner.report("a", "{site}", reads: 1) }
+  if settle(edit planner, "a star earns credit") != 0 { return false }
+
+  // With no rent, these have nothing to do.
+  for _ in 0..100_000 { _ = planner.end_period() }
+  planner = Planner.restore(planner.save())
+  if planner.credits("a").size != size - 1 { return false }
+
+  for site in 1..size { planner.report("a", "{site}", reads: 1) }
+  grown = settle(edit planner, "a star with credit grows")
+  planner.set_rent("a", 1)
+  shrunk = List.filled_by(2, _ => settle(edit planner, "an idle star pays rent"))
+  grown == size - 1 and shrunk == [0, size - 1] and Clock.monotonic() - start < 20s
+}
+
 // Every object has two copies, one of them at site 0, and a report. Some have a drop at site 0
-// left.
+// left, and its credit.
 fn saves_are_small_and_quick(size: Int, children: Int, objects: Int, with_steps: Int) -> Bool {
   var planner = planner_with(size, site => (site - 1) / children)
-  for object in 0..objects { planner.add("{object}", ["0", "1"]) }
+  for object in 0..objects {
+    planner.add("{object}", ["0", "1"])
+    planner.set_size("{object}", 1)
+  }
+
   for object in 0..with_steps { planner.report("{object}", "1", writes: 1) }
   _ = planner.end_period()
   for object in 0..objects {
@@ -102,6 +141,10 @@ fn main() -> u8 {
     and line_loses_its_ends(200_000)
     and every_object_moves(1000, 100_000)
     and [1, 4, 200_000].all(children => idle_objects_are_quick(200_000, children, 100_000))
+    and [1, 4, 200_000].all(
+      children => idle_objects_with_rent_are_quick(200_000, children, 100_000)
+    )
+    and star_earns_its_changes(200_000)
     and [1, 4, 10_000].all(children => saves_are_small_and_quick(10_000, children, 100_000, 10_000))
     and large_plan_is_restored_quickly(200_000)
   if is_right { 0 } else { 1 }
