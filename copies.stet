@@ -102,6 +102,14 @@ pub type Planner { network: Network, objects: Map<Text, Object>, period: Int = 1
       if (old self).is_busy(object) { @has_same_copies_and_steps(object, old self) }
     }
   }
+  // Credit is only earned when a period ends.
+  claim every pub method except [end_period] {
+    every object: Text {
+      every change: cost.Change {
+        @credit_of(object, change) <= (old self).credit_of(object, change)
+      }
+    }
+  }
 
 // `planned_in` is the period that proposed the changes that are pending, if there are any.
 data Object { placement: Placement, planned_in: Int = 0 }
@@ -124,6 +132,7 @@ pub fn Planner.add(edit self, object: Str, sites: [Text]) fails Problem {
     @objects.get(object) is some(added)
       and added.placement.demand.is_empty()
       and added.placement.terms == Terms { size: 0, rent: 0 }
+      and added.placement.credits.are_empty()
       and added.placement.pending.is_empty()
       and every site: Text { @holds(object, site) == sites.has(site) }
   }
@@ -225,6 +234,19 @@ pub fn Planner.set_rent(edit self, object: Str, rent: Int) fails Problem {
 // moves, each in order of its site's name.
 pub fn Planner.credits(self, object: Str) -> List<Credit> fails Problem {
   claim succeeds == @objects.has(object)
+  claim if succeeds {
+    every each in result {
+      each.amount > 0 and any change: cost.Change {
+        each.is_for(change, @network) and each.amount == @credit_of(object, change)
+      }
+    }
+  }
+
+  claim if succeeds {
+    every change: cost.Change {
+      if @credit_of(object, change) > 0 { result.any(each => each.is_for(change, @network)) }
+    }
+  }
 
   @object(object).placement.credits
     .list()
@@ -250,6 +272,7 @@ pub fn Planner.report(edit self, object: Str, site: Str, reads: Int = 0, writes:
       and now.placement.demand.is_after_report(was.placement.demand, at, reads, writes)
       and identical(now.placement.region, was.placement.region)
       and now.placement.terms == was.placement.terms
+      and identical(now.placement.credits, was.placement.credits)
       and now.has_same_steps(was)
   }
 
@@ -364,8 +387,15 @@ fn Object.end_period(edit self, network: Network, name: Str, period: Int) -> Pla
     plan.object == name and plan.describes(self, (old @placement).demand, network)
   }
 
+  spec ended = @placement.period()
   proposals = @placement.end_period()
   if proposals.is_empty() { return none }
+
+  prove every each in proposals {
+    each.saving > 0 and each.change.saves(each.saving, network.tree, ended.demand, ended.terms.rent)
+  } by {
+    cost.saving_is_exact(network.tree, ended.demand, ended.terms.rent, each.change)
+  }
 
   @planned_in = period
   changes = proposals.map(proposal => named_change(network, name, period, proposal))
@@ -403,6 +433,13 @@ pub fn Planner.confirm(edit self, step: Step) fails Problem {
     }
   }
 
+  // A change loses its credit just if the step has made it impossible.
+  claim if succeeds {
+    (old @objects).get(step.object) is some(was)
+      and @objects.get(step.object) is some(now)
+      and now.placement.credits.are_kept_for(now.placement.region, was.placement.credits)
+  }
+
   claim if succeeds { @is_over(step) and not (old self).is_over(step) }
 
   proof no_step_comes_twice(self, step.object)
@@ -424,6 +461,8 @@ pub fn Planner.give_up(edit self, step: Step) fails Problem {
   claim every site: Text {
     @holds(step.object, site) == (old self).holds(step.object, site)
   }
+
+  claim @has_same_credits(step.object, old self)
 
   // If this is a move's copy, then its drop is never released.
   claim if succeeds {
@@ -465,6 +504,8 @@ fn named_change(network: Network, object: Str, period: Int, proposal: Proposal) 
 
 fn named_credit(network: Network, earned: credit.Credit) -> Credit {
   proved require network.tree.has_link(earned.change.site, earned.change.anchor)
+
+  claim result.is_for(earned.change, network) and result.amount == earned.amount
 
   cost.Change { kind, site, anchor } = earned.change
   Credit { kind, site: network.name(site), neighbor: network.name(anchor), amount: earned.amount }

@@ -35,6 +35,7 @@ spec fn Planner.differs_only_in_terms(self, object: Str, before: Planner) -> Boo
   @differs_only_in(object, before)
     and @has_same_copies_and_steps(object, before)
     and @has_same_reports(object, before)
+    and @has_same_credits(object, before)
 }
 
 spec fn Object.has_same_steps(self, other: Object) -> Bool {
@@ -54,6 +55,23 @@ spec fn Planner.has_same_reports(self, object: Str, before: Planner) -> Bool {
   } else {
     true
   }
+}
+
+spec fn Planner.credit_of(self, object: Str, change: cost.Change) -> Int {
+  found = @objects.get(object) else return 0
+  found.placement.credits.amount(change)
+}
+
+spec fn Planner.has_same_credits(self, object: Str, before: Planner) -> Bool {
+  every change: cost.Change {
+    @credit_of(object, change) == before.credit_of(object, change)
+  }
+}
+
+spec fn Credit.is_for(self, change: cost.Change, network: Network) -> Bool {
+  @kind == change.kind
+    and @site == network.name_of(change.site)
+    and @neighbor == network.name_of(change.anchor)
 }
 
 // The steps that each of an object's pending changes still needs.
@@ -90,15 +108,16 @@ spec fn Planner.is_busy(self, object: Str) -> Bool {
 }
 
 // Once a period ends, an object has the same copies and terms, and no requests. If it had steps
-// left, it has just those. Otherwise any that it has are new.
+// left, it has just those, and the same credits. Otherwise the period decides both.
 spec fn Object.is_after_period(self, was: Object, period: Int) -> Bool {
   identical(@placement.region, was.placement.region)
     and @placement.demand.is_empty()
     and @placement.terms == was.placement.terms
     and if not was.placement.pending.is_empty() {
-      @has_same_steps(was)
+      @has_same_steps(was) and identical(@placement.credits, was.placement.credits)
     } else {
-      @placement.pending.is_empty() or @planned_in == period
+      @placement.follows(was.placement.period())
+        and (@placement.pending.is_empty() or @planned_in == period)
     }
 }
 

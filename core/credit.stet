@@ -40,9 +40,13 @@ pub fn next_credit(credit: Int, saving: Int, price: Int) -> Int {
 }
 
 pub fn Credits.new() -> Credits {
-  claim every change: Change { result.amount(change) == 0 }
+  claim result.are_empty()
 
   Credits {}
+}
+
+pub spec fn Credits.are_empty(self) -> Bool {
+  every change: Change { @amount(change) == 0 }
 }
 
 // Returns none unless each credit is above 0, and is for a different change that fits the region.
@@ -153,7 +157,19 @@ pub fn Credits.forget_for_drop(edit self, before: Region, site: Site, anchor: Si
   if @entries.size <= neighbors.size {
     @entries.retain((_, credit) => credit.change.anchor != site)
   } else {
-    for neighbor in neighbors { @entries.swap_remove((:expand, neighbor)) }
+    spec start = self
+    for at, neighbor in neighbors {
+      invariant every change: Change {
+        @amount(change)
+          == if change.kind == :expand and neighbors[..at].has(change.site) {
+            0
+          } else {
+            start.amount(change)
+          }
+      }
+
+      @entries.swap_remove((:expand, neighbor))
+    }
   }
 }
 

@@ -4,6 +4,7 @@
 import ./cost { Change }
 import ./credit { Credit, Credits }
 import ./demand { Demand, Tally, report_adds_to_whole }
+import ./period { Period, idle_period_changes_nothing }
 import ./planning { Proposal, are_priced, are_safe, can_all_be_made, changes_in, propose }
 import ./region { Region }
 import ./terms { Terms, most_rent, most_requests }
@@ -43,6 +44,7 @@ pub fn Placement.new(take region: Region) -> Placement {
   claim identical(result.region, old region)
     and result.terms == Terms { size: 0, rent: 0 }
     and result.demand.is_empty()
+    and result.credits.are_empty()
     and result.pending.is_empty()
 
   Placement { region, demand: Demand.new(), pending: Deque() }
@@ -101,6 +103,7 @@ pub fn Placement.set_terms(edit self, terms: Terms) {
 
   claim @terms == terms and identical(@demand, old @demand)
   claim identical(@region, old @region) and identical(@pending, old @pending)
+  claim identical(@credits, old @credits)
 
   if terms.size < @terms.size { @has_shrunk = true }
   @terms = terms
@@ -112,6 +115,7 @@ pub fn Placement.report(edit self, site: Site, reads: Int, writes: Int) {
 
   claim @demand.is_after_report(old @demand, site, reads, writes) and @terms == old @terms
   claim identical(@region, old @region) and identical(@pending, old @pending)
+  claim identical(@credits, old @credits)
 
   @demand.add(site, reads, writes)
   proof report_adds_to_whole(@region.tree, old @demand.reads, @demand.reads, site)
@@ -123,9 +127,11 @@ pub fn Placement.report(edit self, site: Site, reads: Int, writes: Int) {
 pub fn Placement.end_period(edit self) -> List<Proposal> {
   claim identical(@region, old @region) and @terms == old @terms and @demand.is_empty()
   claim if (old @pending).is_empty() {
-    are_priced(result, @region, old @demand, @terms.rent) and @pending.items() == changes_in(result)
+    are_priced(result, (old self).period())
+      and @pending.items() == changes_in(result)
+      and @follows((old self).period())
   } else {
-    result.is_empty() and identical(@pending, old @pending)
+    result.is_empty() and identical(@pending, old @pending) and identical(@credits, old @credits)
   }
 
   // An idle object with no rent takes no time, however many copies and credits it has.
@@ -137,9 +143,14 @@ pub fn Placement.end_period(edit self) -> List<Proposal> {
   if not @pending.is_empty() { return [] }
 
   // Every change saves 0, and no credit is above its price, so pricing would change nothing.
-  if demand.total == 0 and @terms.rent == 0 and not @has_shrunk { return [] }
+  period = Period { region: @region, demand, terms: @terms, credits: @credits }
+  if demand.total == 0 and @terms.rent == 0 and not @has_shrunk {
+    proof idle_period_changes_nothing(period)
+    return []
+  }
 
-  proposals = propose(@region, demand, @terms, edit @credits)
+  (proposals, credits) = propose(period)
+  @credits = credits
   @has_shrunk = false
   for at, proposal in proposals {
     invariant @pending.items() == changes_in(proposals[..at])
@@ -148,6 +159,15 @@ pub fn Placement.end_period(edit self) -> List<Proposal> {
   }
 
   proposals
+}
+
+pub spec fn Placement.period(self) -> Period {
+  Period { region: @region, demand: @demand, terms: @terms, credits: @credits }
+}
+
+// Whether these are the credits that the period leaves, and the changes that it calls for.
+pub spec fn Placement.follows(self, period: Period) -> Bool {
+  period.leaves(@credits) and period.calls_for(@pending.items())
 }
 
 // All of the actions that are still to come, if each one is confirmed.
@@ -206,6 +226,7 @@ pub fn Placement.confirm(edit self) {
 
   claim @actions_left() == (old self).actions_left()[1..] and @terms == old @terms
   claim identical(@demand, old @demand) and identical(@region.tree, old @region.tree)
+  claim @credits.are_kept_for(@region, old @credits)
   claim every other: Site {
     @region.has(other) == match (old self).next_action() {
       some(:copy_to(site, _)) => (old @region).has(other) or other == site
@@ -235,6 +256,7 @@ pub fn Placement.give_up(edit self) {
 
   claim identical(@region, old @region) and identical(@demand, old @demand)
   claim @pending.items() == (old @pending).items()[1..] and @terms == old @terms
+  claim identical(@credits, old @credits)
   claim (old self).actions_left() == needed_for((old @pending)[0]) + @actions_left()
 
   _ = @pending.pop_front()

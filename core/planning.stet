@@ -1,66 +1,91 @@
 // Tests each edge of a region against a period's demand, and chooses the changes to make.
 
-import ./cost { Change, Traffic, rent_saved, saving_of }
-import ./credit { Credits, next_credit, price, price_of }
-import ./demand { Demand }
+part planning_proof
+
+import ./cost { Change, Traffic, rent_saved }
+import ./credit { Credits, next_credit, price }
+import ./period { Period }
 import ./region { Region }
-import ./terms { Terms, can_be_charged }
 import ./tree { Site }
 
 pub data Proposal { change: Change, saving: Int }
 
-// Adds what each change would have saved in a period to its credit, and returns the period's plan.
-pub fn propose(
-  region: Region,
-  demand: Demand,
-  terms: Terms,
-  edit credits: Credits,
-) -> List<Proposal> {
-  proved require demand.is_within(region.tree), terms.allow(demand.total, region.tree)
-  proved require credits.fit(region)
+// Returns the plan for a period, and the credits that it leaves.
+pub fn propose(period: Period) -> (List<Proposal>, Credits) {
+  proved require period.is_valid()
 
-  claim can_all_be_made(changes_in(result), region)
-  claim are_priced(result, region, demand, terms.rent) and every each in result { each.saving > 0 }
+  claim are_priced(result.0, period) and can_all_be_made(changes_in(result.0), period.region)
+  claim period.calls_for(changes_in(result.0)) and period.leaves(result.1)
 
   // These take time for sites that an idle object has nothing to do with.
-  claim if demand.total == 0 { Traffic.of never called and changes_from never called }
+  claim if period.demand.total == 0 { Traffic.of never called and changes_from never called }
 
-  priced = if demand.total == 0 {
-    idle_savings(region, terms.rent, credits)
-  } else {
-    busy_savings(region, demand, terms.rent, credits)
-  }
-
-  credits = credited(region, terms.size, credits, priced)
-  choose(priced.filter(each => {
-    each.saving > 0 and credits.amount(each.change) == price(region.tree, terms.size, each.change)
-  }))
+  priced = if period.demand.total == 0 { idle_savings(period) } else { busy_savings(period) }
+  (due, credits) = earn_credit(period, priced)
+  (choose(proof_only(period), due), credits)
 }
 
-// Returns the credits after these savings. A change that isn't listed has none.
-fn credited(region: Region, size: Int, before: Credits, priced: [Proposal]) -> Credits {
-  var after = Credits.new()
-  for each in priced {
+// Adds each saving to its change's credit. Returns the changes that are then due, and the credits.
+fn earn_credit(period: Period, priced: [Proposal]) -> (List<Proposal>, Credits) {
+  proved require period.is_valid(), has_all_that_matter(priced, period)
+
+  claim is_all_that_is_due(result.0, period) and period.leaves(result.1)
+
+  var due = List<Proposal>(), credits = Credits.new()
+  for at, each in priced {
+    invariant credits.fit(period.region) and are_due(due, period)
+    invariant every done in priced[..at] {
+      if period.is_due(done.change) { due.has(done) }
+    }
+
+    invariant every other: Change {
+      credits.amount(other)
+        == if priced[..at].any(done => done.change == other) { period.credit(other) } else { 0 }
+    }
+
     Proposal { change, saving } = each
-    amount = next_credit(before.amount(change), saving, price(region.tree, size, change))
-    if amount > 0 { after.put(proof_only(region), change, amount) }
+    full_price = price(period.region.tree, period.terms.size, change)
+    amount = next_credit(period.credits.amount(change), saving, full_price)
+    if amount > 0 { credits.put(proof_only(period.region), change, amount) }
+    if amount == full_price and saving > 0 { due.push(each) }
   }
 
-  after
+  (due, credits)
 }
 
-// Returns expansions and then contractions, each with the largest saving first. A lone copy moves
-// instead if that saves more than all of its expansions together.
-fn choose(due: [Proposal]) -> List<Proposal> {
-  proved require every each in due { each.saving > 0 }
+// A lone copy moves if that saves more than all of its expansions together.
+fn choose(period: ProofOnly<Period>, due: [Proposal]) -> List<Proposal> {
+  proved require is_all_that_is_due(due, period)
+
+  claim are_priced(result, period) and are_independent(changes_in(result))
+  claim period.calls_for(changes_in(result))
+
+  plan = plan_without_moves(period, due)
+  move = due.filter(each => each.change.kind == :move).max_by(each => each.saving) else return plan
+
+  // Only a lone copy can move, and it has no contractions.
+  proof lone_plan_adds_up(plan, period, move.change.anchor)
+  if exceeds_total(move.saving, plan) { [move] } else { plan }
+}
+
+// Returns expansions and then contractions, each with the largest saving first.
+fn plan_without_moves(period: ProofOnly<Period>, due: [Proposal]) -> List<Proposal> {
+  proved require is_all_that_is_due(due, period)
+
+  claim is_plan_without_moves(result, period)
 
   var candidates = due.filter(each => each.change.kind != :move)
   candidates.sort_by(each => (each.change.kind == :contract, -each.saving, each.change.site))
   plan = without_conflicts(candidates)
+  prove are_due(candidates, period)
+  prove every change: Change {
+    if period.is_due(change) and change.kind != :move {
+      candidates.any(each => each.change == change)
+    }
+  }
 
-  // Only a lone copy can move, and it has no contractions.
-  move = due.filter(each => each.change.kind == :move).max_by(each => each.saving) else return plan
-  if exceeds_total(move.saving, plan) { [move] } else { plan }
+  proof only_contractions_are_held_back(period, candidates, plan)
+  plan
 }
 
 fn exceeds_total(saving: Int, proposals: [Proposal]) -> Bool {
@@ -75,13 +100,6 @@ fn exceeds_total(saving: Int, proposals: [Proposal]) -> Bool {
   }
 
   true
-}
-
-// Whether each change fits the region, and shows what it would save.
-pub spec fn are_priced(proposals: [Proposal], region: Region, demand: Demand, rent: Int) -> Bool {
-  every each in proposals {
-    each.change.fits(region) and each.saving == saving_of(region.tree, demand, rent, each.change)
-  }
 }
 
 // Whether the changes can be made in any order, with any of them left out.
@@ -137,27 +155,28 @@ spec fn are_independent(changes: [Change]) -> Bool {
 pub spec fn changes_in(proposals: [Proposal]) -> [Change] { proposals.map(each => each.change) }
 
 // Returns every change that fits the region, and either saves something or has credit.
-fn busy_savings(region: Region, demand: Demand, rent: Int, credits: Credits) -> List<Proposal> {
-  proved require demand.is_within(region.tree), can_be_charged(demand.total, rent, region.tree)
+fn busy_savings(period: Period) -> List<Proposal> {
+  proved require period.is_valid()
 
-  claim are_priced(result, region, demand, rent)
+  claim has_all_that_matter(result, period)
 
-  traffic = Traffic.of(region.tree, demand, rent)
-  possible_changes(region)
+  traffic = Traffic.of(period.region.tree, period.demand, period.terms.rent)
+  possible_changes(period.region)
     .map(change => Proposal { change, saving: traffic.saving(change) })
-    .filter(each => each.saving > 0 or credits.amount(each.change) > 0)
+    .filter(each => each.saving > 0 or period.credits.amount(each.change) > 0)
 }
 
-// With no requests, only a contraction can save anything, so any other matters only if it has
-// credit.
-fn idle_savings(region: Region, rent: Int, credits: Credits) -> List<Proposal> {
-  proved require rent >= 0
+// With no requests, only a contraction can save anything, so any other change matters only if it
+// has credit.
+fn idle_savings(period: Period) -> List<Proposal> {
+  proved require period.is_valid(), period.demand.total == 0
 
-  others = credits.list().map(each => each.change).filter(change => change.kind != :contract)
-  (contractions(region) + others).map(change => Proposal {
-    change,
-    saving: rent_saved(change.kind, rent),
-  })
+  claim has_all_that_matter(result, period)
+
+  proof cost.only_rent_is_saved_when_idle(period.region.tree, period.demand, period.terms.rent)
+  others = period.credits.list().map(each => each.change).filter(change => change.kind != :contract)
+  changes = contractions(period.region) + others
+  changes.map(change => Proposal { change, saving: rent_saved(change.kind, period.terms.rent) })
 }
 
 fn possible_changes(region: Region) -> List<Change> {
@@ -210,6 +229,7 @@ fn without_conflicts(candidates: [Proposal]) -> List<Proposal> {
   claim are_independent(changes_in(result))
   claim every proposal in result { candidates.has(proposal) }
   claim result.first() == candidates.first()
+  claim leaves_out_only_conflicts(result, candidates)
 
   var kept = List<Proposal>(), changed = Set<Site>(), anchors = Set<Site>()
   for at, candidate in candidates {
@@ -220,6 +240,12 @@ fn without_conflicts(candidates: [Proposal]) -> List<Proposal> {
 
     invariant if kept.is_empty() { at == 0 and changed.is_empty() and anchors.is_empty() }
     invariant kept.is_empty() or kept.first() == candidates.first()
+    invariant every each in kept { candidates[..at].has(each) }
+    invariant every each in changed { kept.any(other => other.change.site == each) }
+    invariant every each in anchors { kept.any(other => other.change.anchor == each) }
+    invariant every done in 0..at {
+      kept.has(candidates[done]) or is_held_back(candidates[done].change, candidates[..done], kept)
+    }
 
     Change { site, anchor, .. } = candidate.change
     if changed.has(site) or changed.has(anchor) or anchors.has(site) { continue }

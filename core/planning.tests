@@ -1,12 +1,15 @@
 import ./cost { Kind }
+import ./demand { Demand }
 import ./samples { five_sites }
+import ./terms { Terms }
 
 // Each report is a site, its reads and its writes.
 fn proposed(sites: [Site], reports: [(Site, Int, Int)]) -> List<Proposal> {
   var demand = Demand.new()
   for (site, reads, writes) in reports { demand.add(site, reads, writes) }
-  var credits = Credits.new()
-  propose(Region.of(five_sites(), sites) else panic("has a gap"), demand, Terms {}, edit credits)
+  region = Region.of(five_sites(), sites) else panic("has a gap")
+  credits = Credits.new()
+  propose(Period { region, demand, terms: Terms {}, credits }).0
 }
 
 fn proposal(kind: Kind, site: Site, anchor: Site, saving: Int) -> Proposal {

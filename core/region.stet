@@ -67,6 +67,13 @@ pub fn Region.ends(self) -> Map<Site, Site> {
 
   var neighbor_of = Map<Site, Site>()
   for site in @sites {
+    invariant every a, b in neighbor_of { @joins(a, b) }
+    invariant every a in @sites {
+      every b in @sites {
+        if @joins(a, b) and not _rest.has(max(a, b)) { neighbor_of.has(a) }
+      }
+    }
+
     parent = @tree.parent(site)
     if site == 0 or not @has(parent) { continue }
     neighbor_of[site] = parent
@@ -75,6 +82,19 @@ pub fn Region.ends(self) -> Map<Site, Site> {
 
   // A copy isn't at an end if it has a neighbor besides the one that was noted.
   for site in @sites {
+    invariant every a, b in neighbor_of { @joins(a, b) }
+    invariant every a in @sites {
+      every b in @sites {
+        if @can_remove(a, b) { neighbor_of.has(a) }
+      }
+    }
+
+    invariant every a, noted in neighbor_of {
+      every b in @sites {
+        if @joins(a, b) and not _rest.has(max(a, b)) { b == noted }
+      }
+    }
+
     parent = @tree.parent(site)
     if site == 0 or not @has(parent) { continue }
     if neighbor_of.get(site) != parent { neighbor_of.swap_remove(site) }
@@ -82,6 +102,10 @@ pub fn Region.ends(self) -> Map<Site, Site> {
   }
 
   neighbor_of
+}
+
+spec fn Region.joins(self, a: Site, b: Site) -> Bool {
+  @tree.has_link(a, b) and @has(a) and @has(b)
 }
 
 pub fn Region.add(edit self, site: Site) {
