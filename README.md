@@ -41,30 +41,69 @@ This prints `expand saves 1140`, `copy from paris to tokyo` and `paris, tokyo`. 
 |-|-|
 | `Planner.new(sites, links)` | Takes the network, which has to be a tree. Each link costs a whole number, at least 1. |
 | `add(object, sites)`, `remove(object)` | Starts or stops looking after an object. Its copies have to be connected. An object with steps left can't be removed. |
+| `objects()` | Returns the objects' names, in order. |
+| `set_size(object, size)`, `set_rent(object, rent)` | Says what an object costs to ship and to keep. `size(object)` and `rent(object)` return those, which are 0 at first. |
+| `credits(object)` | Returns each change whose credit is above 0, with that `amount`: expansions, then contractions, then moves, each in order of `site`. That's the site that would get a copy, or lose one in a contraction, and `neighbor` is the other end of its link. |
 | `report(object, site, reads, writes)` | Adds to the requests that began at a site in this period. |
 | `end_period()` | Returns `plans`, each with an object's changes in order, and `unfinished`, the objects that still have earlier steps. |
 | `next_step(object)` | Returns the one step that's safe to take now. |
 | `confirm(step)`, `give_up(step)` | Says that the step is done, or that it didn't happen. |
 | `copies(object)` | Returns the sites that hold the object, going by the steps that you've confirmed. |
 | `save()`, `Planner.restore(bytes)` | Turns a Planner into bytes for you to store, and back into one that answers every call as it would have. |
-| `request_limit()` | Returns the most requests that an object may have in a period. That's the largest Int divided by the links' total cost, so that savings are exact. |
+| `request_limit()` | Returns the most requests that an object may have in a period, and the largest size. That's the largest Int divided by the links' total cost, so that savings are exact. |
+
+## Size and rent
+Until you say otherwise, making and keeping a copy are free. An object's **size** says that sending it over a link costs as much as that many requests. Its **rent** is what each copy costs per period, at any site.
+
+```stet
+import local/copies { Link, Planner }
+
+fn main() {
+  var planner = Planner.new(["paris", "tokyo"], [Link { a: "paris", b: "tokyo", cost: 30 }])
+  planner.add("film", ["paris"])
+  planner.set_size("film", 10)
+  planner.set_rent("film", 50)
+
+  for period in 1..=9 {
+    planner.report("film", "paris", reads: 20)
+    if period <= 3 { planner.report("film", "tokyo", reads: 5) }
+    for plan in planner.end_period().plans {
+      for change in plan.changes { Console.print("{period}: {change.kind.name}") }
+
+      // A real program would carry out each step first.
+      while planner.next_step(plan.object) is some(step) { planner.confirm(step) }
+    }
+  }
+}
+```
+This prints `3: expand` and `9: contract`. Shipping the film costs 10 × 30 = 300. A copy in Tokyo saves 5 × 30 − 50 = 100 a period, so it takes three periods to earn that. Once Tokyo stops reading, the copy stays until its rent adds up to the 300 that getting it back would cost.
+
+You can set either number at any time, and a period is priced with those in force at its end. Neither may be negative, and a size may be at most `request_limit()`. A rent or a report is also refused if the object's requests times the links' total cost, plus its rent times the number of sites, would then pass the largest Int.
 
 ## How it decides
-A read pays for the links to the nearest copy. A write pays once for each link that it needs to reach every copy. Each change works across one link:
+A read pays for the links to the nearest copy. A write pays once for each link that it needs to reach every copy. Every copy pays rent. Each change works across one link:
 
-| Change | Steps | It's proposed when |
+| Change | Steps | What it saves in a period |
 |-|-|-|
-| `expand` | Copy to a neighbor | The reads from the neighbor's side outnumber the writes from the other side, unless the plan is a move. |
-| `contract` | Drop a copy at an end of the region | The writes from the other side outnumber the reads from its own side. Of a last pair, only one goes. |
-| `move` | Copy to a neighbor, then drop the original | The copy is a lone one, most requests come from that neighbor's side, and moving saves strictly more than expanding would. The plan is then that move alone. |
+| `expand` | Copy to a neighbor | The link's cost times the reads from the neighbor's side less the writes from the other side, minus one rent. |
+| `contract` | Drop a copy at an end of the region | The link's cost times the writes from the other side less the reads from its own side, plus one rent. |
+| `move` | Copy a lone copy to a neighbor, then drop the original | The link's cost times the requests from the neighbor's side less the rest. |
 
-Copies travel one link in each period. Ending a period takes time in proportion to the sites times the objects that had requests, and an object with none adds almost nothing. For 100,000 objects with one read each, that was 0.2 s on 1,000 sites, 1.6 s on 10,000 and 34 s on 200,000. It was about nine times as long when their copies were at the hub of a star.
+Shipping isn't part of a saving. Instead, each possible change has a **price**, which is the size times its link's cost, and a **credit**, which starts at 0. When a period ends, its saving is added to its credit, which is then kept between 0 and the price. The change is **due** if its credit equals its price, and it saves more than 0 in this period. It loses its credit as soon as a confirmed step makes it impossible.
+
+A plan is made of the due changes, with these exceptions:
+- A lone copy moves only if that saves strictly more than all of its due expansions together. The plan is then that move alone.
+- A contraction is left out if one of the plan's expansions copies from its site. Of a last pair, at most one goes.
+
+**With rent, the copies may stop short of the best region,** since a change looks across only one link. If readers are two links away, a copy there may be worth two rents, while one halfway isn't worth one. Neither is then made.
+
+Copies travel one link in each period. Ending a period takes time in proportion to the sites times the objects that had requests. For 100,000 objects with one read each, that was 0.2 s on 1,000 sites, 1.6 s on 10,000 and 34 s on 200,000. It was about nine times as long when their copies were at the hub of a star. An object with no requests adds almost nothing. If it has rent, or its size was just lowered, it takes time for its own copies and credits, but not for the other sites.
 
 ## Taking the steps
 - A plan lists all of its steps, so that you can see them. **Only act on the one from `next_step`,** which holds back a drop until its replacement is confirmed.
-- Giving up a step ends its change, and the plan's other changes go ahead with the same savings. If you give up a move's drop, both copies stay, which may cost more until a later period drops one.
+- Giving up a step ends its change, and the plan's other changes go ahead with the same savings. The change keeps its credit. If you give up a move's drop, both copies stay, which may cost more until a later period drops one. A move's drop never waits for credit.
 - If you can't tell whether a step happened, try it again until you know. A drop that you give up has to have left its copy whole.
-- While an object has steps left, it gets no new plan, and `remove` refuses it with `has_steps_left`. To turn a plan down, give up its steps.
+- While an object has steps left, it gets no new plan, a period's end leaves its credit alone, and `remove` refuses it with `has_steps_left`. To turn a plan down, give up its steps.
 - Different objects' steps can be under way at the same time.
 
 ## Starting again
@@ -90,12 +129,11 @@ fn take_steps(edit planner: Planner, objects: [Text]) {
   }
 }
 
-// Call this after a restart, with all of your objects.
-fn start_again(objects: [Text]) -> Planner {
+// Call this after a restart.
+fn start_again() -> Planner {
   var planner = Planner.restore(io.read("planner.save"))
-  for object in objects {
-    next = planner.next_step(object) catch :unknown_object(_) { none }
-    step = next else continue
+  for object in planner.objects() {
+    step = planner.next_step(object) else continue
 
     // Look at the sites. Only answer false if the step didn't happen, and never will.
     if has_happened(step) { planner.confirm(step) } else { planner.give_up(step) }
@@ -104,55 +142,61 @@ fn start_again(objects: [Text]) -> Planner {
   planner
 }
 ```
-Whatever you told the Planner after the latest save is lost, so add or remove those objects again. If you remove an object in order to change its copies yourself, store a save before you touch them, or a restart would bring it back where it used to be.
+Whatever you told the Planner after the latest save is lost, so add or remove those objects again, and set those sizes and rents. If you remove an object in order to change its copies yourself, store a save before you touch them, or a restart would bring it back where it used to be.
 
 **An older save, or a Planner made afresh, can't know of later steps, or tell their answers from its own.** It might drop the only other copy while a drop is under way, or take an old confirmation for its own copy's and release a drop too soon. The same goes for two Planners in use at once. So if the latest save is lost or refused, don't fall back on an older one. Wait until no step is under way and no answer can still arrive, make a new Planner, and `add` each object where it really is.
 
-`restore` fails with `damaged` for bytes that are empty, cut short, added to or changed, and with `unknown_form` for a save in a form that this version doesn't know. Its checksum is for accidents, and won't stop someone who rewrites a save on purpose.
+`restore` fails with `damaged` for bytes that are empty, cut short, added to or changed, and with `unknown_form` for a save in a form that this version doesn't know. Its checksum is for accidents, and won't stop someone who rewrites a save on purpose. A save from before sizes and rents opens with every size, rent and credit at 0, but that older version can't read this one's.
 
 ## What's proved
-These are proved of the Planner's own calls, for every network and any order of calls. The claims are in copies.stet and copies_saves.stet, and the terms that they use are in copies_terms.stet.
+These are proved of the Planner's own calls, for every network and any order of calls. The claims are in copies.stet and copies_saves.stet, and the terms that they use are in copies_terms.stet and core/period.stet.
 
 - An object always has a copy, and every site between two of its copies has one too, even between steps.
 - The next step is a drop only if a neighbor has a confirmed copy, and the rest stay connected. It's a copy only if its source is a neighbor that has one.
-- Every proposed change lowers the period's cost, by exactly the saving that it shows, whichever of the plan's other changes were made first.
-- If any one expansion, contraction or move would lower the cost, an object with no steps left gets a plan.
-- No one expansion or move would save a lone copy more than its plan's first change. If that's a move, each expansion would save less.
+- Every proposed change lowers the period's cost, rent included, by exactly the saving that it shows, whichever of the plan's other changes were made first.
+- When a period ends, each change of an object with no steps left gets just the credit that "How it decides" gives it. No other call raises a credit.
+- Only due changes are proposed, and if any is due, an object with no steps left gets a plan. A due change is left out only for the reasons under "How it decides", and no due expansion saves more than the plan's first change.
+- A move is proposed only if it saves more than all of the due expansions together. If a due move does, the plan is a move that saves at least as much.
+- Each period keeps it true that a change's credit is no more than some run of its latest priced periods would have saved, and a change is then due only if such a run has saved its price. That's proved for one period, from any history where it held.
 - A step that has been confirmed, given up or discarded is never accepted again by that Planner, even if its object is removed and added back.
 - While an object has steps left, only `confirm` and `give_up` change its steps or its copies.
 - A call that's refused changes nothing, and a call about one object changes no other.
-- Whatever bytes `restore` is given, everything in this list holds for the Planner that it returns. That's because `restore` checks the saved network, copies, reports and steps each time that it's called.
-- Whatever has been reported, every cost and saving fits in an Int.
+- Whatever bytes `restore` is given, everything in this list holds for the Planner that it returns. That's because `restore` checks the saved network, copies, sizes, rents, credits, reports and steps each time that it's called.
+- Whatever has been reported or set, every cost, saving and price fits in an Int.
 - No index, sum or other check in the package's own code can panic, apart from the count of periods (see below).
 
 | Call | What's proved of it |
 |-|-|
 | `Planner.new` | If it succeeds, its tree has just the sites, links and costs that you gave, and no objects. |
-| `add` | It succeeds just if the name is new, and the sites are known, connected and not empty. The object then has those copies, with no requests or steps. |
+| `add` | It succeeds just if the name is new, and the sites are known, connected and not empty. The object then has those copies, a size and a rent of 0, and no credit, requests or steps. |
 | `remove` | It succeeds just if the object is known and has no steps left, and forgets it. |
-| `report` | It succeeds just if the object and site are known, and the counts aren't negative and stay within the limit. It adds those reads and writes at that site, and changes nothing else. |
-| `end_period` | It clears every object's requests, and changes no copies. `unfinished` has just the objects with steps left, and they keep those steps. Each other object has at most one plan, whose steps are the ones that will be released. |
+| `objects` | It returns each object's name once, in order. |
+| `set_size`, `set_rent` | Each succeeds just if the object is known and the number is within its limits. It sets that number, which `size` or `rent` then returns, and leaves the other number, copies, reports, steps and credit alone. |
+| `credits` | It returns just the changes whose credit is above 0, each with that credit. |
+| `report` | It succeeds just if the object and site are known, and the counts aren't negative and stay within the limits. It adds those reads and writes at that site, and changes nothing else. |
+| `end_period` | It clears every object's requests, and changes no copies, sizes or rents. `unfinished` has just the objects with steps left, and they keep those steps and their credit. Each other object has at most one plan, whose steps are the ones that will be released. |
 | `next_step` | It returns the first of the steps that are left. |
-| `confirm` | It accepts the next step and no other, makes just that copy or drop, and leaves the later steps. |
-| `give_up` | It accepts the next step and no other, changes no copies, and discards just the rest of that change. So if a move's copy fails, its drop is never released. |
+| `confirm` | It accepts the next step and no other, makes just that copy or drop, and leaves the later steps. A change that's no longer possible loses its credit, and the others keep theirs. |
+| `give_up` | It accepts the next step and no other, changes no copies or credit, and discards just the rest of that change. So if a move's copy fails, its drop is never released. |
 | `copies` | It returns just the sites with a confirmed copy, in order of name. |
-| `save`, `restore` | Saving changes nothing. Restoring a save succeeds, up to period 2^62. It gives the same network and period, and the same objects in the same order, each with the same copies, reports and steps. A save that's cut short, added to or changed in any one byte is refused. |
+| `save`, `restore` | Saving changes nothing. Restoring a save succeeds, up to period 2^62. It gives the same network and period, and the same objects in the same order, each with the same copies, size, rent, credits, reports and steps. A save that's cut short, added to or changed in any one byte is refused. |
 | `request_limit` | It's the most requests whose cost would fit in an Int, if each crossed every link. |
 
-The proofs define cost by the messages that cross each link (core/cost.stet). They believe what you say about each step, suppose that nothing else makes or drops a copy, and take Stet's own library to work as it says.
+The proofs define cost by the messages that cross each link, and a rent for each copy (core/cost.stet). They believe what you say about each step, suppose that nothing else makes or drops a copy, and take Stet's own library to work as it says.
 
 ## What's only tested
-- That the cost by links equals the cost of following each request along its path. tests/ compares the package with such a model, on random trees where objects come and go, calls are refused, and steps overlap, fail and are answered twice.
+- That the cost by links equals the cost of following each request along its path. tests/ compares the package with such a model, on random trees where objects come and go, sizes and rents change, calls are refused, and steps overlap, fail and are answered twice.
 - That the routine under "Starting again" is safe. tests/restarts.tests follows it through random restarts and removals, while steps are under way, fail and are answered late.
 - That a restored Planner, which holds the same things, also answers each later call the same way.
-- That a save in another form is refused, and that one in today's form can still be read.
+- That a save in another form is refused, and that those in today's form and the one before it can be read. That a save doesn't grow for a credit of 0.
 - That `Planner.new` accepts every valid tree, and refuses a site or a link that's listed twice.
-- Which error a refused call gives, and that `copies` names no site twice.
-- That a plan has every expansion and contraction in the table under "How it decides", the order of its changes, and how other ties are broken.
-- That a lone copy moves just if that saves more than all of its expansions together.
-- That under steady demand, the copies settle in a connected region that no other beats. This is compared with a search of every region, on trees of up to 8 sites.
-- That calls finish on large inputs, and that idle objects take little time. test/large.stet runs one busy object on 200,000 sites, 100,000 busy ones on 1,000 sites, and 100,000 idle ones on 200,000 sites.
-- That a save's size and time don't grow with sites times objects. For 10,000 sites and 100,000 objects, each with two copies, a report and a step, a save was under 5 MB, and saving and restoring it took 0.2 s.
+- Which error a refused call gives, that `copies` and `credits` list nothing twice, and the order of `credits`.
+- The order of a plan's changes, which of a last pair goes, and how other ties are broken.
+- That over a whole history of calls, no change is proposed until some run of periods has saved its price.
+- That an object whose size and rent have always been 0 gets the plans that it did before there were any. The model's earlier checks still run on such objects.
+- That under steady demand, with no size or rent, the copies settle in a connected region that no other beats. This is compared with a search of every region, on trees of up to 8 sites.
+- That calls finish on large inputs, and that idle objects take little time. test/large.stet runs one busy object on 200,000 sites, 100,000 busy ones on 1,000 sites, and 100,000 idle ones on 200,000 sites, with rent and without.
+- That a save's size and time don't grow with sites times objects. For 10,000 sites and 100,000 objects, each with two copies and a report, and a tenth with a step and a credit, a save was under 5 MB, and saving and restoring it took 0.1 s.
 
 ## What's checked at run time
 The count of periods would panic if it passed the largest Int. The proofs also don't cover running out of memory, or of room in a List or a Map.

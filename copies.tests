@@ -646,3 +646,10 @@ test "a save doesn't grow for a credit of 0" {
   planner.wait("a", writes: 4)
   expect planner.save().size == size
 }
+
+test "with rent, the copies may stop short of the best region" {
+  // Copies at b and c together would save 20, for 18 in rent. One at b alone saves 8, for 9.
+  var planner = line_with_terms(["a"], rent: 9)
+  planner.report("o", "a", reads: 10)
+  planner.wait("c", reads: 4)
+}
