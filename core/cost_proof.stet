@@ -217,7 +217,10 @@ pub proof fn only_rent_is_saved_when_idle(tree: Tree, demand: Demand, rent: Int)
   }
 
   prove every change: Change { saving_on_link(tree, demand, change) == 0 } by {
+    // Neither side of the link has any reads.
     part_is_within_whole(tree, demand.reads, max(change.site, change.anchor))
+
+    // Nor any writes.
     part_is_within_whole(tree, demand.writes, max(change.site, change.anchor))
   }
 }

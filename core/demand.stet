@@ -148,6 +148,7 @@ pub fn Totals.of(tree: Tree, tally: Tally) -> Totals {
 
   // No subtree has more than the whole, so `on_side` can subtract one from it.
   prove every at in 0..tree.size() { 0 <= under[at] <= under[0] } by {
+    // Each total is a count of part of the tree.
     part_is_within_whole(tree, tally, at)
   }
 

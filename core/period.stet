@@ -91,8 +91,6 @@ pub proof fn idle_period_changes_nothing(period: Period) {
   claim period.leaves(period.credits) and period.calls_for([])
 
   cost.only_rent_is_saved_when_idle(period.region.tree, period.demand, 0)
-  prove every change: Change { period.saving(change) == 0 }
-  prove every change: Change { not period.is_due(change) }
 }
 
 // Whether some run of the latest savings adds up to this much. The run may be empty.
@@ -112,9 +110,11 @@ pub proof fn credit_is_earned(period: Period, change: Change, earlier: [Int]) {
     any start in 0..savings.size { savings[start..].sum() >= period.price(change) }
   }
 
+  // The run that earned the old credit goes on into this period.
   prove every start in 0..=earlier.size {
     savings[start..].sum() == earlier[start..].sum() + period.saving(change)
   }
 
+  // A credit that's raised to 0 is earned by the empty run.
   prove savings[savings.size..].sum() == 0
 }

@@ -86,7 +86,6 @@ proof fn lone_plan_adds_up(plan: [Proposal], period: Period, anchor: Site) {
   claim plan.sum(each => each.saving) == period.saved_by_expanding(anchor)
 
   prove every each in plan { each.change.kind == :expand and each.change.anchor == anchor }
-  prove plan.all_distinct(each => each.change.site)
 
   savings_add_up(plan, period.region.tree.size())
   prove every site in 0..period.region.tree.size() {
