@@ -142,9 +142,9 @@ pub fn Placement.end_period(edit self) -> List<Proposal> {
   demand = replace(edit @demand, Demand.new())
   if not @pending.is_empty() { return [] }
 
-  // Every change saves 0, and no credit is above its price, so pricing would change nothing.
   period = Period { region: @region, demand, terms: @terms, credits: @credits }
   if demand.total == 0 and @terms.rent == 0 and not @has_shrunk {
+    // Every change saves 0, and no credit is above its price.
     proof idle_period_changes_nothing(period)
     return []
   }
