@@ -18,7 +18,7 @@ pub fn propose(period: Period) -> (List<Proposal>, Credits) {
   claim period.calls_for(changes_in(result.0)) and period.leaves(result.1)
 
   // These take time for sites that an idle object has nothing to do with.
-  claim if period.demand.total == 0 { Traffic.of never called and changes_from never called }
+  claim if period.demand.total == 0 { Traffic.of never called and changes_at never called }
 
   priced = if period.demand.total == 0 { idle_savings(period) } else { busy_savings(period) }
   (due, credits) = earn_credit(period, priced)
@@ -179,22 +179,7 @@ fn idle_savings(period: Period) -> List<Proposal> {
   changes.map(change => Proposal { change, saving: rent_saved(change.kind, period.terms.rent) })
 }
 
-fn possible_changes(region: Region) -> List<Change> {
-  claim every change: Change { result.has(change) == change.fits(region) }
-
-  var changes = contractions(region)
-  for holder in region.sites {
-    invariant every change: Change {
-      changes.has(change)
-        == (change.fits(region) and (change.kind == :contract or not _rest.has(change.anchor)))
-    }
-
-    changes.append(changes_from(region, holder))
-  }
-
-  changes
-}
-
+// This never visits a site that has no copy.
 fn contractions(region: Region) -> List<Change> {
   claim every change: Change {
     result.has(change) == (change.fits(region) and change.kind == :contract)
@@ -203,19 +188,41 @@ fn contractions(region: Region) -> List<Change> {
   region.ends().map((site, anchor) => Change { kind: :contract, site, anchor })
 }
 
-// Returns the expansions and moves that would copy from `holder`.
-fn changes_from(region: Region, holder: Site) -> List<Change> {
+fn possible_changes(region: Region) -> List<Change> {
+  claim every change: Change { result.has(change) == change.fits(region) }
+
+  var changes = List<Change>()
+  for holder in region.sites {
+    invariant every change: Change {
+      changes.has(change) == (change.fits(region) and not _rest.has(holder_of(change)))
+    }
+
+    changes.append(changes_at(region, holder))
+  }
+
+  changes
+}
+
+// The copy at which a change is tested.
+spec fn holder_of(change: Change) -> Site {
+  if change.kind == :contract { change.site } else { change.anchor }
+}
+
+fn changes_at(region: Region, holder: Site) -> List<Change> {
   require region.has(holder)
 
   claim every change: Change {
-    result.has(change)
-      == (change.fits(region) and change.kind != :contract and change.anchor == holder)
+    result.has(change) == (change.fits(region) and holder_of(change) == holder)
   }
 
   outside = region.tree.neighbors(holder).filter(site => not region.has(site))
   var changes = outside.map(site => Change { kind: :expand, site, anchor: holder })
   if region.sites.all(site => site == holder) {
     changes.append(outside.map(site => Change { kind: :move, site, anchor: holder }))
+  }
+
+  if region.sole_neighbor(holder) is some(anchor) {
+    changes.push(Change { kind: :contract, site: holder, anchor })
   }
 
   changes
