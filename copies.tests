@@ -638,6 +638,19 @@ test "a size that was lowered before a restart still lowers an idle object's cre
   expect planner.credits("o") == toward_b(6)
 }
 
+test "a restart doesn't change the order in which credits are saved" {
+  var planner = line_with_terms(each(["a", "b"], ["b", "a"]), size: 10)
+  planner.report("o", "b", writes: 1)
+  planner.wait("c", reads: 4)
+  expect planner.credits("o").map(each => each.kind) == [:expand, :contract]
+
+  // Only the restored one prices this period.
+  var restored = restarted(planner)
+  planner.wait()
+  restored.wait()
+  expect restored.save() == planner.save()
+}
+
 test "a save doesn't grow for a credit of 0" {
   var planner = line_with_terms(["a"], size: 10)
   size = planner.save().size

@@ -93,6 +93,14 @@ pub fn Credits.list(self) -> List<Credit> {
   @entries.values()
 }
 
+// The map's order depends on when it was last rebuilt, which a restart can change, so a save sorts
+// the credits.
+pub fn Credits.save(self) -> List<Credit> {
+  claim @are_listed_in(result)
+
+  @list().sorted_by(each => (Int(each.change.kind), each.change.site))
+}
+
 pub spec fn Credits.are_listed_in(self, credits: [Credit]) -> Bool {
   (every each in credits { each.amount > 0 and @amount(each.change) == each.amount })
     and credits.all_distinct(each => each.change)

@@ -60,7 +60,7 @@ pub fn Placement.save(self) -> SavedPlacement {
     pending: @pending.map(change => change),
     size: @terms.size,
     rent: @terms.rent,
-    credits: @credits.list(),
+    credits: @credits.save(),
   }
 }
 
