@@ -1,7 +1,7 @@
 # Notes
 
 ## Open questions
-- **May an idle object take time for its own copies and credits?** Here one with rent does, in each period, since rent changes those credits. It never visits the other sites, but an object that has a copy or a credit at nearly every site takes about as long as a busy one, until rent has worn them away.
+- **May a pin be refused while that copy's drop is the next step?** Here it is, with `drop_is_next`, though the ticket says that a pin takes the drop out. That drop may be under way, and a Planner can't tell. If it were taken out and then happened, the Planner would count on a copy that's gone, and could drop the last real one, against rules 1, 2 and 6. So answer the drop first: if it hasn't begun, give it up and then pin. Any later drop is taken out, as the ticket says.
 
 ## Rules that must always hold
 1. An object always has a copy, and its copies are one connected part of the tree, even between steps and when steps fail.
@@ -13,19 +13,22 @@
 7. No call can tell a restored Planner from the one that was saved.
 8. A damaged save is refused, and never crashes my program.
 9. No change is proposed until, over some run of its object's latest priced periods, it would have saved at least its price.
-10. An object whose size and rent have always been 0 gets exactly the plans that it got before there were sizes and rents.
-11. An idle object, with rent or without, doesn't take time in proportion to all the sites.
+10. An object that has never had a pin gets exactly the plans that it got before there were pins. If its size and rent have always been 0 too, it gets those that it got before there were sizes and rents.
+11. An idle object, with rent or without, doesn't take time in proportion to all the sites. It may take time for its own copies, credits and pins.
+12. I'm never told to drop a copy while it's pinned.
 
 ## Other rules
 - A plan has its expansions first and then its contractions, each with the largest saving first.
 - If both of an object's two copies are due to be dropped, and the plan copies from neither, the one that saves more goes. On a tie, the one nearer to the first site that was listed goes.
+- Dropping or moving a pinned copy isn't a possible change, so it has no credit, is never due, and holds back no other change.
+- A pin takes its copy's drop out of the steps for good. The other steps stay, in order, even a move's copy, which may then cost more than it saves.
 - Names are compared exactly, byte for byte. A site that's named twice in `add` counts once.
-- Removing an object discards its size, its rent, its credit and this period's reports for it.
+- Removing an object discards its size, its rent, its credit, its pins and this period's reports for it.
 - A smaller size doesn't lower any credit until a period is priced, so until then a credit may be above its price.
 - A report that's refused for its count names the most requests that its object can have at its rent. A rent that's too large names the most that this period's requests leave room for.
 - A move is one change. It lowers the cost, though its first step alone doesn't.
 - An object that's unfinished when a period ends loses that period's counts, and that period isn't priced. Steps have no time limit, so one that's never answered holds its object still for good.
 - A period is priced as if the copies that an object has at its end had been there throughout, at the size and rent that it has then.
 - The network is fixed once a Planner is made, and its links' costs have to add up to no more than the largest Int.
-- Saves are kept across upgrades, so later versions have to go on reading this one's, and those from before sizes and rents. A save doesn't grow for a credit of 0.
+- Saves are kept across upgrades, so later versions have to go on reading this one's, and those from before pins, and before sizes and rents. A save doesn't grow for a credit of 0.
 - A save whose checksum matches is still refused as damaged if it breaks one of the Planner's rules, or if its period is past 2^62. No real Planner gets that far, and a later one could overflow the count.
