@@ -65,6 +65,7 @@ pub type Problem =
   | negative_rent
   | rent_too_large(limit: Int)
   | not_next_step(Step)
+  | no_copy_at(Text)
 
 Problem is Shown {
   fn text(self) -> Text {
@@ -82,6 +83,7 @@ Problem is Shown {
       :negative_rent => "a rent can't be negative"
       :rent_too_large(limit) => "with this period's requests, the rent can't be more than {limit}"
       :not_next_step(step) => "that isn't the next step for {step.object}"
+      :no_copy_at(site) => "there's no confirmed copy to pin at {site}"
     }
   }
 }
@@ -177,6 +179,25 @@ pub fn Planner.copies(self, object: Str) -> List<Text> fails Problem {
   // Without this step, the proof takes a long search.
   proof holders_are_connected(self, object, names)
   names
+}
+
+// Returns the sites where an object's copy is pinned, sorted by name.
+pub fn Planner.pins(self, object: Str) -> List<Text> fails Problem {
+  @object(object).placement.region.pins.map(site => Text(@network.name(site))).sorted()
+}
+
+// Keeps a copy where it is, whatever the demand. Dropping or moving it loses its credit.
+pub fn Planner.pin(edit self, object: Str, site: Str) fails Problem {
+  number = @site_number(site)
+  edit placement = @object(object).placement
+  if not placement.region.has(number) { fail :no_copy_at(site) }
+  placement.pin(number)
+}
+
+// Lets a copy be dropped or moved again, once that has earned its price from 0.
+pub fn Planner.unpin(edit self, object: Str, site: Str) fails Problem {
+  number = @site_number(site)
+  @object(object).placement.unpin(number)
 }
 
 // Sending an object over a link costs as much as this many requests. It's 0 until it's set.

@@ -666,3 +666,84 @@ test "with rent, the copies may stop short of the best region" {
   planner.report("o", "a", reads: 10)
   planner.wait("c", reads: 4)
 }
+
+test "of an idle pair with rent, the copy that isn't pinned goes" {
+  var planner = line_with_terms(["a", "b"], rent: 5), unpinned = copy planner
+  expect unpinned.planned() == [(:contract, :drop_at("a"), 5)]
+
+  planner.pin("o", "a")
+  expect planner.planned() == [(:contract, :drop_at("b"), 5)]
+  planner.confirm_all()
+  expect planner.copies("o") == ["a"]
+  planner.wait()
+}
+
+test "a pinned copy doesn't hold back the other of a busy pair, whose drop saves less" {
+  var planner = line_with_o_at(["a", "b"])
+  planner.pin("o", "a")
+  planner.report("o", "a", writes: 1)
+  planner.report("o", "b", writes: 9)
+  expect planner.planned() == [(:contract, :drop_at("b"), 2)]
+}
+
+test "a pinned lone copy expands where it would have moved" {
+  var planner = line_with_o_at(["a"])
+  planner.report("o", "b", reads: 1, writes: 10)
+  var unpinned = copy planner
+  expect unpinned.planned() == [(:move, :copy_to("b", "a"), 22)]
+
+  planner.pin("o", "a")
+  expect planner.planned() == [(:expand, :copy_to("b", "a"), 2)]
+}
+
+test "a pin forgets a move's credit, which starts from 0 after unpinning" {
+  var planner = line_with_terms(["a"], size: 10)
+  planner.wait("b", reads: 4)
+  expect planner.credits("o") == toward_b(8)
+
+  planner.pin("o", "a")
+  expect planner.credits("o") == toward_b(8)[..1]
+  planner.wait("b", reads: 4)
+  expect planner.credits("o") == toward_b(16)[..1]
+
+  planner.unpin("o", "a")
+  planner.report("o", "b", reads: 4)
+  expect planner.planned() == [(:expand, :copy_to("b", "a"), 8)]
+  expect planner.credits("o") == [toward_b(20)[0], toward_b(8)[1]]
+}
+
+test "a pin forgets the credit for its own copy's drop, and no other's" {
+  var planner = line_with_terms(["a", "b"], size: 10, rent: 3)
+  planner.wait()
+  planner.pin("o", "a")
+  expect planner.credits("o") == [Credit { kind: :contract, site: "b", neighbor: "a", amount: 3 }]
+
+  planner.wait()
+  planner.unpin("o", "a")
+  planner.wait()
+  expect planner.credits("o").map(each => (each.site, each.amount)) == [("a", 3), ("b", 9)]
+}
+
+test "only a confirmed copy can be pinned, and pins don't outlive a removal" {
+  var planner = line_with_terms(["a", "b"], rent: 5)
+  expect planner.pin("o", "c") fails :no_copy_at("c")
+  expect planner.pin("o", "x") fails :unknown_site("x")
+  expect planner.pin("p", "a") fails :unknown_object("p")
+  expect planner.unpin("o", "x") fails :unknown_site("x")
+  expect planner.unpin("p", "a") fails :unknown_object("p")
+  expect planner.pins("p") fails :unknown_object("p")
+  expect planner.pins("o").is_empty()
+
+  for site in ["b", "a", "b"] { planner.pin("o", site) }
+  planner.unpin("o", "c")
+  expect planner.pins("o") == ["a", "b"]
+  planner.wait()
+
+  planner.remove("o")
+  planner.add("o", ["a", "b"])
+  expect planner.pins("o").is_empty()
+}
+
+test "a copy that's still to be made can't be pinned" {
+  expect about_to_move().pin("o", "b") fails :no_copy_at("b")
+}

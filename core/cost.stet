@@ -133,12 +133,13 @@ spec fn has_copy_above(region: Region, link: Int) -> Bool {
   any site in region.sites { not region.tree.is_under(site, link) }
 }
 
-// Whether the change can be made to this region.
+// Whether the change can be made to this region. A pinned copy can't be dropped or moved.
 pub spec fn Change.fits(self, region: Region) -> Bool {
   match @kind {
     :expand => region.can_add(@site, @anchor)
-    :contract => region.can_remove(@site, @anchor)
-    :move => region.can_add(@site, @anchor) and region.is_lone(@anchor)
+    :contract => region.can_remove(@site, @anchor) and not region.is_pinned(@site)
+    :move =>
+      region.can_add(@site, @anchor) and region.is_lone(@anchor) and not region.is_pinned(@anchor)
   }
 }
 

@@ -142,9 +142,7 @@ pub fn Credits.forget_for_copy(edit self, before: Region, site: Site, anchor: Si
 
   @entries.swap_remove((:expand, site))
   @entries.swap_remove((:contract, anchor))
-  if before.sites.all(holder => holder == anchor) {
-    @entries.retain((_, credit) => credit.change.kind != :move)
-  }
+  @forget_moves(before, anchor)
 }
 
 // Forgets the changes that can't be made once the copy at `site` is dropped.
@@ -178,6 +176,21 @@ pub fn Credits.forget_for_drop(edit self, before: Region, site: Site, anchor: Si
 
       @entries.swap_remove((:expand, neighbor))
     }
+  }
+}
+
+// Forgets the changes that can't be made once the copy at `site` is pinned.
+pub fn Credits.forget_for_pin(edit self, before: Region, site: Site) {
+  proved require @fit(before), before.has(site)
+
+  @entries.swap_remove((:contract, site))
+  @forget_moves(before, site)
+}
+
+// Only a lone copy can move, so this looks through no other's credits.
+fn Credits.forget_moves(edit self, region: Region, from: Site) {
+  if region.sites.all(holder => holder == from) {
+    @entries.retain((_, credit) => credit.change.kind != :move)
   }
 }
 

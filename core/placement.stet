@@ -1,4 +1,4 @@
-// One object: where its copies are, its size and rent, this period's demand, the credit that each
+// One object: its copies and pins, its size and rent, this period's demand, the credit that each
 // change has earned, and the changes that are still to be made.
 
 import ./cost { Change }
@@ -108,6 +108,17 @@ pub fn Placement.set_terms(edit self, terms: Terms) {
   if terms.size < @terms.size { @has_shrunk = true }
   @terms = terms
 }
+
+pub fn Placement.pin(edit self, site: Site) {
+  proved require @region.has(site)
+
+  if @region.is_pinned(site) { return }
+
+  @credits.forget_for_pin(@region, site)
+  @region.pin(site)
+}
+
+pub fn Placement.unpin(edit self, site: Site) { @region.unpin(site) }
 
 pub fn Placement.report(edit self, site: Site, reads: Int, writes: Int) {
   proved require reads >= 0, writes >= 0, site < @region.tree.size()

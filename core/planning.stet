@@ -185,7 +185,9 @@ fn contractions(region: Region) -> List<Change> {
     result.has(change) == (change.fits(region) and change.kind == :contract)
   }
 
-  region.ends().map((site, anchor) => Change { kind: :contract, site, anchor })
+  region.ends()
+    .map((site, anchor) => Change { kind: :contract, site, anchor })
+    .filter(change => not region.is_pinned(change.site))
 }
 
 fn possible_changes(region: Region) -> List<Change> {
@@ -217,6 +219,8 @@ fn changes_at(region: Region, holder: Site) -> List<Change> {
 
   outside = region.tree.neighbors(holder).filter(site => not region.has(site))
   var changes = outside.map(site => Change { kind: :expand, site, anchor: holder })
+  if region.is_pinned(holder) { return changes }
+
   if region.sites.all(site => site == holder) {
     changes.append(outside.map(site => Change { kind: :move, site, anchor: holder }))
   }

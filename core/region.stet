@@ -1,10 +1,15 @@
-// The sites that hold copies of one object.
+// The sites that hold copies of one object, and which of those copies are pinned.
 
 import ./tree { Site, Tree }
 
-pub type Region { pub readonly tree: Frozen<Tree>, pub readonly sites: Set<Site> }
+pub type Region {
+  pub readonly tree: Frozen<Tree>,
+  pub readonly sites: Set<Site>,
+  pub readonly pins: Set<Site> = Set(),
+}
   claim @sites.size > 0
   claim every site in @sites { site < @tree.size() }
+  claim every site in @pins { @sites.has(site) }
   // Every copy but the topmost has one at its parent, which is to say that they're connected.
   claim every a in @sites {
     every b in @sites {
@@ -37,6 +42,16 @@ pub spec fn are_connected(tree: Tree, sites: [Site]) -> Bool {
 }
 
 pub fn Region.has(self, site: Site) -> Bool { @sites.has(site) }
+
+pub fn Region.is_pinned(self, site: Site) -> Bool { @pins.has(site) }
+
+pub fn Region.pin(edit self, site: Site) {
+  proved require @has(site)
+
+  _ = @pins.add(site)
+}
+
+pub fn Region.unpin(edit self, site: Site) { _ = @pins.swap_remove(site) }
 
 // Whether the only copy is at `site`.
 pub spec fn Region.is_lone(self, site: Site) -> Bool {
@@ -132,7 +147,7 @@ pub fn Region.add(edit self, site: Site) {
 }
 
 pub fn Region.remove(edit self, site: Site) {
-  proved require any anchor in @sites { @can_remove(site, anchor) }
+  proved require not @is_pinned(site), any anchor in @sites { @can_remove(site, anchor) }
 
   claim identical(@tree, old @tree)
   claim every other: Site { @has(other) == (other != site and (old self).has(other)) }
