@@ -66,6 +66,7 @@ pub type Problem =
   | rent_too_large(limit: Int)
   | not_next_step(Step)
   | no_copy_at(Text)
+  | drop_is_next(Step)
 
 Problem is Shown {
   fn text(self) -> Text {
@@ -84,6 +85,8 @@ Problem is Shown {
       :rent_too_large(limit) => "with this period's requests, the rent can't be more than {limit}"
       :not_next_step(step) => "that isn't the next step for {step.object}"
       :no_copy_at(site) => "there's no confirmed copy to pin at {site}"
+      :drop_is_next(step) =>
+        "that copy's drop is the next step for {step.object}, so confirm it or give it up first"
     }
   }
 }
@@ -186,12 +189,16 @@ pub fn Planner.pins(self, object: Str) -> List<Text> fails Problem {
   @object(object).placement.region.pins.map(site => Text(@network.name(site))).sorted()
 }
 
-// Keeps a copy where it is, whatever the demand. Dropping or moving it loses its credit.
+// Keeps a copy where it is, whatever the demand. Dropping or moving it loses its credit, and its
+// drop is taken out of the object's steps.
+//
+// It's refused while that drop is the next step, since it may be under way. If it were forgotten
+// and then happened, the Planner would count on a copy that's gone, and could drop the last one.
 pub fn Planner.pin(edit self, object: Str, site: Str) fails Problem {
   number = @site_number(site)
-  edit placement = @object(object).placement
-  if not placement.region.has(number) { fail :no_copy_at(site) }
-  placement.pin(number)
+  if not @object(object).placement.region.has(number) { fail :no_copy_at(site) }
+  if @next_step(object) is some(step) and step.action == :drop_at(site) { fail :drop_is_next(step) }
+  @object(object).placement.pin(number)
 }
 
 // Lets a copy be dropped or moved again, once that has earned its price from 0.

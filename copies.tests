@@ -747,3 +747,66 @@ test "only a confirmed copy can be pinned, and pins don't outlive a removal" {
 test "a copy that's still to be made can't be pinned" {
   expect about_to_move().pin("o", "b") fails :no_copy_at("b")
 }
+
+test "a pin takes a later drop out of the steps, and unpinning doesn't bring it back" {
+  var planner = line_with_o_at(["a", "b", "c"])
+  planner.report("o", "b", writes: 4)
+  expect planner.planned() == [(:contract, :drop_at("c"), 12), (:contract, :drop_at("a"), 8)]
+
+  planner.pin("o", "a")
+  planner.unpin("o", "a")
+  expect planner.next_step("o") == step_of_o(1, :drop_at("c"))
+  planner.confirm(step_of_o(1, :drop_at("c")))
+  expect planner.next_step("o") is none
+  expect planner.confirm(step_of_o(1, :drop_at("a"))) fails :not_next_step(_)
+  expect planner.copies("o") == ["a", "b"]
+}
+
+test "a pin takes out a move's drop, and leaves its copy" {
+  var planner = line_with_o_at(["a"])
+  planner.report("o", "b", writes: 10)
+  expect planner.planned() == [(:move, :copy_to("b", "a"), 20)]
+
+  planner.pin("o", "a")
+  expect planner.next_step("o") == step_of_o(1, :copy_to("b", "a"))
+  planner.confirm(step_of_o(1, :copy_to("b", "a")))
+  expect planner.next_step("o") is none and planner.copies("o") == ["a", "b"]
+  planner.wait("b", writes: 10)
+
+  planner.unpin("o", "a")
+  planner.report("o", "b", writes: 10)
+  expect planner.planned() == [(:contract, :drop_at("a"), 20)]
+}
+
+test "a copy can't be pinned while its drop may be under way" {
+  // The drop is a contraction, or the second step of a move.
+  sites: List<Text> = each(["a", "b"], ["a"])
+  var planner = line_with_o_at(sites)
+  _ = planner.plan_for_writes_at_b()
+  if sites == ["a"] { planner.confirm(step_of_o(1, :copy_to("b", "a"))) }
+
+  (dropping, before) = (step_of_o(1, :drop_at("a")), planner.save())
+  expect planner.pin("o", "a") fails Problem.drop_is_next(dropping)
+  expect planner.save() == before and planner.pins("o").is_empty()
+
+  // Had the pin forgotten a drop that then happened, the next plan would drop the last copy.
+  has_happened = each(true, false)
+  if has_happened {
+    planner.confirm(dropping)
+    expect planner.pin("o", "a") fails :no_copy_at("a")
+    planner.report("o", "a", writes: 5)
+    expect planner.planned() == [(:move, :copy_to("a", "b"), 10)]
+  } else {
+    planner.give_up(dropping)
+    planner.pin("o", "a")
+    planner.report("o", "a", writes: 5)
+    expect planner.planned() == [(:contract, :drop_at("b"), 10)]
+  }
+}
+
+test "pinning the copy that stays leaves the other's drop alone" {
+  var planner = about_to_move()
+  planner.confirm(step_of_o(1, :copy_to("b", "a")))
+  planner.pin("o", "b")
+  expect planner.next_step("o") == step_of_o(1, :drop_at("a"))
+}

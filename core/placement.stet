@@ -109,6 +109,7 @@ pub fn Placement.set_terms(edit self, terms: Terms) {
   @terms = terms
 }
 
+// Takes the copy's drop out of the pending changes, which leaves just the copy of a move.
 pub fn Placement.pin(edit self, site: Site) {
   proved require @region.has(site)
 
@@ -116,6 +117,10 @@ pub fn Placement.pin(edit self, site: Site) {
 
   @credits.forget_for_pin(@region, site)
   @region.pin(site)
+  @pending.retain(change => change.site != site)
+
+  // A move is alone in its plan, and is of the only copy, so that's the one that was pinned.
+  if edit @pending.first() is some(change) and change.kind == :move { change.kind = :expand }
 }
 
 pub fn Placement.unpin(edit self, site: Site) { @region.unpin(site) }
@@ -134,7 +139,7 @@ pub fn Placement.report(edit self, site: Site, reads: Int, writes: Int) {
 }
 
 // Returns the changes that this period's demand calls for, and starts the next period. Changes that
-// are still pending are never withdrawn or added to, since the user may be in the middle of one.
+// are still pending aren't withdrawn or added to, since the user may be in the middle of one.
 pub fn Placement.end_period(edit self) -> List<Proposal> {
   claim identical(@region, old @region) and @terms == old @terms and @demand.is_empty()
   claim if (old @pending).is_empty() {
