@@ -293,7 +293,7 @@ test "a save that's cut short, added to or changed in any byte is refused" {
 }
 
 test "a save in another form is refused" {
-  other_form = each("copies 3\n", "copies 10\n", "")
+  other_form = each("copies 4\n", "copies 10\n", "")
   save = envelope.wrap(concat([other_form, bytes.encode(about_to_move().to_saved())]))
   expect Planner.restore(save) fails :unknown_form
 }
@@ -321,7 +321,7 @@ fn with_all_of_form_1() -> Planner {
 }
 
 // This adds sizes, rents and each kind of credit, one of which is above its price.
-fn with_a_bit_of_everything() -> Planner {
+fn with_all_of_form_2() -> Planner {
   var planner = with_all_of_form_1()
   planner.add("s", ["a"])
   planner.add("t", ["a", "b"])
@@ -334,6 +334,16 @@ fn with_a_bit_of_everything() -> Planner {
   _ = planner.end_period()
   planner.set_size("s", 2)
   planner.report("t", "c", reads: 300, writes: 7)
+  planner
+}
+
+// This adds pins on a lone copy with credit, and on both copies of a pair.
+fn with_a_bit_of_everything() -> Planner {
+  var planner = with_all_of_form_2()
+  planner.pin("s", "a")
+  planner.add("u", ["b", "c"])
+  planner.pin("u", "c")
+  planner.pin("u", "b")
   planner
 }
 
@@ -351,6 +361,7 @@ test "a save in the first form can still be restored" {
   expect planner.save() == with_all_of_form_1().save()
   expect planner.objects().all(name => planner.size(name) == 0 and planner.rent(name) == 0)
   expect planner.objects().all(name => planner.credits(name).is_empty())
+  expect planner.objects().all(name => planner.pins(name).is_empty())
   expect planner.copies("o") == ["a", "b"] and planner.next_step("o") == step_of_o(1, :drop_at("a"))
 
   review = planner.end_period()
@@ -373,10 +384,30 @@ const save_in_form_2 = """
 test "a save in the second form can still be restored" {
   planner =
     Planner.restore(codec.from_hex(save_in_form_2.replace("\n", "")) else panic("it isn't hex"))
-  expect planner.save() == with_a_bit_of_everything().save()
+  expect planner.save() == with_all_of_form_2().save()
+  expect planner.objects().all(name => planner.pins(name).is_empty())
   expect planner.size("s") == 2 and planner.rent("s") == 1
   expect planner.credits("s").map(each => (each.kind, each.amount)) == [(:expand, 7), (:move, 8)]
   expect planner.credits("t") == [Credit { kind: :contract, site: "a", neighbor: "b", amount: 1 }]
+}
+
+const save_in_form_3 = """
+  000000000000017d18f3cec0636f7069657320330a83ad88ddd4cdde6e416f82bd4a1a81883113247023a4aacb8cd7f8
+  d783e6fcfa6042000160006040a103503b5988dfd9c05d7801000001417082bd4a1a81883113247023a4aacb8cd7f8d7
+  83e6fcfa60410260006040a103503b5988dfd9c05f1802010001417182bd4a1a81883113247023a4aacb8cd7f8d783e6
+  fcfa6042010060006040a203503b5988dfd9c01b590102c05d7801000001417282bd4a1a81883113247023a4aacb8cd7
+  f8d783e6fcfa60410160006040a103503b5988dfd9c01b5901020002417382bd4a1a81883113247023a4aacb8cd7f8d7
+  83e6fcfa604100a102cc3920730783503b5988dfd9c01b59000101604100600200417482bd4a1a81883113247023a4aa
+  cb8cd7f8d783e6fcfa620207420001a102cc3920730183503b5988dfd9c05d780100016202192c0140600a00417582bd
+  4a1a81883113247023a4aacb8cd7f8d783e6fcfa6042010260006042020160000082b82e57ea4161a2033016df3064db
+  004162020141630303
+  """
+
+test "a save in the third form can still be restored" {
+  planner =
+    Planner.restore(codec.from_hex(save_in_form_3.replace("\n", "")) else panic("it isn't hex"))
+  expect planner.save() == with_a_bit_of_everything().save()
+  expect planner.pins("s") == ["a"] and planner.pins("u") == ["b", "c"]
 }
 
 // Takes every step of two periods. `add` only accepts copies that are connected and not empty.
@@ -384,6 +415,7 @@ fn Planner.expect_to_work(edit self) {
   for _ in 0..2 {
     for object in @objects.keys() {
       while @next_step(object) is some(step) {
+        expect @pins(object).all(site => step.action != :drop_at(site))
         @confirm(step)
         expect @confirm(step) fails :not_next_step(_)
         @add("a new name", @copies(object))
@@ -724,7 +756,7 @@ test "a pin forgets the credit for its own copy's drop, and no other's" {
   expect planner.credits("o").map(each => (each.site, each.amount)) == [("a", 3), ("b", 9)]
 }
 
-test "only a confirmed copy can be pinned, and pins don't outlive a removal" {
+test "only a confirmed copy can be pinned, and pins outlive a restart but not a removal" {
   var planner = line_with_terms(["a", "b"], rent: 5)
   expect planner.pin("o", "c") fails :no_copy_at("c")
   expect planner.pin("o", "x") fails :unknown_site("x")
@@ -736,6 +768,8 @@ test "only a confirmed copy can be pinned, and pins don't outlive a removal" {
 
   for site in ["b", "a", "b"] { planner.pin("o", site) }
   planner.unpin("o", "c")
+  expect planner.pins("o") == ["a", "b"]
+  planner = restarted(planner)
   expect planner.pins("o") == ["a", "b"]
   planner.wait()
 
@@ -768,6 +802,7 @@ test "a pin takes out a move's drop, and leaves its copy" {
   expect planner.planned() == [(:move, :copy_to("b", "a"), 20)]
 
   planner.pin("o", "a")
+  if each(true, false) { planner = restarted(planner) }
   expect planner.next_step("o") == step_of_o(1, :copy_to("b", "a"))
   planner.confirm(step_of_o(1, :copy_to("b", "a")))
   expect planner.next_step("o") is none and planner.copies("o") == ["a", "b"]

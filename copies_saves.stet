@@ -5,9 +5,11 @@
 
 part of copies
 
-const form: Str = "copies 2\n"
+const form: Str = "copies 3\n"
 
-// This had no sizes, rents or credits. The same types read it, and leave those at 0.
+// The second form had no pins, and the first had no sizes, rents or credits either. The same types
+// read both, and leave those empty or at 0.
+const second_form: Str = "copies 2\n"
 const first_form: Str = "copies 1\n"
 
 // At a period each nanosecond, a Planner would take over a century to get here. A later period can
@@ -36,8 +38,10 @@ pub fn Planner.save(self) -> List<u8> { envelope.wrap(concat([form, bytes.encode
 // happened after the save, so restore the latest one, and find out what became of each next step.
 pub fn Planner.restore(save: [u8]) -> Planner fails RestoreError {
   contents = envelope.unwrap(save) else fail :damaged
-  encoded =
-    contents.strip_prefix(form) else contents.strip_prefix(first_form) else fail :unknown_form
+  encoded = contents.strip_prefix(form)
+    else contents.strip_prefix(second_form)
+    else contents.strip_prefix(first_form)
+    else fail :unknown_form
   saved = bytes.try_decode<SavedPlanner>(encoded) else fail :damaged
   Planner.from_saved(saved) else fail :damaged
 }

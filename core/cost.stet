@@ -143,6 +143,14 @@ pub spec fn Change.fits(self, region: Region) -> Bool {
   }
 }
 
+pub fn Change.drops_a_pin(self, region: Region) -> Bool {
+  match @kind {
+    :expand => false
+    :contract => region.is_pinned(@site)
+    :move => region.is_pinned(@anchor)
+  }
+}
+
 // Whether making the change to `before` gives `after`.
 pub spec fn Change.turns(self, before: Region, after: Region) -> Bool {
   identical(before.tree, after.tree) and every site: Site {

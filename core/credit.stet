@@ -72,7 +72,8 @@ pub fn Credits.restore(region: Region, saved: [Credit]) -> Credits? {
       :move => can_add and region.sites.all(holder => holder == anchor)
     }
 
-    if not fits or each.amount <= 0 or credits.amount(each.change) > 0 { return none }
+    if not fits or each.change.drops_a_pin(region) { return none }
+    if each.amount <= 0 or credits.amount(each.change) > 0 { return none }
     credits.put(proof_only(region), each.change, each.amount)
   }
 

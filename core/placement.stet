@@ -28,8 +28,8 @@ pub type Placement {
   claim @credits.fit(@region)
   claim @has_shrunk or @credits.are_within_prices(@region.tree, @terms.size)
 
-// This leaves out the tree, which all of a network's placements share. A save in the first form
-// lacks the fields that have defaults.
+// This leaves out the tree, which all of a network's placements share. A save in an earlier form
+// lacks some of the fields that have defaults.
 pub data SavedPlacement {
   copies: List<Site>,
   reads: Tally,
@@ -38,6 +38,7 @@ pub data SavedPlacement {
   size: Int = 0,
   rent: Int = 0,
   credits: List<Credit> = [],
+  pins: List<Site> = [],
 }
 
 pub fn Placement.new(take region: Region) -> Placement {
@@ -61,6 +62,7 @@ pub fn Placement.save(self) -> SavedPlacement {
     size: @terms.size,
     rent: @terms.rent,
     credits: @credits.save(),
+    pins: @region.pins.keys(),
   }
 }
 
@@ -77,7 +79,12 @@ pub fn Placement.restore(tree: Frozen<Tree>, total_cost: Int, saved: SavedPlacem
   }
 
   if saved.copies.any(site => site >= tree.size()) { return none }
-  region = try Region.of(tree, saved.copies)
+  var region = try Region.of(tree, saved.copies)
+  for site in saved.pins {
+    if not region.has(site) { return none }
+    region.pin(site)
+  }
+
   request_limit = most_requests(tree, total_cost, 0)
   demand = try Demand.of(tree, saved.reads, saved.writes, request_limit)
   if not 0 <= saved.size <= request_limit { return none }
@@ -91,6 +98,7 @@ pub fn Placement.restore(tree: Frozen<Tree>, total_cost: Int, saved: SavedPlacem
 
 pub spec fn Placement.is_saved_as(self, saved: SavedPlacement) -> Bool {
   (every site: Site { @region.has(site) == saved.copies.has(site) })
+    and (every site: Site { @region.is_pinned(site) == saved.pins.has(site) })
     and identical(@demand.reads, saved.reads)
     and identical(@demand.writes, saved.writes)
     and @pending.items() == saved.pending

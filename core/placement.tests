@@ -113,3 +113,26 @@ test can_have_credits {
   [0, 1], [(:move, 3, 1, 5)]                                    => false
   [0, 1, 3], [(:contract, 1, each(0, 3), 5)]                    => false
 }
+
+test "a saved pin has to be on a copy" {
+  expect restored(SavedPlacement { ..held_at([0, 1]).save(), pins: [1, 0] }) is not none
+  expect restored(SavedPlacement { ..held_at([0, 1]).save(), pins: [1, each(3, 5)] }) is none
+}
+
+// Whether a save with these copies and a pin at site 1 can have the change as a step. It has to go
+// the same way for a credit.
+fn can_be_saved_with_pin(sites: [Site], kind: Kind, site: Site, anchor: Site) -> Bool {
+  change = Change { kind, site, anchor }
+  saved = SavedPlacement { ..held_at(sites).save(), pins: [1] }
+  as_step = restored(SavedPlacement { ..saved, pending: [change] })
+  as_credit = restored(SavedPlacement { ..saved, credits: [Credit { change, amount: 5 }] })
+  expect (as_step is none) == (as_credit is none)
+  as_step is not none
+}
+
+test can_be_saved_with_pin {
+  [1], :expand, 3, 1      => true
+  [1], :move, 3, 1        => false
+  [0, 1], :contract, 0, 1 => true
+  [0, 1], :contract, 1, 0 => false
+}

@@ -126,7 +126,7 @@ pub fn are_safe(changes: [Change], region: Region) -> Bool {
     Change { kind, site, anchor } = change
     if not region.tree.are_neighbors(site, anchor) { return false }
     if not region.has(anchor) or anchor_of.has(anchor) { return false }
-    if region.has(site) != (kind == :contract) { return false }
+    if region.has(site) != (kind == :contract) or change.drops_a_pin(region) { return false }
     if kind == :move and (changes.size > 1 or region.sites.any(other => other != anchor)) {
       return false
     }
@@ -187,7 +187,7 @@ fn contractions(region: Region) -> List<Change> {
 
   region.ends()
     .map((site, anchor) => Change { kind: :contract, site, anchor })
-    .filter(change => not region.is_pinned(change.site))
+    .filter(change => not change.drops_a_pin(region))
 }
 
 fn possible_changes(region: Region) -> List<Change> {
