@@ -12,6 +12,7 @@ fn key_of(choice: Choice) -> ChangeKey { (choice.kind, choice.site, choice.neigh
 data Truth {
   name: Text,
   holders: Set<Size>,
+  pins: Set<Size> = Set(),
   reports: List<Report> = [],
   planned_for: List<Report> = [],
   planned_rent: Int = 0,
@@ -21,6 +22,7 @@ data Truth {
   size: Int = 0,
   rent: Int = 0,
   was_always_free: Bool = true,
+  was_ever_pinned: Bool = false,
   credits: Map<ChangeKey, Int> = Map(),
   savings: Map<ChangeKey, List<Int>> = Map(),
 }
@@ -36,6 +38,12 @@ fn Truth.next_step(self) -> Step? { (try @changes.first()).steps[@steps_done] }
 fn Truth.end_change(edit self) {
   _ = @changes.remove(0)
   @steps_done = 0
+}
+
+fn Truth.forget_impossible(edit self, world: World) {
+  possible = world.choices(@holders, @pins).map(key_of)
+  @credits.retain((key, _) => possible.has(key))
+  @savings.retain((key, _) => possible.has(key))
 }
 
 fn Truth.take_step(edit self, world: World, action: Action) {
@@ -55,15 +63,14 @@ fn Truth.take_step(edit self, world: World, action: Action) {
     }
   }
 
-  expect world.is_region(@holders)
-  possible = world.choices(@holders).map(key_of)
-  @credits.retain((key, _) => possible.has(key))
-  @savings.retain((key, _) => possible.has(key))
+  expect world.is_region(@holders) and @holders.has_all(@pins)
+  @forget_impossible(world)
 
   @steps_done += 1
   if @steps_done == @changes[0].steps.size {
     saving = @cost_before_change - world.cost(@holders, @planned_for, @planned_rent)
-    expect saving > 0 and saving == @changes[0].saving
+    has_lost_its_drop = @changes[0].kind == :move and @steps_done == 1
+    if not has_lost_its_drop { expect saving > 0 and saving == @changes[0].saving }
     @end_change()
   }
 }
@@ -71,7 +78,7 @@ fn Truth.take_step(edit self, world: World, action: Action) {
 // Adds this period's savings to the credits. Returns the changes that are due, with their savings.
 fn Truth.price_period(edit self, world: World) -> Map<ChangeKey, Int> {
   var due = Map<ChangeKey, Int>()
-  for choice in world.choices(@holders) {
+  for choice in world.choices(@holders, @pins) {
     key = key_of(choice)
     saving = world.cost(@holders, @reports, @rent) - world.cost(choice.holders, @reports, @rent)
     price = @size * world.distance(choice.site, choice.neighbor)
@@ -197,7 +204,7 @@ fn end_period(edit planner: Planner, world: World, edit objects: List<Truth>) {
       due = object.price_period(world)
       object.expect_plan_from(world, due)
       object.expect_prices_earned(world)
-      if object.was_always_free {
+      if object.was_always_free and not object.was_ever_pinned {
         object.expect_nothing_missed(world)
         object.expect_larger_saving(world)
       }
@@ -247,6 +254,9 @@ fn expect_unknown(edit planner: Planner, world: World, name: Str) {
   expect planner.report(name, world.names[0], 5, 5) fails Problem.unknown_object(name)
   expect planner.next_step(name) fails Problem.unknown_object(name)
   expect planner.copies(name) fails Problem.unknown_object(name)
+  expect planner.pin(name, world.names[0]) fails Problem.unknown_object(name)
+  expect planner.unpin(name, world.names[0]) fails Problem.unknown_object(name)
+  expect planner.pins(name) fails Problem.unknown_object(name)
 }
 
 fn set_terms(edit planner: Planner, edit rng: Rng, edit object: Truth) {
@@ -261,16 +271,42 @@ fn set_terms(edit planner: Planner, edit rng: Rng, edit object: Truth) {
   if object.size > 0 or object.rent > 0 { object.was_always_free = false }
 }
 
+// Tries to pin a copy. Returns the steps that this takes out.
+fn pin(edit planner: Planner, world: World, edit object: Truth, site: Size) -> List<Step> {
+  name = world.names[site]
+  if not object.holders.has(site) {
+    expect planner.pin(object.name, name) fails Problem.no_copy_at(name)
+    return []
+  }
+
+  dropping = Action.drop_at(name)
+  if object.next_step() is some(step) and step.action == dropping {
+    expect planner.pin(object.name, name) fails Problem.drop_is_next(step)
+    return []
+  }
+
+  planner.pin(object.name, name)
+  _ = object.pins.add(site)
+  object.was_ever_pinned = true
+  object.forget_impossible(world)
+
+  taken_out =
+    object.changes.flat_map(change => change.steps.filter(step => step.action == dropping))
+  for edit change in object.changes { change.steps.retain(step => step.action != dropping) }
+  object.changes.retain(change => not change.steps.is_empty())
+  taken_out
+}
+
 // Makes random calls, with objects that come and go, and whose steps overlap and fail.
-fn expect_to_keep_to_model(seed: u64, has_terms: Bool) {
-  // A step is stale once it has been answered, or discarded with its change.
+fn expect_to_keep_to_model(seed: u64, has_terms: Bool, has_pins: Bool = false) {
+  // A step is stale once it has been answered, discarded with its change, or taken out by a pin.
   var rng = random.new(seed), stale = List<Step>()
   world = World.random(edit rng, 7)
   var planner = world.planner(edit rng)
   names = ["a", "b", "c"]
   var objects = names.map(name => add_object(edit planner, world, edit rng, name))
   for _ in 0..300 {
-    choice = rng.below(if has_terms { 33 } else { 28 })
+    choice = rng.below(if has_pins { 41 } else if has_terms { 33 } else { 28 })
     if choice is 0 | 1 | 28 | 29 { end_period(edit planner, world, edit objects) }
 
     name = names[rng.below(names.size)]
@@ -307,7 +343,13 @@ fn expect_to_keep_to_model(seed: u64, has_terms: Bool) {
       } else {
         expect planner.remove(name) fails Problem.has_steps_left(name)
       }
-      30..=32 => set_terms(edit planner, edit rng, edit object)
+      30..=32 => if has_terms { set_terms(edit planner, edit rng, edit object) }
+      33..=36 => stale.extend(pin(edit planner, world, edit object, rng.below(world.names.size)))
+      37..=40 => {
+        site = rng.below(world.names.size)
+        planner.unpin(name, world.names[site])
+        _ = object.pins.swap_remove(site)
+      }
       else => if rng.choice(stale) is some(step) {
         is_known = objects.any(each => each.name == step.object)
         problem = if is_known { Problem.not_next_step(step) } else { :unknown_object(step.object) }
@@ -320,6 +362,7 @@ fn expect_to_keep_to_model(seed: u64, has_terms: Bool) {
     for each in objects {
       expect planner.next_step(each.name) == each.next_step()
       expect planner.copies(each.name) == world.names_of(each.holders)
+      expect planner.pins(each.name) == world.names_of(each.pins)
       expect planner.size(each.name) == each.size and planner.rent(each.name) == each.rent
       expect planner.credits(each.name) == each.listed_credits(world)
     }
@@ -334,6 +377,10 @@ test "objects with no size or rent keep to the model" (seed: u64) {
 
 test "objects whose sizes and rents change keep to the model" (seed: u64) {
   expect_to_keep_to_model(seed, has_terms: true)
+}
+
+test "objects that are pinned and unpinned keep to the model" (seed: u64) {
+  expect_to_keep_to_model(seed, has_terms: each(false, true), has_pins: true)
 }
 
 test "under steady demand, copies settle in a region that no other beats" (seed: u64) {

@@ -74,8 +74,9 @@ pub fn World.cost(self, holders: Set<Size>, reports: [Report], rent: Int = 0) ->
   })
 }
 
-// Tries each kind of change in both directions of every link.
-pub fn World.choices(self, holders: Set<Size>) -> List<Choice> {
+// Tries each kind of change in both directions of every link, and keeps those that leave a copy at
+// every pin.
+pub fn World.choices(self, holders: Set<Size>, pins: Set<Size>) -> List<Choice> {
   var choices = List<Choice>()
   for site, _ in @names {
     for neighbor in holders {
@@ -92,7 +93,7 @@ pub fn World.choices(self, holders: Set<Size>) -> List<Choice> {
     }
   }
 
-  choices
+  choices.filter(choice => choice.holders.has_all(pins))
 }
 
 pub fn World.distance(self, a: Size, b: Size) -> Int { @price(@paths[a][b]) }

@@ -61,11 +61,12 @@ fn User.expect_no_harm(self, world: World, object: Str) {
   if step is some(next) and @has_happened.get(next) == true { return }
   expect known == world.names_of(holders)
   if step?.action is some(:drop_at(site)) {
+    expect not @planner.pins(object).has(site)
     expect holders.count(other => world.are_neighbors(world.site(site), other)) == 1
   }
 }
 
-test "no restart, and no removing and adding back, loses a copy or drops one early" (seed: u64) {
+test "no restart, pin, or removing and adding back loses a copy or drops one early" (seed: u64) {
   var rng = random.new(seed)
   world = World.random(edit rng, 4)
   var user = User {
@@ -74,9 +75,9 @@ test "no restart, and no removing and adding back, loses a copy or drops one ear
   }
 
   user.store()
-  for _ in 0..420 {
+  for _ in 0..500 {
     object = objects[rng.below(objects.size)]
-    match rng.below(21) {
+    match rng.below(25) {
       0..=3 => {
         user.add(world, object)
         report = world.random_report(edit rng)
@@ -103,6 +104,9 @@ test "no restart, and no removing and adding back, loses a copy or drops one ear
         user.planner.set_size(object, rng.below(2) * rng.below(5))
         user.planner.set_rent(object, rng.below(2) * rng.below(9))
       }
+      // These take no notice of what's under way.
+      20 | 21 => user.planner.pin(object, world.names[rng.below(world.names.size)]) catch _ {}
+      22 | 23 => user.planner.unpin(object, world.names[rng.below(world.names.size)]) catch _ {}
       else => user.planner = Planner.restore(user.stored)
     }
 
@@ -123,7 +127,7 @@ type Answer =
 fn call(edit planner: Planner, world: World, seed: u64) -> Answer fails Problem {
   var rng = random.new(seed)
   object = "o{rng.below(5)}"
-  match rng.below(21) {
+  match rng.below(25) {
     0 | 1 => {
       holders = rng.choice(world.all_regions()) else panic("every site is a region")
       var sites = world.names_of(holders)
@@ -144,6 +148,9 @@ fn call(edit planner: Planner, world: World, seed: u64) -> Answer fails Problem 
     16 => planner.set_rent(object, rng.below(2) * rng.below(9))
     17 => return :listed(planner.objects())
     18 | 19 => return :account(planner.size(object), planner.rent(object), planner.credits(object))
+    20 | 21 => planner.pin(object, world.names[rng.below(world.names.size)])
+    22 => planner.unpin(object, world.names[rng.below(world.names.size)])
+    23 => return :held_at(planner.pins(object))
     else => return :next(planner.next_step(object))
   }
 
@@ -159,7 +166,7 @@ test "a planner that's restored before every call answers as one that never stop
   world = World.random(edit rng, 6)
   var original = world.planner(edit rng)
   var restored = copy original
-  for _ in 0..260 {
+  for _ in 0..310 {
     restored = Planner.restore(restored.save())
     next = u64(rng.below(1 << 32))
     expect answer_to(edit restored, world, next) == answer_to(edit original, world, next)
