@@ -63,18 +63,23 @@ fn idle_objects_are_quick(size: Int, children: Int, objects: Int) -> Bool {
   settle(edit planner, "many objects are idle") == 1 and Clock.monotonic() - start < 5s
 }
 
-// Every object has a copy at site 0 and one beside it, and drops the first in the second period.
+// Every object has a copy at site 0 and one beside it, and drops one in the second period. Half of
+// them have the first pinned.
 fn idle_objects_with_rent_are_quick(size: Int, children: Int, objects: Int) -> Bool {
   var planner = planner_with(size, site => (site - 1) / children)
   for object in 0..objects {
     planner.add("{object}", ["0", "1"])
     planner.set_size("{object}", 2)
     planner.set_rent("{object}", 1)
+    if object % 2 == 1 { planner.pin("{object}", "0") }
   }
 
   start = Clock.monotonic()
   steps = List.filled_by(3, _ => settle(edit planner, "many idle objects pay rent"))
-  steps == [0, objects, 0] and Clock.monotonic() - start < 5s
+  steps == [0, objects, 0]
+    and Clock.monotonic() - start < 5s
+    and planner.copies("0") == ["1"]
+    and planner.copies("1") == ["0"]
 }
 
 // Each step has to find the credits that it ends without looking through them all.
@@ -96,6 +101,39 @@ fn star_earns_its_changes(size: Int) -> Bool {
   planner.set_rent("a", 1)
   shrunk = List.filled_by(2, _ => settle(edit planner, "an idle star pays rent"))
   grown == size - 1 and shrunk == [0, size - 1] and Clock.monotonic() - start < 20s
+}
+
+// Each pin has to find the credit that it ends without looking through them all.
+fn star_is_pinned_everywhere(size: Int) -> Bool {
+  var planner = planner_with(size, _ => 0)
+  planner.add("a", List.filled_by(size, site => "{site}"))
+  planner.set_size("a", 2)
+  planner.set_rent("a", 1)
+  start = Clock.monotonic()
+  if settle(edit planner, "a star earns credit for its drops") != 0 { return false }
+
+  for site in 0..size { planner.pin("a", "{site}") }
+  planner = Planner.restore(planner.save())
+  if planner.pins("a").size != size or not planner.credits("a").is_empty() { return false }
+
+  pinned = List.filled_by(2, _ => settle(edit planner, "a pinned star pays rent"))
+  for site in 0..size { planner.unpin("a", "{site}") }
+  unpinned = List.filled_by(2, _ => settle(edit planner, "an unpinned star pays rent"))
+  pinned == [0, 0] and unpinned == [0, size - 1] and Clock.monotonic() - start < 20s
+}
+
+// Each of these pins looks through the steps that are left.
+fn large_plan_loses_drops(size: Int, pins: Int) -> Bool {
+  var planner = planner_with(size, _ => 0)
+  planner.add("a", List.filled_by(size, site => "{site}"))
+  planner.report("a", "0", writes: 1)
+  _ = planner.end_period()
+
+  start = Clock.monotonic()
+  for site in size - pins..size { planner.pin("a", "{site}") }
+  Console.print("took {pins} drops out of a large plan in {Clock.monotonic() - start}")
+  while planner.next_step("a") is some(step) { planner.confirm(step) }
+  planner.copies("a").size == pins + 1
 }
 
 // Every object has two copies, one of them at site 0, and a report. Some have a drop at site 0
@@ -145,6 +183,8 @@ fn main() -> u8 {
       children => idle_objects_with_rent_are_quick(200_000, children, 100_000)
     )
     and star_earns_its_changes(200_000)
+    and star_is_pinned_everywhere(200_000)
+    and large_plan_loses_drops(200_000, 1000)
     and [1, 4, 10_000].all(children => saves_are_small_and_quick(10_000, children, 100_000, 10_000))
     and large_plan_is_restored_quickly(200_000)
   if is_right { 0 } else { 1 }
