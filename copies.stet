@@ -101,10 +101,27 @@ pub type Planner { network: Network, objects: Map<Text, Object>, period: Int = 1
       if (old self).is_over(step) { @is_over(step) }
     }
   }
-  // A step may be under way, so nothing but its answer changes its object's steps or copies.
+  // A next step may be under way, so nothing but its answer changes it or its object's copies.
   claim every pub method except [confirm, give_up] {
     every object: Text {
+      if (old self).is_busy(object) {
+        @has_same_copies(object, old self)
+          and @steps_left(object).first() == (old self).steps_left(object).first()
+      }
+    }
+  }
+  // Only a pin can change the later steps.
+  claim every pub method except [confirm, give_up, pin] {
+    every object: Text {
       if (old self).is_busy(object) { @has_same_copies_and_steps(object, old self) }
+    }
+  }
+  // Pins only come and go when the user asks, so an object starts with none.
+  claim every pub method except [pin, unpin, remove] {
+    every object: Text {
+      every site: Text {
+        @is_pinned(object, site) == (old self).is_pinned(object, site)
+      }
     }
   }
   // Credit is only earned when a period ends.
@@ -186,7 +203,20 @@ pub fn Planner.copies(self, object: Str) -> List<Text> fails Problem {
 
 // Returns the sites where an object's copy is pinned, sorted by name.
 pub fn Planner.pins(self, object: Str) -> List<Text> fails Problem {
-  @object(object).placement.region.pins.map(site => Text(@network.name(site))).sorted()
+  claim succeeds == @objects.has(object)
+  claim if succeeds {
+    result.is_sorted() and every site: Text { result.has(site) == @is_pinned(object, site) }
+  }
+
+  pins = @object(object).placement.region.pins.keys()
+  names = pins.map(site => Text(@network.name(site)))
+  proof pins_have_names(self, object)
+  prove every site: Text {
+    names.has(site) == pins.any(pin => @network.name_of(pin) == site)
+  }
+
+  prove every site: Text { names.has(site) == @is_pinned(object, site) }
+  names.sorted()
 }
 
 // Keeps a copy where it is, whatever the demand. Dropping or moving it loses its credit, and its
@@ -195,16 +225,59 @@ pub fn Planner.pins(self, object: Str) -> List<Text> fails Problem {
 // It's refused while that drop is the next step, since it may be under way. If it were forgotten
 // and then happened, the Planner would count on a copy that's gone, and could drop the last one.
 pub fn Planner.pin(edit self, object: Str, site: Str) fails Problem {
+  spec before = old self
+
+  claim succeeds
+    == (before.holds(object, site) and before.steps_left(object).first()?.action != :drop_at(site))
+  claim if fails { identical(self, before) }
+  claim if before.is_pinned(object, site) { succeeds and identical(self, before) }
+  claim if succeeds {
+    @is_pinned(object, site) and @differs_only_in_pin(object, site, before)
+  }
+
+  claim if succeeds {
+    @steps_left(object) == before.steps_left(object).filter(step => step.action != :drop_at(site))
+  }
+
+  // A change loses its credit just if the pin has made it impossible.
+  claim if succeeds {
+    before.objects.get(object) is some(was)
+      and @objects.get(object) is some(now)
+      and now.placement.credits.are_kept_for(now.placement.region, was.placement.credits)
+  }
+
   number = @site_number(site)
   if not @object(object).placement.region.has(number) { fail :no_copy_at(site) }
   if @next_step(object) is some(step) and step.action == :drop_at(site) { fail :drop_is_next(step) }
+  proof drop_goes_by_name(self, object, site)
   @object(object).placement.pin(number)
 }
 
 // Lets a copy be dropped or moved again, once that has earned its price from 0.
 pub fn Planner.unpin(edit self, object: Str, site: Str) fails Problem {
+  claim succeeds == ((old @objects).has(object) and @network.find(site) is not none)
+  claim if fails or not (old self).is_pinned(object, site) { identical(self, old self) }
+  claim if succeeds {
+    not @is_pinned(object, site)
+      and @differs_only_in_pin(object, site, old self)
+      and @has_same_copies_and_steps(object, old self)
+      and @has_same_credits(object, old self)
+  }
+
   number = @site_number(site)
   @object(object).placement.unpin(number)
+}
+
+// A pinned site has a copy, and none of the steps that are left would drop it.
+pub proof fn pinned_copy_stays(planner: Planner, object: Str, site: Str) {
+  require planner.is_pinned(object, site)
+
+  claim planner.holds(object, site)
+  claim every step in planner.steps_left(object) { step.action != :drop_at(site) }
+
+  if planner.objects.get(object) is some(found) and planner.network.find(site) is some(number) {
+    placement.no_action_drops_a_pin(found.placement.pending.items(), found.placement.region, number)
+  }
 }
 
 // Sending an object over a link costs as much as this many requests. It's 0 until it's set.

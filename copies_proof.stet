@@ -23,6 +23,62 @@ proof fn next_step_is_safe(planner: Planner, object: Str) {
   }
 }
 
+proof fn pins_have_names(planner: Planner, object: Str) {
+  claim if planner.objects.get(object) is some(found) {
+    every site: Text {
+      planner.is_pinned(object, site)
+        == found.placement.region.pins.keys().any(pin => planner.network.name_of(pin) == site)
+    }
+  }
+}
+
+// Leaving out a drop by its site's number leaves out the step with that site's name.
+proof fn drop_goes_by_name(planner: Planner, object: Str, site: Str) {
+  claim if planner.objects.get(object) is some(found)
+      and planner.network.find(site) is some(number) {
+    planner.steps_left(object).filter(step => step.action != :drop_at(site)) == steps_for(
+      planner.network,
+      object,
+      found.planned_in,
+      found.placement.actions_left().filter(action => action != :drop_at(number)),
+    )
+  }
+
+  if planner.objects.get(object) is some(found) and planner.network.find(site) is some(number) {
+    placement.actions_differ(found.placement.pending.items(), found.placement.region)
+    names_keep_drops(
+      planner.network,
+      object,
+      found.planned_in,
+      found.placement.actions_left(),
+      number,
+    )
+  }
+}
+
+proof fn names_keep_drops(
+  network: Network,
+  object: Str,
+  period: Int,
+  actions: [placement.Action],
+  site: Size,
+) {
+  require site < network.tree.size()
+  require every action in actions {
+    if action is :drop_at(other) { other < network.tree.size() }
+  }
+
+  decreases actions.size
+
+  claim steps_for(network, object, period, actions)
+      .filter(step => step.action != :drop_at(network.name_of(site)))
+    == steps_for(network, object, period, actions.filter(action => action != :drop_at(site)))
+
+  if actions.size > 0 {
+    names_keep_drops(network, object, period, actions[1..], site)
+  }
+}
+
 proof fn no_step_comes_twice(planner: Planner, object: Str) {
   claim are_distinct(planner.steps_left(object))
 

@@ -38,12 +38,18 @@ pub fn Planner.save(self) -> List<u8> { envelope.wrap(concat([form, bytes.encode
 // happened after the save, so restore the latest one, and find out what became of each next step.
 pub fn Planner.restore(save: [u8]) -> Planner fails RestoreError {
   contents = envelope.unwrap(save) else fail :damaged
-  encoded = contents.strip_prefix(form)
-    else contents.strip_prefix(second_form)
-    else contents.strip_prefix(first_form)
-    else fail :unknown_form
+  encoded = without_form(contents) else fail :unknown_form
   saved = bytes.try_decode<SavedPlanner>(encoded) else fail :damaged
   Planner.from_saved(saved) else fail :damaged
+}
+
+// Returns none unless the contents start with the name of a form that can be read.
+fn without_form(contents: [u8]) -> [u8]? {
+  claim if contents.strip_prefix(form) is some(rest) { result == rest }
+
+  contents.strip_prefix(form)
+    else contents.strip_prefix(second_form)
+    else contents.strip_prefix(first_form)
 }
 
 // Restoring a save succeeds, and gives back everything that the Planner held.
@@ -53,6 +59,8 @@ pub proof fn restoring_undoes_saving(planner: Planner) {
   claim Planner.restore(planner.save()).is_same_as(planner)
 
   maps_go_by_entries()
+  encoded = bytes.encode(planner.to_saved())
+  prove envelope.unwrap(planner.save()) is some(contents) and without_form(contents) == encoded[..]
   saved_form_decides(planner, Planner.restore(planner.save()), planner.to_saved())
 }
 

@@ -9,6 +9,12 @@ spec fn Planner.holds(self, object: Str, site: Str) -> Bool {
     and found.placement.region.has(number)
 }
 
+spec fn Planner.is_pinned(self, object: Str, site: Str) -> Bool {
+  @objects.get(object) is some(found)
+    and @network.find(site) is some(number)
+    and found.placement.region.is_pinned(number)
+}
+
 // Whether the sites are one connected, nonempty part of the network: each but the topmost has its
 // parent among them.
 spec fn Planner.is_connected(self, sites: [Text]) -> Bool {
@@ -38,14 +44,31 @@ spec fn Planner.differs_only_in_terms(self, object: Str, before: Planner) -> Boo
     and @has_same_credits(object, before)
 }
 
+// Whether nothing differs but this one pin, and perhaps the object's steps and credits.
+spec fn Planner.differs_only_in_pin(self, object: Str, site: Str, before: Planner) -> Bool {
+  @differs_only_in(object, before)
+    and @has_same_copies(object, before)
+    and @has_same_reports(object, before)
+    and @terms_of(object) == before.terms_of(object)
+    and every other: Text {
+      other == site or @is_pinned(object, other) == before.is_pinned(object, other)
+    }
+}
+
 spec fn Object.has_same_steps(self, other: Object) -> Bool {
   @planned_in == other.planned_in and identical(@placement.pending, other.placement.pending)
 }
 
-spec fn Planner.has_same_copies_and_steps(self, object: Str, before: Planner) -> Bool {
+spec fn Planner.has_same_copies(self, object: Str, before: Planner) -> Bool {
   before.objects.get(object) is some(was)
     and @objects.get(object) is some(now)
-    and identical(now.placement.region, was.placement.region)
+    and identical(now.placement.region.sites, was.placement.region.sites)
+}
+
+spec fn Planner.has_same_copies_and_steps(self, object: Str, before: Planner) -> Bool {
+  @has_same_copies(object, before)
+    and before.objects.get(object) is some(was)
+    and @objects.get(object) is some(now)
     and now.has_same_steps(was)
 }
 
@@ -107,8 +130,8 @@ spec fn Planner.is_busy(self, object: Str) -> Bool {
   @objects.get(object) is some(found) and not found.placement.pending.is_empty()
 }
 
-// Once a period ends, an object has the same copies and terms, and no requests. If it had steps
-// left, it has just those, and the same credits. Otherwise the period decides both.
+// Once a period ends, an object has the same copies, pins and terms, and no requests. If it had
+// steps left, it has just those, and the same credits. Otherwise the period decides both.
 spec fn Object.is_after_period(self, was: Object, period: Int) -> Bool {
   identical(@placement.region, was.placement.region)
     and @placement.demand.is_empty()
@@ -174,7 +197,7 @@ pub proof fn steps_are_those_of_changes(planner: Planner, object: Str) {
 }
 
 // Whether the two have the same network and period, and the same objects in the same order, each
-// with the same copies, terms, credits, reports and steps.
+// with the same copies, pins, terms, credits, reports and steps.
 spec fn Planner.is_same_as(self, other: Planner) -> Bool {
   @network.is_same_as(other.network)
     and @period == other.period
@@ -184,6 +207,7 @@ spec fn Planner.is_same_as(self, other: Planner) -> Bool {
         and now.planned_in == was.planned_in
         and (every site: Size {
           now.placement.region.has(site) == was.placement.region.has(site)
+            and now.placement.region.is_pinned(site) == was.placement.region.is_pinned(site)
         })
         and now.placement.terms == was.placement.terms
         and (every change: cost.Change {

@@ -153,7 +153,7 @@ pub fn Change.drops_a_pin(self, region: Region) -> Bool {
 
 // Whether making the change to `before` gives `after`.
 pub spec fn Change.turns(self, before: Region, after: Region) -> Bool {
-  identical(before.tree, after.tree) and every site: Site {
+  identical(before.tree, after.tree) and identical(before.pins, after.pins) and every site: Site {
     after.has(site) == match @kind {
       :expand => before.has(site) or site == @site
       :contract => before.has(site) and site != @site

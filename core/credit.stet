@@ -184,6 +184,12 @@ pub fn Credits.forget_for_drop(edit self, before: Region, site: Site, anchor: Si
 pub fn Credits.forget_for_pin(edit self, before: Region, site: Site) {
   proved require @fit(before), before.has(site)
 
+  claim every after: Region {
+    if after.differs_only_in_pin(site, before) and after.is_pinned(site) {
+      @are_kept_for(after, old self)
+    }
+  }
+
   @entries.swap_remove((:contract, site))
   @forget_moves(before, site)
 }

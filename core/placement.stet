@@ -80,9 +80,24 @@ pub fn Placement.restore(tree: Frozen<Tree>, total_cost: Int, saved: SavedPlacem
 
   if saved.copies.any(site => site >= tree.size()) { return none }
   var region = try Region.of(tree, saved.copies)
-  for site in saved.pins {
+  for at, site in saved.pins {
+    invariant identical(region.tree, tree) and every other: Site {
+      region.has(other) == saved.copies.has(other)
+        and region.is_pinned(other) == saved.pins[..at].has(other)
+    }
+
     if not region.has(site) { return none }
     region.pin(site)
+  }
+
+  prove every original: Placement {
+    if identical(original.region.tree, tree) and original.is_saved_as(saved) {
+      every change: Change { change.fits(region) == change.fits(original.region) }
+    }
+  } by {
+    if identical(original.region.tree, tree) and original.is_saved_as(saved) {
+      same_changes_fit(region, original.region)
+    }
   }
 
   request_limit = most_requests(tree, total_cost, 0)
@@ -121,8 +136,15 @@ pub fn Placement.set_terms(edit self, terms: Terms) {
 pub fn Placement.pin(edit self, site: Site) {
   proved require @region.has(site)
 
+  claim @region.differs_only_in_pin(site, old @region) and @region.is_pinned(site)
+  claim @actions_left() == (old self).actions_left().filter(action => action != :drop_at(site))
+  claim @credits.are_kept_for(@region, old @credits)
+  claim identical(@demand, old @demand) and @terms == old @terms
+  claim if (old @region).is_pinned(site) { identical(self, old self) }
+
   if @region.is_pinned(site) { return }
 
+  proof pin_takes_out_drop(@pending.items(), @region, site)
   @credits.forget_for_pin(@region, site)
   @region.pin(site)
   @pending.retain(change => change.site != site)
@@ -250,7 +272,7 @@ pub fn Placement.confirm(edit self) {
 
   claim @actions_left() == (old self).actions_left()[1..] and @terms == old @terms
   claim identical(@demand, old @demand) and identical(@region.tree, old @region.tree)
-  claim @credits.are_kept_for(@region, old @credits)
+  claim @credits.are_kept_for(@region, old @credits) and identical(@region.pins, old @region.pins)
   claim every other: Site {
     @region.has(other) == match (old self).next_action() {
       some(:copy_to(site, _)) => (old @region).has(other) or other == site
@@ -268,6 +290,8 @@ pub fn Placement.confirm(edit self) {
     @region.add(site)
   }
 
+  proof rest_can_be_made((old @pending).items(), old @region, @region)
+
   // A move's drop isn't pending until here, when its replacement is known to exist.
   if kind == :move {
     @pending.push_front(Change { kind: :contract, site: anchor, anchor: site })
@@ -284,6 +308,61 @@ pub fn Placement.give_up(edit self) {
   claim (old self).actions_left() == needed_for((old @pending)[0]) + @actions_left()
 
   _ = @pending.pop_front()
+}
+
+proof fn same_changes_fit(a: Region, b: Region) {
+  require identical(a.tree, b.tree)
+  require every site: Site {
+    a.has(site) == b.has(site) and a.is_pinned(site) == b.is_pinned(site)
+  }
+
+  claim every change: Change { change.fits(a) == change.fits(b) }
+}
+
+proof fn rest_can_be_made(changes: [Change], before: Region, after: Region) {
+  require changes.size > 0, can_all_be_made(changes, before)
+  require changes[0].kind == :move or changes[0].turns(before, after)
+
+  claim can_all_be_made(changes[1..], after)
+
+  prove every at in 1..changes.size { changes[at].fits(after) } by { cases changes[at].kind }
+}
+
+// Unless the plan is a move, a copy's drop is just the change at its site.
+proof fn pin_takes_out_drop(changes: [Change], region: Region, site: Site) {
+  require can_all_be_made(changes, region), region.has(site)
+
+  claim changes.flat_map(needed_for).filter(action => action != :drop_at(site))
+    == if changes.first() is some(first) and first.kind == :move {
+      needed_for(Change { ..first, kind: :expand })
+    } else {
+      changes.filter(change => change.site != site).flat_map(needed_for)
+    }
+
+  if changes.first() is some(first) and first.kind == :move {
+    prove changes.flat_map(needed_for) == needed_for(first)
+  } else {
+    drop_is_own_change(changes, site)
+  }
+}
+
+proof fn drop_is_own_change(changes: [Change], site: Site) {
+  require every change in changes {
+    change.kind != :move and (change.site != site or change.kind == :contract)
+  }
+
+  decreases changes.size
+
+  claim changes.flat_map(needed_for).filter(action => action != :drop_at(site))
+    == changes.filter(change => change.site != site).flat_map(needed_for)
+
+  if changes.size > 0 { drop_is_own_change(changes[1..], site) }
+}
+
+pub proof fn no_action_drops_a_pin(changes: [Change], region: Region, site: Site) {
+  require can_all_be_made(changes, region), region.is_pinned(site)
+
+  claim not changes.flat_map(needed_for).has(:drop_at(site))
 }
 
 // Each of a plan's actions is at a different site of the tree.

@@ -26,6 +26,8 @@ pub fn Region.of(tree: Frozen<Tree>, sites: [Site]) -> Region? {
     identical(region.tree, tree) and every site: Site { region.has(site) == sites.has(site) }
   }
 
+  claim if result is some(region) { region.pins.is_empty() }
+
   top = try sites.min()
   members = Set.of(sites)
   if sites.any(site => site != top and not members.has(tree.parent(site))) { return none }
@@ -48,10 +50,23 @@ pub fn Region.is_pinned(self, site: Site) -> Bool { @pins.has(site) }
 pub fn Region.pin(edit self, site: Site) {
   proved require @has(site)
 
+  claim @differs_only_in_pin(site, old self) and @is_pinned(site)
+
   _ = @pins.add(site)
 }
 
-pub fn Region.unpin(edit self, site: Site) { _ = @pins.swap_remove(site) }
+pub fn Region.unpin(edit self, site: Site) {
+  claim @differs_only_in_pin(site, old self) and not @is_pinned(site)
+
+  _ = @pins.swap_remove(site)
+}
+
+// Whether the two have the same copies, and the same pins at every other site.
+pub spec fn Region.differs_only_in_pin(self, site: Site, before: Region) -> Bool {
+  identical(@tree, before.tree) and identical(@sites, before.sites) and every other: Site {
+    other == site or @is_pinned(other) == before.is_pinned(other)
+  }
+}
 
 // Whether the only copy is at `site`.
 pub spec fn Region.is_lone(self, site: Site) -> Bool {
@@ -140,7 +155,7 @@ spec fn Region.joins(self, a: Site, b: Site) -> Bool {
 pub fn Region.add(edit self, site: Site) {
   proved require any anchor in @sites { @can_add(site, anchor) }
 
-  claim identical(@tree, old @tree)
+  claim identical(@tree, old @tree) and identical(@pins, old @pins)
   claim every other: Site { @has(other) == (other == site or (old self).has(other)) }
 
   _ = @sites.add(site)
@@ -149,7 +164,7 @@ pub fn Region.add(edit self, site: Site) {
 pub fn Region.remove(edit self, site: Site) {
   proved require not @is_pinned(site), any anchor in @sites { @can_remove(site, anchor) }
 
-  claim identical(@tree, old @tree)
+  claim identical(@tree, old @tree) and identical(@pins, old @pins)
   claim every other: Site { @has(other) == (other != site and (old self).has(other)) }
 
   prove every anchor in @sites {
