@@ -156,6 +156,17 @@ pub fn Credits.forget_for_drop(edit self, before: Region, site: Site, anchor: Si
     }
   }
 
+  // A drop ends just the changes that involve its site. Without this step, the proof is slow.
+  prove every after: Region {
+    every change: Change {
+      if Change { kind: :contract, site, anchor }.turns(before, after) and change.fits(before) {
+        change.fits(after) == (change.site != site and change.anchor != site)
+      }
+    }
+  } by {
+    cases change.kind
+  }
+
   @entries.swap_remove((:contract, site))
   @entries.swap_remove((:contract, anchor))
 

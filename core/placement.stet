@@ -340,6 +340,7 @@ proof fn pin_takes_out_drop(changes: [Change], region: Region, site: Site) {
     }
 
   if changes.first() is some(first) and first.kind == :move {
+    // A move is the whole plan.
     prove changes.flat_map(needed_for) == needed_for(first)
   } else {
     drop_is_own_change(changes, site)
