@@ -43,6 +43,7 @@ This prints `expand saves 1140`, `copy from paris to tokyo` and `paris, tokyo`. 
 | `add(object, sites)`, `remove(object)` | Starts or stops looking after an object. Its copies have to be connected. An object with steps left can't be removed. |
 | `objects()` | Returns the objects' names, in order. |
 | `set_size(object, size)`, `set_rent(object, rent)` | Says what an object costs to ship and to keep. `size(object)` and `rent(object)` return those, which are 0 at first. |
+| `pin(object, site)`, `unpin(object, site)` | Keeps a confirmed copy where it is, or lets it go again. `pins(object)` returns the pinned sites, in order of name. There are none at first. |
 | `credits(object)` | Returns each change whose credit is above 0, with that `amount`: expansions, then contractions, then moves, each in order of `site`. That's the site that would get a copy, or lose one in a contraction, and `neighbor` is the other end of its link. |
 | `report(object, site, reads, writes)` | Adds to the requests that began at a site in this period. |
 | `end_period()` | Returns `plans`, each with an object's changes in order, and `unfinished`, the objects that still have earlier steps. |
@@ -80,6 +81,33 @@ This prints `3: expand` and `9: contract`. Shipping the film costs 10 × 30 = 30
 
 You can set either number at any time, and a period is priced with those in force at its end. Neither may be negative, and a size may be at most `request_limit()`. A rent or a report is also refused if the object's requests times the links' total cost, plus its rent times the number of sites, would then pass the largest Int.
 
+## Pins
+**Pin** a copy that has to stay whatever the demand, such as the one at an object's home. An object may have several pins, at any size and rent.
+
+```stet
+import local/copies { Link, Planner }
+
+fn main() {
+  var planner = Planner.new(["paris", "tokyo"], [Link { a: "paris", b: "tokyo", cost: 30 }])
+  planner.add("ledger", ["paris", "tokyo"])
+  planner.set_rent("ledger", 5)
+  planner.pin("ledger", "paris")
+  _ = planner.end_period()
+
+  // A real program would carry out each step first.
+  while planner.next_step("ledger") is some(step) { planner.confirm(step) }
+  Console.print(planner.copies("ledger").join(", "))
+}
+```
+This prints `paris`. Without the pin, it's the copy in Tokyo that stays.
+
+- Dropping or moving a pinned copy isn't a possible change, so it holds back no other. Pinning forgets its credit, which starts from 0 after unpinning.
+- A pin takes the copy's drop out of the object's steps, and unpinning doesn't bring it back. The other steps stay, in order. So does a move's copy, though the move's saving no longer applies, and you may give it up.
+- **A pin is refused with `drop_is_next` while that copy's drop is the next step,** since the drop may be under way. If you haven't begun it, give it up and then pin. If you have, answer it first.
+- A pin where there's no confirmed copy is refused with `no_copy_at`. Pinning a pinned copy, or unpinning a site with no pin, does nothing. Removing an object forgets its pins.
+
+A new pin takes time for the object's steps that are left, which was 0.5 ms for 200,000 of them, and for a lone copy's credits.
+
 ## How it decides
 A read pays for the links to the nearest copy. A write pays once for each link that it needs to reach every copy. Every copy pays rent. Each change works across one link:
 
@@ -89,7 +117,7 @@ A read pays for the links to the nearest copy. A write pays once for each link t
 | `contract` | Drop a copy at an end of the region | The link's cost times the writes from the other side less the reads from its own side, plus one rent. |
 | `move` | Copy a lone copy to a neighbor, then drop the original | The link's cost times the requests from the neighbor's side less the rest. |
 
-Shipping isn't part of a saving. Instead, each possible change has a **price**, which is the size times its link's cost, and a **credit**, which starts at 0. When a period ends, its saving is added to its credit, which is then kept between 0 and the price. The change is **due** if its credit equals its price, and it saves more than 0 in this period. It loses its credit as soon as a confirmed step makes it impossible.
+Shipping isn't part of a saving. Instead, each possible change has a **price**, which is the size times its link's cost, and a **credit**, which starts at 0. When a period ends, its saving is added to its credit, which is then kept between 0 and the price. The change is **due** if its credit equals its price, and it saves more than 0 in this period. It loses its credit as soon as a confirmed step or a pin makes it impossible.
 
 A plan is made of the due changes, with these exceptions:
 - A lone copy moves only if that saves strictly more than all of its due expansions together. The plan is then that move alone.
@@ -97,7 +125,7 @@ A plan is made of the due changes, with these exceptions:
 
 **With rent, the copies may stop short of the best region,** since a change looks across only one link. If readers are two links away, a copy there may be worth two rents, while one halfway isn't worth one. Neither is then made.
 
-Copies travel one link in each period. Ending a period takes time in proportion to the sites times the objects that had requests. For 100,000 objects with one read each, that was 0.2 s on 1,000 sites, 1.6 s on 10,000 and 34 s on 200,000. It was about nine times as long when their copies were at the hub of a star. An object with no requests adds almost nothing. If it has rent, or its size was just lowered, it takes time for its own copies and credits, but not for the other sites.
+Copies travel one link in each period. Ending a period takes time in proportion to the sites times the objects that had requests. For 100,000 objects with one read each, that was 0.2 s on 1,000 sites, 1.6 s on 10,000 and 34 s on 200,000. It was about nine times as long when their copies were at the hub of a star. An object with no requests adds almost nothing. If it has rent, or its size was just lowered, it takes time for its own copies, credits and pins, but not for the other sites.
 
 ## Taking the steps
 - A plan lists all of its steps, so that you can see them. **Only act on the one from `next_step`,** which holds back a drop until its replacement is confirmed.
@@ -142,36 +170,40 @@ fn start_again() -> Planner {
   planner
 }
 ```
-Whatever you told the Planner after the latest save is lost, so add or remove those objects again, and set those sizes and rents. If you remove an object in order to change its copies yourself, store a save before you touch them, or a restart would bring it back where it used to be.
+Whatever you told the Planner after the latest save is lost, so add or remove those objects again, and set those sizes, rents and pins. A drop that a lost pin took out is back among the steps, so pin again before you take any. If you remove an object in order to change its copies yourself, store a save before you touch them, or a restart would bring it back where it used to be.
 
 **An older save, or a Planner made afresh, can't know of later steps, or tell their answers from its own.** It might drop the only other copy while a drop is under way, or take an old confirmation for its own copy's and release a drop too soon. The same goes for two Planners in use at once. So if the latest save is lost or refused, don't fall back on an older one. Wait until no step is under way and no answer can still arrive, make a new Planner, and `add` each object where it really is.
 
-`restore` fails with `damaged` for bytes that are empty, cut short, added to or changed, and with `unknown_form` for a save in a form that this version doesn't know. Its checksum is for accidents, and won't stop someone who rewrites a save on purpose. A save from before sizes and rents opens with every size, rent and credit at 0, but that older version can't read this one's.
+`restore` fails with `damaged` for bytes that are empty, cut short, added to or changed, and with `unknown_form` for a save in a form that this version doesn't know. Its checksum is for accidents, and won't stop someone who rewrites a save on purpose. A save from before pins opens with none, and one from before sizes and rents also has every size, rent and credit at 0. Those older versions can't read this one's saves.
 
 ## What's proved
 These are proved of the Planner's own calls, for every network and any order of calls. The claims are in copies.stet and copies_saves.stet, and the terms that they use are in copies_terms.stet and core/period.stet.
 
 - An object always has a copy, and every site between two of its copies has one too, even between steps.
 - The next step is a drop only if a neighbor has a confirmed copy, and the rest stay connected. It's a copy only if its source is a neighbor that has one.
+- A pinned site has a copy, and no step that's left or newly planned drops it. Only `pin`, `unpin` and `remove` change an object's pins.
 - Every proposed change lowers the period's cost, rent included, by exactly the saving that it shows, whichever of the plan's other changes were made first.
 - When a period ends, each change of an object with no steps left gets just the credit that "How it decides" gives it. No other call raises a credit.
 - Only due changes are proposed, and if any is due, an object with no steps left gets a plan. A due change is left out only for the reasons under "How it decides", and no due expansion saves more than the plan's first change.
 - A move is proposed only if it saves more than all of the due expansions together. If a due move does, the plan is a move that saves at least as much.
 - Each period keeps it true that a change's credit is no more than some run of its latest priced periods would have saved, and a change is then due only if such a run has saved its price. That's proved for one period, from any history where it held.
 - A step that has been confirmed, given up or discarded is never accepted again by that Planner, even if its object is removed and added back.
-- While an object has steps left, only `confirm` and `give_up` change its steps or its copies.
+- While an object has steps left, only `confirm` and `give_up` change its next step or its copies. Only they and `pin` change its later steps.
 - A call that's refused changes nothing, and a call about one object changes no other.
-- Whatever bytes `restore` is given, everything in this list holds for the Planner that it returns. That's because `restore` checks the saved network, copies, sizes, rents, credits, reports and steps each time that it's called.
+- Whatever bytes `restore` is given, everything in this list holds for the Planner that it returns. That's because `restore` checks the saved network, copies, pins, sizes, rents, credits, reports and steps each time that it's called.
 - Whatever has been reported or set, every cost, saving and price fits in an Int.
 - No index, sum or other check in the package's own code can panic, apart from the count of periods (see below).
 
 | Call | What's proved of it |
 |-|-|
 | `Planner.new` | If it succeeds, its tree has just the sites, links and costs that you gave, and no objects. |
-| `add` | It succeeds just if the name is new, and the sites are known, connected and not empty. The object then has those copies, a size and a rent of 0, and no credit, requests or steps. |
+| `add` | It succeeds just if the name is new, and the sites are known, connected and not empty. The object then has those copies, a size and a rent of 0, and no pins, credit, requests or steps. |
 | `remove` | It succeeds just if the object is known and has no steps left, and forgets it. |
 | `objects` | It returns each object's name once, in order. |
 | `set_size`, `set_rent` | Each succeeds just if the object is known and the number is within its limits. It sets that number, which `size` or `rent` then returns, and leaves the other number, copies, reports, steps and credit alone. |
+| `pin` | It succeeds just if the site has a confirmed copy whose drop isn't the next step. It adds that pin, takes out just that drop, and forgets just the credit for dropping or moving that copy. It leaves the other pins, copies, size, rent and reports alone, and does nothing if the copy was pinned. |
+| `unpin` | It succeeds just if the object and site are known. It takes away that pin, if there is one, and changes nothing else. |
+| `pins` | It returns just the pinned sites, in order of name. |
 | `credits` | It returns just the changes whose credit is above 0, each with that credit. |
 | `report` | It succeeds just if the object and site are known, and the counts aren't negative and stay within the limits. It adds those reads and writes at that site, and changes nothing else. |
 | `end_period` | It clears every object's requests, and changes no copies, sizes or rents. `unfinished` has just the objects with steps left, and they keep those steps and their credit. Each other object has at most one plan, whose steps are the ones that will be released. |
@@ -179,24 +211,24 @@ These are proved of the Planner's own calls, for every network and any order of 
 | `confirm` | It accepts the next step and no other, makes just that copy or drop, and leaves the later steps. A change that's no longer possible loses its credit, and the others keep theirs. |
 | `give_up` | It accepts the next step and no other, changes no copies or credit, and discards just the rest of that change. So if a move's copy fails, its drop is never released. |
 | `copies` | It returns just the sites with a confirmed copy, in order of name. |
-| `save`, `restore` | Saving changes nothing. Restoring a save succeeds, up to period 2^62. It gives the same network and period, and the same objects in the same order, each with the same copies, size, rent, credits, reports and steps. A save that's cut short, added to or changed in any one byte is refused. |
+| `save`, `restore` | Saving changes nothing. Restoring a save succeeds, up to period 2^62. It gives the same network and period, and the same objects in the same order, each with the same copies, pins, size, rent, credits, reports and steps. A save that's cut short, added to or changed in any one byte is refused. |
 | `request_limit` | It's the most requests whose cost would fit in an Int, if each crossed every link. |
 
 The proofs define cost by the messages that cross each link, and a rent for each copy (core/cost.stet). They believe what you say about each step, suppose that nothing else makes or drops a copy, and take Stet's own library to work as it says.
 
 ## What's only tested
-- That the cost by links equals the cost of following each request along its path. tests/ compares the package with such a model, on random trees where objects come and go, sizes and rents change, calls are refused, and steps overlap, fail and are answered twice.
-- That the routine under "Starting again" is safe. tests/restarts.tests follows it through random restarts and removals, while steps are under way, fail and are answered late.
+- That the cost by links equals the cost of following each request along its path. tests/ compares the package with such a model, on random trees where objects come and go, sizes, rents and pins change, calls are refused, and steps overlap, fail and are answered twice.
+- That the routine under "Starting again" is safe. tests/restarts.tests follows it through random restarts, pins and removals, while steps are under way, fail and are answered late.
 - That a restored Planner, which holds the same things, also answers each later call the same way.
-- That a save in another form is refused, and that those in today's form and the one before it can be read. That a save doesn't grow for a credit of 0.
+- That a save in another form is refused, and that those in today's form and the two before it can be read. That a save doesn't grow for a credit of 0.
 - That `Planner.new` accepts every valid tree, and refuses a site or a link that's listed twice.
-- Which error a refused call gives, that `copies` and `credits` list nothing twice, and the order of `credits`.
+- Which error a refused call gives, that `copies`, `pins` and `credits` list nothing twice, and the order of `credits`.
 - The order of a plan's changes, which of a last pair goes, and how other ties are broken.
 - That over a whole history of calls, no change is proposed until some run of periods has saved its price.
-- That an object whose size and rent have always been 0 gets the plans that it did before there were any. The model's earlier checks still run on such objects.
-- That under steady demand, with no size or rent, the copies settle in a connected region that no other beats. This is compared with a search of every region, on trees of up to 8 sites.
-- That calls finish on large inputs, and that idle objects take little time. test/large.stet runs one busy object on 200,000 sites, 100,000 busy ones on 1,000 sites, and 100,000 idle ones on 200,000 sites, with rent and without.
-- That a save's size and time don't grow with sites times objects. For 10,000 sites and 100,000 objects, each with two copies and a report, and a tenth with a step and a credit, a save was under 5 MB, and saving and restoring it took 0.1 s.
+- That an object that has never had a pin gets the plans that it did before there were pins, and, if its size and rent have always been 0, before there were those. The model's earlier checks still run on such objects.
+- That under steady demand, with no size, rent or pins, the copies settle in a connected region that no other beats. This is compared with a search of every region, on trees of up to 8 sites.
+- That calls finish on large inputs, and that idle objects take little time. test/large.stet runs one busy object on 200,000 sites, 100,000 busy ones on 1,000 sites, and 100,000 idle ones on 200,000 sites, with rent and without. It also pins 200,000 copies of one object.
+- That a save's size and time don't grow with sites times objects. For 10,000 sites and 100,000 objects, each with two copies and a report, and a tenth with a step and a credit, a save was about 5 MB, and saving and restoring it took 0.1 s.
 
 ## What's checked at run time
 The count of periods would panic if it passed the largest Int. The proofs also don't cover running out of memory, or of room in a List or a Map.
