@@ -179,18 +179,20 @@ Whatever you told the Planner after the latest save is lost, so add or remove th
 ## What's proved
 These are proved of the Planner's own calls, for every network and any order of calls. The claims are in copies.stet and copies_saves.stet, and the terms that they use are in copies_terms.stet and core/period.stet.
 
+**They don't reach across a restart.** A restored Planner knows only what's in its save, so it may ask you to drop a copy that you pinned after the save, or accept a step that you answered after it. The routine under "Starting again" says what to do about that, and isn't proved.
+
 - An object always has a copy, and every site between two of its copies has one too, even between steps.
 - The next step is a drop only if a neighbor has a confirmed copy, and the rest stay connected. It's a copy only if its source is a neighbor that has one.
 - A pinned site has a copy, and no step that's left or newly planned drops it. Only `pin`, `unpin` and `remove` change an object's pins.
-- Every proposed change lowers the period's cost, rent included, by exactly the saving that it shows, whichever of the plan's other changes were made first.
-- When a period ends, each change of an object with no steps left gets just the credit that "How it decides" gives it. No other call raises a credit.
-- Only due changes are proposed, and if any is due, an object with no steps left gets a plan. A due change is left out only for the reasons under "How it decides", and no due expansion saves more than the plan's first change.
+- Every proposed change lowers the period's cost, rent included, by exactly the saving that it shows, whichever of the plan's other changes were made first. A move needs both of its steps to save that, so it may not if its drop is given up or taken out by a pin.
+- When a period ends, an object with no steps left gets just the credits that "How it decides" gives it. No other call raises a credit.
+- An object with no steps left gets a plan if any of its changes is due. The plan has only due changes, and leaves one out only for the reasons under "How it decides". Its first change saves at least as much as any due expansion.
 - A move is proposed only if it saves more than all of the due expansions together. If a due move does, the plan is a move that saves at least as much.
-- Each period keeps it true that a change's credit is no more than some run of its latest priced periods would have saved, and a change is then due only if such a run has saved its price. That's proved for one period, from any history where it held.
+- A change isn't due until it would have saved its price over some run of the latest priced periods. That's proved one period at a time, supposing that its earlier credit was earned in the same way. Over a whole history, it's only tested.
 - A step that has been confirmed, given up or discarded is never accepted again by that Planner, even if its object is removed and added back.
 - While an object has steps left, only `confirm` and `give_up` change its next step or its copies. Only they and `pin` change its later steps.
 - A call that's refused changes nothing, and a call about one object changes no other.
-- Whatever bytes `restore` is given, everything in this list holds for the Planner that it returns. That's because `restore` checks the saved network, copies, pins, sizes, rents, credits, reports and steps each time that it's called.
+- Whatever bytes `restore` is given, a Planner that it returns keeps these rules from then on, because `restore` checks the save on every call. It can't check the past, such as whether a saved credit was earned or a saved step saves anything.
 - Whatever has been reported or set, every cost, saving and price fits in an Int.
 - No index, sum or other check in the package's own code can panic, apart from the count of periods (see below).
 
@@ -218,7 +220,7 @@ The proofs define cost by the messages that cross each link, and a rent for each
 
 ## What's only tested
 - That the cost by links equals the cost of following each request along its path. tests/ compares the package with such a model, on random trees where objects come and go, sizes, rents and pins change, calls are refused, and steps overlap, fail and are answered twice.
-- That the routine under "Starting again" is safe. tests/restarts.tests follows it through random restarts, pins and removals, while steps are under way, fail and are answered late.
+- That the routine under "Starting again" loses no last copy, and drops none too soon. tests/restarts.tests follows it through random restarts, pins and removals, while steps are under way, fail and are answered late. It doesn't check that a pin lost in a restart is put back.
 - That a restored Planner, which holds the same things, also answers each later call the same way.
 - That a save in another form is refused, and that those in today's form and the two before it can be read. That a save doesn't grow for a credit of 0.
 - That `Planner.new` accepts every valid tree, and refuses a site or a link that's listed twice.
