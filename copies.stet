@@ -194,7 +194,9 @@ pub fn Planner.copies(self, object: Str) -> List<Text> fails Problem {
     result.is_sorted() and every site: Text { result.has(site) == @holds(object, site) }
   }
 
-  names = @object(object).placement.region.sites.map(site => Text(@network.name(site))).sorted()
+  // An importer's release can't prove that a site has a name in a `map` over the Set itself.
+  sites = @object(object).placement.region.sites.keys()
+  names = sites.map(site => Text(@network.name(site))).sorted()
 
   // Without this step, the proof takes a long search.
   proof holders_are_connected(self, object, names)
@@ -255,7 +257,7 @@ pub fn Planner.pin(edit self, object: Str, site: Str) fails Problem {
 
 // Lets a copy be dropped or moved again, once that has earned its price from 0.
 pub fn Planner.unpin(edit self, object: Str, site: Str) fails Problem {
-  claim succeeds == ((old @objects).has(object) and @network.find(site) is not none)
+  claim succeeds == ((old @objects).has(object) and @network.number_of(site) is not none)
   claim if fails or not (old self).is_pinned(object, site) { identical(self, old self) }
   claim if succeeds {
     not @is_pinned(object, site)
@@ -275,7 +277,8 @@ pub proof fn pinned_copy_stays(planner: Planner, object: Str, site: Str) {
   claim planner.holds(object, site)
   claim every step in planner.steps_left(object) { step.action != :drop_at(site) }
 
-  if planner.objects.get(object) is some(found) and planner.network.find(site) is some(number) {
+  if planner.objects.get(object) is some(found)
+      and planner.network.number_of(site) is some(number) {
     placement.no_action_drops_a_pin(found.placement.pending.items(), found.placement.region, number)
   }
 }
@@ -359,7 +362,7 @@ pub fn Planner.credits(self, object: Str) -> List<Credit> fails Problem {
 pub fn Planner.report(edit self, object: Str, site: Str, reads: Int = 0, writes: Int = 0)
     fails Problem {
   claim succeeds
-    == (@network.find(site) is not none
+    == (@network.number_of(site) is not none
       and reads >= 0
       and writes >= 0
       and (old @objects).get(object) is some(was)
@@ -369,7 +372,7 @@ pub fn Planner.report(edit self, object: Str, site: Str, reads: Int = 0, writes:
   claim if succeeds {
     (old @objects).get(object) is some(was)
       and @objects.get(object) is some(now)
-      and @network.find(site) is some(at)
+      and @network.number_of(site) is some(at)
       and now.placement.demand.is_after_report(was.placement.demand, at, reads, writes)
       and identical(now.placement.region, was.placement.region)
       and now.placement.terms == was.placement.terms

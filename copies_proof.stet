@@ -3,7 +3,10 @@
 part of copies
 
 proof fn holders_are_connected(planner: Planner, object: Str, sites: [Text]) {
-  require sites.size > 0, every site: Text { sites.has(site) == planner.holds(object, site) }
+  require sites.size > 0, every site in sites { planner.holds(object, site) }
+  require every site: Text {
+    if planner.holds(object, site) { sites.has(site) }
+  }
 
   claim planner.is_connected(sites)
 }
@@ -35,7 +38,7 @@ proof fn pins_have_names(planner: Planner, object: Str) {
 // Leaving out a drop by its site's number leaves out the step with that site's name.
 proof fn drop_goes_by_name(planner: Planner, object: Str, site: Str) {
   claim if planner.objects.get(object) is some(found)
-      and planner.network.find(site) is some(number) {
+      and planner.network.number_of(site) is some(number) {
     planner.steps_left(object).filter(step => step.action != :drop_at(site)) == steps_for(
       planner.network,
       object,
@@ -44,7 +47,8 @@ proof fn drop_goes_by_name(planner: Planner, object: Str, site: Str) {
     )
   }
 
-  if planner.objects.get(object) is some(found) and planner.network.find(site) is some(number) {
+  if planner.objects.get(object) is some(found)
+      and planner.network.number_of(site) is some(number) {
     placement.actions_differ(found.placement.pending.items(), found.placement.region)
     names_keep_drops(
       planner.network,

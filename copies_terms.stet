@@ -5,13 +5,13 @@ part of copies
 // Whether the site has a confirmed copy of the object.
 spec fn Planner.holds(self, object: Str, site: Str) -> Bool {
   @objects.get(object) is some(found)
-    and @network.find(site) is some(number)
+    and @network.number_of(site) is some(number)
     and found.placement.region.has(number)
 }
 
 spec fn Planner.is_pinned(self, object: Str, site: Str) -> Bool {
   @objects.get(object) is some(found)
-    and @network.find(site) is some(number)
+    and @network.number_of(site) is some(number)
     and found.placement.region.is_pinned(number)
 }
 
@@ -19,9 +19,9 @@ spec fn Planner.is_pinned(self, object: Str, site: Str) -> Bool {
 // parent among them.
 spec fn Planner.is_connected(self, sites: [Text]) -> Bool {
   sites.size > 0 and every site in sites {
-    @network.find(site) is some(number)
+    @network.number_of(site) is some(number)
       and (sites.has(@network.name_of(@network.tree.parent(number)))
-        or every other in sites { @network.find(other) is some(later) and number <= later })
+        or every other in sites { @network.number_of(other) is some(later) and number <= later })
   }
 }
 
@@ -186,8 +186,8 @@ spec fn Planner.is_sole_neighbor(self, object: Str, site: Str, kept: Str) -> Boo
 }
 
 spec fn Planner.are_neighbors(self, a: Str, b: Str) -> Bool {
-  @network.find(a) is some(first)
-    and @network.find(b) is some(second)
+  @network.number_of(a) is some(first)
+    and @network.number_of(b) is some(second)
     and @network.tree.has_link(first, second)
 }
 

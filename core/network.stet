@@ -47,7 +47,7 @@ pub data SavedSite { name: Text, parent: Site, cost: LinkCost }
 pub fn Network.new(sites: [Text], links: [Link]) -> Network fails NetworkError {
   // The tree has the sites and links that it was given, and no others.
   claim if succeeds {
-    every name: Text { (result.find(name) is not none) == sites.has(name) }
+    every name: Text { (result.number_of(name) is not none) == sites.has(name) }
   }
 
   claim if succeeds {
@@ -174,6 +174,9 @@ spec fn are_saved_as(tree: Tree, names: [Text], root: Text, others: [SavedSite])
 }
 
 pub fn Network.find(self, name: Str) -> Site? { try @numbers.get(name) }
+
+// Claims use this, since a proof's strings can be longer than any that `find` could be given.
+pub spec fn Network.number_of(self, name: Str) -> Site? { try @numbers.get(name) }
 
 pub fn Network.name(self, site: Site) -> Str {
   proved require site < @tree.size()
