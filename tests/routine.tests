@@ -2,7 +2,9 @@
 
 import copies { Link, Planner, Step }
 import io
+import random { Rng }
 import system { FakeDisk }
+import ./model { World }
 
 // Call this after each period, with the objects that have a plan or are unfinished.
 fn take_steps(edit planner: Planner, objects: [Text]) {
@@ -35,6 +37,8 @@ fn store(planner: Planner) { io.save("planner.save", planner.save()) }
 
 fn pin(edit planner: Planner, object: Str, site: Str) { planner.pin(object, site) }
 
+fn unpin(edit planner: Planner, object: Str, site: Str) { planner.unpin(object, site) }
+
 fn put_back_pin(edit planner: Planner, object: Str, site: Str) { planner.pin(object, site) }
 
 const readme: [u8] = embed "../README.md"
@@ -46,29 +50,47 @@ test "the routine here is the one in README.md" {
   expect this_file.contains(code.cut_bytes("```").0)
 }
 
-// The real copies, which outlive a restart.
+// The real copies, which outlive a restart. This returns false if the program dies during the call.
 port Sites {
-  carry_out(step: Step)
+  carry_out(step: Step) -> Bool
 }
 
-shared type FakeSites { copies: Set<(Text, Text)> = Set() }
+// `pins` has each copy that the user has pinned and not unpinned, whatever the Planner knows. With
+// `mishaps`, steps may fail, and the program may die just before or after one.
+shared type FakeSites {
+  copies: Set<(Text, Text)> = Set(),
+  pins: Set<(Text, Text)> = Set(),
+  mishaps: Rng? = none,
+}
 
 FakeSites is Sites {
-  fn carry_out(edit self, step: Step) {
+  fn carry_out(edit self, step: Step) -> Bool {
+    if step.action is :drop_at(site) { expect not @pins.has((step.object, site)) }
+
+    (happens, survives) = if edit @mishaps is some(rng) {
+      (rng.below(5) > 0, rng.below(5) > 0)
+    } else {
+      (true, true)
+    }
+
     match step.action {
-      :copy_to(site, from) => {
+      :copy_to(site, from) => if happens {
         expect @copies.has((step.object, from))
         _ = @copies.add((step.object, site))
       }
-      :drop_at(site) => _ = @copies.swap_remove((step.object, site))
+      :drop_at(site) => if happens { _ = @copies.swap_remove((step.object, site)) }
     }
+
+    survives
   }
 }
 
 with Sites = FakeSites {}, Fs, Disk, FileInfo, FileControl = FakeDisk.new()
 
+type Died {}
+
 fn carry_out(step: Step) -> Bool {
-  Sites.carry_out(step)
+  if not Sites.carry_out(step) { fail Died {} }
   has_happened(step)
 }
 
@@ -132,4 +154,90 @@ test "a pin that a restart caught is put back, though its copy's drop is then ne
   planner = restart()
   put_back_pin(edit planner, "o", "a")
   expect_a_stays(edit planner)
+}
+
+// Pins or unpins a copy, unless that's refused. If `is_caught`, the disk fails at some point, and
+// the program starts again.
+fn change_pin(edit planner: Planner, edit rng: Rng, object: Str, site: Str, is_caught: Bool) {
+  is_pinning = not Sites.pins.has((object, site))
+  if is_pinning and not planner.copies(object).has(site) { return }
+  if is_pinning and planner.next_step(object) is some(step) and step.action == :drop_at(site) {
+    if has_happened(step) { return }
+    planner.give_up(step)
+  }
+
+  if is_caught { Disk.failing_changes = [rng.below(4)] }
+  {
+    if is_pinning { pin(edit planner, object, site) } else { unpin(edit planner, object, site) }
+  } catch _ {
+    expect is_caught
+  }
+
+  _ = if is_pinning {
+    Sites.pins.add((object, site))
+  } else {
+    Sites.pins.swap_remove((object, site))
+  }
+
+  if not is_caught { return }
+
+  Disk.failing_changes = []
+  planner = restart()
+  if is_pinning {
+    put_back_pin(edit planner, object, site)
+  } else {
+    unpin(edit planner, object, site)
+  }
+}
+
+// Takes the objects' steps, and starts again whenever the program dies.
+fn settle(edit planner: Planner, objects: [Text]) {
+  take_steps(edit planner, objects) catch Died(_) {
+    planner = restart()
+    settle(edit planner, planner.objects())
+  }
+}
+
+test "a user who follows the routine loses no pin, wherever a restart comes" (seed: u64) {
+  var rng = random.new(seed)
+  world = World.random(edit rng, 5)
+  var planner = world.planner(edit rng)
+  objects: List<Text> = ["x", "y"]
+  for object in objects {
+    add(edit planner, object, world.names[rng.below(world.names.size)])
+    planner.set_size(object, rng.below(2) * rng.below(12))
+    planner.set_rent(object, rng.below(2) * rng.below(9))
+  }
+
+  store(planner)
+  Sites.mishaps = random.new(seed +% 1)
+  for _ in 0..60 {
+    object = objects[rng.below(objects.size)]
+    site = world.names[rng.below(world.names.size)]
+    for _ in 0..rng.below(3) {
+      report = world.random_report(edit rng)
+      planner.report(object, world.names[report.site], report.reads, report.writes)
+    }
+
+    match rng.below(10) {
+      0..=2 => {
+        review = planner.end_period()
+        settle(edit planner, review.plans.map(plan => plan.object) + review.unfinished)
+      }
+      // This leaves the plans waiting, and a step unanswered, for a pin to meet.
+      3 | 4 => {
+        _ = planner.end_period()
+        store(planner)
+        if planner.next_step(object) is some(step) { _ = Sites.carry_out(step) }
+      }
+      5..=8 => change_pin(edit planner, edit rng, object, site, is_caught: rng.below(2) == 0)
+      else => planner = restart()
+    }
+
+    for each in objects {
+      pinned = real_copies(each).filter(holder => Sites.pins.has((each, holder)))
+      expect planner.pins(each) == pinned
+        and world.is_region(Set.of(real_copies(each).map(holder => world.site(holder))))
+    }
+  }
 }
