@@ -1,7 +1,7 @@
 # Notes
 
 ## Open questions
-- **May a pin be refused while that copy's drop is the next step?** Here it is, with `drop_is_next`, though the ticket says that a pin takes the drop out. That drop may be under way, and a Planner can't tell. If it were taken out and then happened, the Planner would count on a copy that's gone, and could drop the last real one, against rules 1, 2 and 6. So answer the drop first: if it hasn't begun, give it up and then pin. Any later drop is taken out, as the ticket says.
+None.
 
 ## Rules that must always hold
 1. An object always has a copy, and its copies are one connected part of the tree, even between steps and when steps fail.
@@ -16,6 +16,8 @@
 10. An object that has never had a pin gets exactly the plans that it got before there were pins. If its size and rent have always been 0 too, it gets those that it got before there were sizes and rents.
 11. An idle object, with rent or without, doesn't take time in proportion to all the sites. It may take time for its own copies, credits and pins.
 12. I'm never told to drop a copy while it's pinned.
+13. A pin is refused, with `drop_is_next`, while that copy's drop is the next step, since the drop may be under way.
+14. If I follow the routine, no restart makes me drop a copy that I've pinned and not unpinned.
 
 ## Other rules
 - A plan has its expansions first and then its contractions, each with the largest saving first.

@@ -104,6 +104,7 @@ This prints `paris`. Without the pin, it's the copy in Tokyo that stays.
 - Dropping or moving a pinned copy isn't a possible change, so it holds back no other. Pinning forgets its credit, which starts from 0 after unpinning.
 - A pin takes the copy's drop out of the object's steps, and unpinning doesn't bring it back. The other steps stay, in order. So does a move's copy, though the move's saving no longer applies, and you may give it up.
 - **A pin is refused with `drop_is_next` while that copy's drop is the next step,** since the drop may be under way. If you haven't begun it, give it up and then pin. If you have, answer it first.
+- A pin or an unpin only outlives a restart once you've stored a save (see "Starting again").
 - A pin where there's no confirmed copy is refused with `no_copy_at`. Pinning a pinned copy, or unpinning a site with no pin, does nothing. Removing an object forgets its pins.
 
 A new pin takes time for the object's steps that are left, which was 0.5 ms for 200,000 of them, and for a lone copy's credits.
@@ -138,11 +139,26 @@ Copies travel one link in each period. Ending a period takes time in proportion 
 A Planner is a plain value in memory, and a step can outlive it. So store its saves, and follow this routine:
 
 1. **Act on a step only once a save in which it's the next step has been stored,** so that it would survive a power loss. One save can cover a step of every object, but a move's drop needs a later save than its copy.
-2. **After a restart, restore the latest save, find out what became of each next step, and answer it.** If one may still be under way, wait for it or stop it first.
+2. **Store a save after each pin or unpin.** It lasts from the moment that this save is stored, and not from the call. Until then a restart may catch it, so keep the request somewhere that outlives your program, or have whoever made it ask again before you take any step.
+3. **After a restart, restore the latest save, find out what became of each next step, and answer it.** If one may still be under way, wait for it or stop it first. Never try a drop again at a site that you've pinned.
+4. **Put back each pin that the restart caught, and only then take the steps that are left.** A drop that the pin took out is back among them. If it's next, it hasn't begun, so give it up and then pin. If an unpin was caught, just unpin again.
 
 ```stet
 import io
 import local/copies { Planner }
+
+// All that you've told the Planner lasts from the moment that this returns.
+fn store(planner: Planner) { io.save("planner.save", planner.save()) }
+
+fn pin(edit planner: Planner, object: Str, site: Str) {
+  planner.pin(object, site)
+  store(planner)
+}
+
+fn unpin(edit planner: Planner, object: Str, site: Str) {
+  planner.unpin(object, site)
+  store(planner)
+}
 
 // Call this after each period, with the objects that have a plan or are unfinished.
 fn take_steps(edit planner: Planner, objects: [Text]) {
@@ -150,7 +166,7 @@ fn take_steps(edit planner: Planner, objects: [Text]) {
     steps = objects.filter_map(object => planner.next_step(object))
     if steps.is_empty() { return }
 
-    io.save("planner.save", planner.save())
+    store(planner)
     for step in steps {
       if carry_out(step) { planner.confirm(step) } else { planner.give_up(step) }
     }
@@ -169,10 +185,20 @@ fn start_again() -> Planner {
 
   planner
 }
-```
-Whatever you told the Planner after the latest save is lost, so add or remove those objects again, and set those sizes, rents and pins. A drop that a lost pin took out is back among the steps, so pin again before you take any. If you remove an object in order to change its copies yourself, store a save before you touch them, or a restart would bring it back where it used to be.
 
-**An older save, or a Planner made afresh, can't know of later steps, or tell their answers from its own.** It might drop the only other copy while a drop is under way, or take an old confirmation for its own copy's and release a drop too soon. The same goes for two Planners in use at once. So if the latest save is lost or refused, don't fall back on an older one. Wait until no step is under way and no answer can still arrive, make a new Planner, and `add` each object where it really is.
+// Call this after `start_again` and before `take_steps`, for each pin that a restart caught.
+fn put_back_pin(edit planner: Planner, object: Str, site: Str) {
+  // No step is under way yet, so it's safe to give this one up.
+  if planner.next_step(object) is some(step) and step.action == :drop_at(site) {
+    planner.give_up(step)
+  }
+
+  pin(edit planner, object, site)
+}
+```
+Whatever you told the Planner after the latest save is lost, so add or remove those objects again, and set those sizes and rents. If you remove an object in order to change its copies yourself, store a save before you touch them, or a restart would bring it back where it used to be.
+
+**An older save, or a Planner made afresh, can't know of later steps, or tell their answers from its own.** It might drop the only other copy while a drop is under way, or take an old confirmation for its own copy's and release a drop too soon. The same goes for two Planners in use at once. So if the latest save is lost or refused, don't fall back on an older one. Wait until no step is under way and no answer can still arrive, make a new Planner, `add` each object where it really is, and set its size, rent and pins before a period ends.
 
 `restore` fails with `damaged` for bytes that are empty, cut short, added to or changed, and with `unknown_form` for a save in a form that this version doesn't know. Its checksum is for accidents, and won't stop someone who rewrites a save on purpose. A save from before pins opens with none, and one from before sizes and rents also has every size, rent and credit at 0. Those older versions can't read this one's saves.
 
@@ -220,7 +246,8 @@ The proofs define cost by the messages that cross each link, and a rent for each
 
 ## What's only tested
 - That the cost by links equals the cost of following each request along its path. tests/ compares the package with such a model, on random trees where objects come and go, sizes, rents and pins change, calls are refused, and steps overlap, fail and are answered twice.
-- That the routine under "Starting again" loses no last copy, and drops none too soon. tests/restarts.tests follows it through random restarts, pins and removals, while steps are under way, fail and are answered late. It doesn't check that a pin lost in a restart is put back.
+- That the routine under "Starting again" loses no last copy, and drops none too soon. tests/restarts.tests follows it through random restarts, pins and removals, while steps are under way, fail and are answered late.
+- That the routine keeps every pin. tests/routine.tests runs its code word for word, while the disk and the steps fail and the power is cut.
 - That a restored Planner, which holds the same things, also answers each later call the same way.
 - That a save in another form is refused, and that those in today's form and the two before it can be read. That a save doesn't grow for a credit of 0.
 - That `Planner.new` accepts every valid tree, and refuses a site or a link that's listed twice.

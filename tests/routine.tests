@@ -6,13 +6,26 @@ import random { Rng }
 import system { FakeDisk }
 import ./model { World }
 
+// All that you've told the Planner lasts from the moment that this returns.
+fn store(planner: Planner) { io.save("planner.save", planner.save()) }
+
+fn pin(edit planner: Planner, object: Str, site: Str) {
+  planner.pin(object, site)
+  store(planner)
+}
+
+fn unpin(edit planner: Planner, object: Str, site: Str) {
+  planner.unpin(object, site)
+  store(planner)
+}
+
 // Call this after each period, with the objects that have a plan or are unfinished.
 fn take_steps(edit planner: Planner, objects: [Text]) {
   loop {
     steps = objects.filter_map(object => planner.next_step(object))
     if steps.is_empty() { return }
 
-    io.save("planner.save", planner.save())
+    store(planner)
     for step in steps {
       if carry_out(step) { planner.confirm(step) } else { planner.give_up(step) }
     }
@@ -32,14 +45,15 @@ fn start_again() -> Planner {
   planner
 }
 
-// README.md only gives these in words.
-fn store(planner: Planner) { io.save("planner.save", planner.save()) }
+// Call this after `start_again` and before `take_steps`, for each pin that a restart caught.
+fn put_back_pin(edit planner: Planner, object: Str, site: Str) {
+  // No step is under way yet, so it's safe to give this one up.
+  if planner.next_step(object) is some(step) and step.action == :drop_at(site) {
+    planner.give_up(step)
+  }
 
-fn pin(edit planner: Planner, object: Str, site: Str) { planner.pin(object, site) }
-
-fn unpin(edit planner: Planner, object: Str, site: Str) { planner.unpin(object, site) }
-
-fn put_back_pin(edit planner: Planner, object: Str, site: Str) { planner.pin(object, site) }
+  pin(edit planner, object, site)
+}
 
 const readme: [u8] = embed "../README.md"
 const this_file: [u8] = embed "routine.tests"
@@ -169,7 +183,7 @@ fn change_pin(edit planner: Planner, edit rng: Rng, object: Str, site: Str, is_c
   if is_caught { Disk.failing_changes = [rng.below(4)] }
   {
     if is_pinning { pin(edit planner, object, site) } else { unpin(edit planner, object, site) }
-  } catch _ {
+  } catch io.Error(_) {
     expect is_caught
   }
 
