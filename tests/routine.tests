@@ -1,6 +1,6 @@
 // Runs README.md's routine for starting again, word for word, on a fake disk and fake sites.
 
-import copies { Link, Planner, Step }
+import copies { Credit, Link, Plan, Planner, Step }
 import io
 import random { Rng }
 import system { FakeDisk }
@@ -168,6 +168,59 @@ test "a pin that a restart caught is put back, though its copy's drop is then ne
   planner = restart()
   put_back_pin(edit planner, "o", "a")
   expect_a_stays(edit planner)
+}
+
+// README.md's film, whose copy in Tokyo has a price of 300.
+fn with_film() -> Planner {
+  var planner = Planner.new(["paris", "tokyo"], [Link { a: "paris", b: "tokyo", cost: 30 }])
+  add(edit planner, "film", "paris")
+  planner.set_size("film", 10)
+  planner.set_rent("film", 50)
+  store(planner)
+  planner
+}
+
+// Returns the plans of all the periods.
+fn run_film(edit planner: Planner, periods: Int, is_busy: Bool) -> List<Plan> {
+  var plans = List<Plan>()
+  for _ in 0..periods {
+    planner.report("film", "paris", reads: 20)
+    if is_busy { planner.report("film", "tokyo", reads: 5) }
+    review = planner.end_period()
+    take_steps(edit planner, review.plans.map(plan => plan.object) + review.unfinished)
+    plans.extend(review.plans)
+  }
+
+  plans
+}
+
+fn toward_tokyo(amount: Int) -> List<Credit> {
+  [Credit { kind: :expand, site: "tokyo", neighbor: "paris", amount }]
+}
+
+test "credit that was earned in periods with no plan outlives a restart" {
+  var planner = with_film()
+  expect run_film(edit planner, 2, is_busy: true).is_empty()
+
+  planner = restart()
+  expect planner.credits("film") == toward_tokyo(200)
+  expect run_film(edit planner, 1, is_busy: true) is [plan]
+    and plan.changes is [change]
+    and change.kind == :expand
+    and change.saving == 100
+  expect real_copies("film") == ["paris", "tokyo"]
+}
+
+test "credit that was worn away doesn't come back in a restart" {
+  var planner = with_film()
+  expect run_film(edit planner, 2, is_busy: true).is_empty()
+  if each(false, true) { store(planner) }
+  expect run_film(edit planner, 100, is_busy: false).is_empty()
+
+  planner = restart()
+  expect planner.credits("film").is_empty()
+  expect run_film(edit planner, 1, is_busy: true).is_empty()
+  expect planner.credits("film") == toward_tokyo(100)
 }
 
 // Pins or unpins a copy, unless that's refused. If `is_caught`, the disk fails at some point, and
