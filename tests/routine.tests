@@ -223,6 +223,21 @@ test "credit that was worn away doesn't come back in a restart" {
   expect planner.credits("film") == toward_tokyo(100)
 }
 
+// Each object's credits, once the Planner has been told of the steps that have happened.
+fn credits_of(take planner: Planner) -> List<(Text, List<Credit>)> {
+  for object in planner.objects() {
+    if planner.next_step(object) is some(step) and has_happened(step) { planner.confirm(step) }
+  }
+
+  planner.objects().map(object => (object, planner.credits(object)))
+}
+
+fn restart_between_periods(edit planner: Planner) {
+  before = credits_of(planner)
+  planner = restart()
+  expect credits_of(planner) == before
+}
+
 // Pins or unpins a copy, unless that's refused. If `is_caught`, the disk fails at some point, and
 // the program starts again.
 fn change_pin(edit planner: Planner, edit rng: Rng, object: Str, site: Str, is_caught: Bool) {
@@ -249,31 +264,38 @@ fn change_pin(edit planner: Planner, edit rng: Rng, object: Str, site: Str, is_c
   if not is_caught { return }
 
   Disk.failing_changes = []
+  before = credits_of(planner)
   planner = restart()
   if is_pinning {
     put_back_pin(edit planner, object, site)
   } else {
     unpin(edit planner, object, site)
   }
+
+  expect credits_of(planner) == before
 }
 
 // Takes the objects' steps, and starts again whenever the program dies.
 fn settle(edit planner: Planner, objects: [Text]) {
   take_steps(edit planner, objects) catch Died(_) {
-    planner = restart()
+    restart_between_periods(edit planner)
     settle(edit planner, planner.objects())
   }
 }
 
-test "a user who follows the routine loses no pin, wherever a restart comes" (seed: u64) {
+fn set_terms(edit planner: Planner, edit rng: Rng, object: Str) {
+  planner.set_size(object, rng.below(2) * rng.below(12))
+  planner.set_rent(object, rng.below(2) * rng.below(9))
+}
+
+test "wherever a restart comes, the routine keeps every pin and changes no credit" (seed: u64) {
   var rng = random.new(seed)
   world = World.random(edit rng, 5)
   var planner = world.planner(edit rng)
   objects: List<Text> = ["x", "y"]
   for object in objects {
     add(edit planner, object, world.names[rng.below(world.names.size)])
-    planner.set_size(object, rng.below(2) * rng.below(12))
-    planner.set_rent(object, rng.below(2) * rng.below(9))
+    set_terms(edit planner, edit rng, object)
   }
 
   store(planner)
@@ -286,7 +308,7 @@ test "a user who follows the routine loses no pin, wherever a restart comes" (se
       planner.report(object, world.names[report.site], report.reads, report.writes)
     }
 
-    match rng.below(10) {
+    match rng.below(13) {
       0..=2 => {
         review = planner.end_period()
         settle(edit planner, review.plans.map(plan => plan.object) + review.unfinished)
@@ -298,7 +320,18 @@ test "a user who follows the routine loses no pin, wherever a restart comes" (se
         if planner.next_step(object) is some(step) { _ = Sites.carry_out(step) }
       }
       5..=8 => change_pin(edit planner, edit rng, object, site, is_caught: rng.below(2) == 0)
-      else => planner = restart()
+      9 => {
+        set_terms(edit planner, edit rng, object)
+        store(planner)
+      }
+      10 => if planner.next_step(object) is none {
+        planner.remove(object)
+        planner.add(object, real_copies(object))
+        Sites.pins.retain(pinned => pinned.0 != object)
+        set_terms(edit planner, edit rng, object)
+        store(planner)
+      }
+      else => restart_between_periods(edit planner)
     }
 
     for each in objects {
