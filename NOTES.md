@@ -18,6 +18,7 @@ None.
 12. I'm never told to drop a copy while it's pinned.
 13. A pin is refused, with `drop_is_next`, while that copy's drop is the next step, since the drop may be under way.
 14. If I follow the routine, no restart makes me drop a copy that I've pinned and not unpinned.
+15. If I follow the routine, a restart between periods changes no credit.
 
 ## Other rules
 - A plan has its expansions first and then its contractions, each with the largest saving first.

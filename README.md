@@ -35,7 +35,7 @@ fn carry_out(step: copies.Step) -> Bool {
   true
 }
 ```
-This prints `expand saves 1140`, `copy from paris to tokyo` and `paris, tokyo`. demo/main.stet follows an object through five periods. If a step could outlive your program, follow the routine under "Starting again" too.
+This prints `expand saves 1140`, `copy from paris to tokyo` and `paris, tokyo`. demo/main.stet follows an object through five periods. If your program may restart, follow the routine under "Starting again" too.
 
 | Call | What it does |
 |-|-|
@@ -136,12 +136,13 @@ Copies travel one link in each period. Ending a period takes time in proportion 
 - Different objects' steps can be under way at the same time.
 
 ## Starting again
-A Planner is a plain value in memory, and a step can outlive it. So store its saves, and follow this routine:
+A Planner is a plain value in memory, and a step can outlive it. So store its saves, where they would survive a power loss, and follow this routine:
 
-1. **Act on a step only once a save in which it's the next step has been stored,** so that it would survive a power loss. One save can cover a step of every object, but a move's drop needs a later save than its copy.
-2. **Store a save after each pin or unpin.** It lasts from the moment that this save is stored, and not from the call. Until then a restart may catch it, so keep the request somewhere that outlives your program, or have whoever made it ask again before you take any step.
-3. **After a restart, restore the latest save, find out what became of each next step, and answer it.** If one may still be under way, wait for it or stop it first. Never try a drop again at a site that you've pinned.
-4. **Put back each pin that the restart caught, and only then take the steps that are left.** A drop that the pin took out is back among them. If it's next, it hasn't begun, so give it up and then pin. If an unpin was caught, just unpin again.
+1. **Store a save after every period, whether or not it has a plan,** since any period may change the credits. Store one too when you've made a Planner, added or removed objects, set sizes or rents, or turned down a plan. One save can cover many calls.
+2. **Store a save after each pin or unpin.** It lasts from the moment that this save is stored, and not from the call. Until then a restart may catch it, so first note the request somewhere that outlives your program.
+3. **Act on a step only once a save in which it's the next step has been stored.** One save can cover a step of every object, but a move's drop needs a later save than its copy.
+4. **After a restart, restore the latest save, find out what became of each next step, and answer it.** If one may still be under way, wait for it or stop it first. Never try a drop again at a site that you've pinned.
+5. **Put back each pin that the restart caught, before you take any step.** A drop that the pin took out is back among the steps. If it's next, it hasn't begun, so give it up and then pin. If an unpin was caught, just unpin again. Then take the steps that are left, before the next period ends.
 
 ```stet
 import io
@@ -160,13 +161,14 @@ fn unpin(edit planner: Planner, object: Str, site: Str) {
   store(planner)
 }
 
-// Call this after each period, with the objects that have a plan or are unfinished.
+// Call this straight after each period, even one with no plans, with the objects that have a plan
+// or are unfinished. After a restart, call it with all of them.
 fn take_steps(edit planner: Planner, objects: [Text]) {
   loop {
+    store(planner)
     steps = objects.filter_map(object => planner.next_step(object))
     if steps.is_empty() { return }
 
-    store(planner)
     for step in steps {
       if carry_out(step) { planner.confirm(step) } else { planner.give_up(step) }
     }
@@ -196,9 +198,17 @@ fn put_back_pin(edit planner: Planner, object: Str, site: Str) {
   pin(edit planner, object, site)
 }
 ```
-Whatever you told the Planner after the latest save is lost, so add or remove those objects again, and set those sizes and rents. If you remove an object in order to change its copies yourself, store a save before you touch them, or a restart would bring it back where it used to be.
+A restart between periods then changes no credit. **It can still lose whatever came after the latest stored save:**
 
-**An older save, or a Planner made afresh, can't know of later steps, or tell their answers from its own.** It might drop the only other copy while a drop is under way, or take an old confirmation for its own copy's and release a drop too soon. The same goes for two Planners in use at once. So if the latest save is lost or refused, don't fall back on an older one. Wait until no step is under way and no answer can still arrive, make a new Planner, `add` each object where it really is, and set its size, rent and pins before a period ends.
+- **Reports.** The period is priced without them, unless you make them again. Those in the save are kept, and would count twice.
+- **The end of a period,** if it's caught before its save is stored. Its plans, and what it did to the credits, are lost, and that period goes on.
+- **Any `add`, `remove`, `set_size`, `set_rent`, `pin` or `unpin`.** Make those calls again in order, with `put_back_pin` for a pin, before you take any step. Until then, the credit that a removal or a pin forgot is back.
+- **Answers to steps.** `start_again` finds out each next step's again. Later steps that you gave up are back, so give them up again.
+- **A change whose next step hadn't happened,** since `start_again` gives that step up. The change keeps its credit, so a later period may propose it again. If the step was a move's drop, both copies stay.
+
+If you remove an object in order to change its copies yourself, store a save before you touch them, or a restart would bring it back where it used to be.
+
+**An older save, or a Planner made afresh, can't know of later steps, or tell their answers from its own.** It might drop the only other copy while a drop is under way, or take an old confirmation for its own copy's and release a drop too soon. The same goes for two Planners in use at once. So if the latest save is lost or refused, don't fall back on an older one. Wait until no step is under way and no answer can still arrive, make a new Planner, `add` each object where it really is, and set its size, rent and pins before a period ends. All credit then starts from 0.
 
 `restore` fails with `damaged` for bytes that are empty, cut short, added to or changed, and with `unknown_form` for a save in a form that this version doesn't know. Its checksum is for accidents, and won't stop someone who rewrites a save on purpose. A save from before pins opens with none, and one from before sizes and rents also has every size, rent and credit at 0. Those older versions can't read this one's saves.
 
@@ -247,7 +257,7 @@ The proofs define cost by the messages that cross each link, and a rent for each
 ## What's only tested
 - That the cost by links equals the cost of following each request along its path. tests/ compares the package with such a model, on random trees where objects come and go, sizes, rents and pins change, calls are refused, and steps overlap, fail and are answered twice.
 - That the routine under "Starting again" loses no last copy, and drops none too soon. tests/restarts.tests follows it through random restarts, pins and removals, while steps are under way, fail and are answered late.
-- That the routine keeps every pin. tests/routine.tests runs its code word for word, while the disk and the steps fail and the power is cut.
+- That the routine keeps every pin, and that a restart between periods changes no credit. tests/routine.tests runs its code word for word, while the disk and the steps fail and the power is cut.
 - That a restored Planner, which holds the same things, also answers each later call the same way.
 - That a save in another form is refused, and that those in today's form and the two before it can be read. That a save doesn't grow for a credit of 0.
 - That `Planner.new` accepts every valid tree, and refuses a site or a link that's listed twice.

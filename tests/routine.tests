@@ -19,13 +19,14 @@ fn unpin(edit planner: Planner, object: Str, site: Str) {
   store(planner)
 }
 
-// Call this after each period, with the objects that have a plan or are unfinished.
+// Call this straight after each period, even one with no plans, with the objects that have a plan
+// or are unfinished. After a restart, call it with all of them.
 fn take_steps(edit planner: Planner, objects: [Text]) {
   loop {
+    store(planner)
     steps = objects.filter_map(object => planner.next_step(object))
     if steps.is_empty() { return }
 
-    store(planner)
     for step in steps {
       if carry_out(step) { planner.confirm(step) } else { planner.give_up(step) }
     }
@@ -221,6 +222,22 @@ test "credit that was worn away doesn't come back in a restart" {
   expect planner.credits("film").is_empty()
   expect run_film(edit planner, 1, is_busy: true).is_empty()
   expect planner.credits("film") == toward_tokyo(100)
+}
+
+test "a period that a restart caught goes on, with just the reports that were stored" {
+  var planner = with_film()
+  expect run_film(edit planner, 1, is_busy: true).is_empty()
+  planner.report("film", "paris", reads: 20)
+  planner.report("film", "tokyo", reads: 2)
+  store(planner)
+  planner.report("film", "tokyo", reads: 3)
+  _ = planner.end_period()
+  expect planner.credits("film") == toward_tokyo(200)
+
+  planner = restart()
+  expect planner.credits("film") == toward_tokyo(100)
+  _ = planner.end_period()
+  expect planner.credits("film") == toward_tokyo(100 + 2 * 30 - 50)
 }
 
 // Each object's credits, once the Planner has been told of the steps that have happened.
