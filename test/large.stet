@@ -1,6 +1,6 @@
 // Runs the planner on large networks, and with many objects.
 
-import copies { Link, Planner }
+import copies { Action, Change, Link, Planner, Step }
 
 fn planner_with(size: Int, parent_of: fn(Int) -> Int) -> Planner {
   links = List.filled_by(size - 1, at => Link { a: "{at + 1}", b: "{parent_of(at + 1)}", cost: 1 })
@@ -47,6 +47,61 @@ fn every_object_moves(size: Int, objects: Int) -> Bool {
   }
 
   settle(edit planner, "many objects move") == 2 * objects
+}
+
+// Each object is at the hub, and has one read. `toward` gives the hub's neighbor on the way to a
+// reader. The limit is the owner's.
+fn objects_with_one_read_are_quick(
+  take planner: Planner,
+  objects: Int,
+  hub: Int,
+  reader_of: fn(Int) -> Int,
+  toward: fn(Int) -> Int,
+) -> Bool {
+  for object in 0..objects {
+    planner.add("{object}", ["{hub}"])
+    planner.report("{object}", "{reader_of(object)}", reads: 1)
+  }
+
+  start = Clock.monotonic()
+  plans = planner.end_period().plans
+  time = Clock.monotonic() - start
+  Console.print("{objects} objects have one read each: {time}")
+
+  time < 3s and plans.size == objects and plans.all(plan => {
+    object = plan.object.to_int() else panic("each name is a number")
+    action = Action.copy_to("{toward(reader_of(object))}", "{hub}")
+    steps: List<Step> = [Step { object: plan.object, period: 1, action }]
+    plan.changes == [Change { kind: :expand, saving: 1, steps }]
+  })
+}
+
+fn reads_at_leaves_are_quick(size: Int, hub: Int, objects: Int) -> Bool {
+  sites = List.filled_by(size, site => "{site}")
+  leaves = List.filled_by(size, site => site).filter(site => site != hub)
+  star = Planner.new(sites, leaves.map(leaf => Link { a: "{hub}", b: "{leaf}", cost: 1 }))
+  objects_with_one_read_are_quick(
+    star,
+    objects,
+    hub,
+    object => leaves[object % leaves.size],
+    leaf => leaf,
+  )
+}
+
+fn reads_far_down_are_quick(size: Int, objects: Int) -> Bool {
+  tree = planner_with(size, site => (site - 1) / 10)
+  objects_with_one_read_are_quick(
+    tree,
+    objects,
+    0,
+    object => size - 1 - object,
+    reader => {
+      var site = reader
+      while site > 10 { site = (site - 1) / 10 }
+      site
+    },
+  )
 }
 
 // The limit is hundreds of times what this should take, so that a slow machine passes too.
@@ -178,6 +233,9 @@ fn main() -> u8 {
   is_right = star_grows_and_shrinks(200_000)
     and line_loses_its_ends(200_000)
     and every_object_moves(1000, 100_000)
+    and reads_at_leaves_are_quick(10_000, 0, 100_000)
+    and [0, 199_999].all(hub => reads_at_leaves_are_quick(200_000, hub, 100_000))
+    and reads_far_down_are_quick(200_000, 100_000)
     and [1, 4, 200_000].all(children => idle_objects_are_quick(200_000, children, 100_000))
     and [1, 4, 200_000].all(
       children => idle_objects_with_rent_are_quick(200_000, children, 100_000)
