@@ -68,6 +68,12 @@ pub fn Traffic.saving(self, change: Change) -> Int {
   fewer_crossings * @tree.link_cost(max(site, anchor)) + rent_saved(kind, @rent)
 }
 
+// Returns each site whose subtree has requests, perhaps twice, or none if that would take a visit
+// to every site. No other site is worth a copy from its parent.
+pub fn Traffic.busy_subtrees(self) -> List<Site>? {
+  (try @reads.busy_subtrees()) + (try @writes.busy_subtrees())
+}
+
 // In a period with no requests, this is all that a change saves.
 pub fn rent_saved(kind: Kind, rent: Int) -> Int {
   proved require rent >= 0

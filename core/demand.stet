@@ -104,13 +104,76 @@ pub spec fn is_tally_on(tree: Tree, tally: Tally) -> Bool {
 }
 
 // A tally that has been added up for every subtree, so that either side of a link takes one lookup.
-pub type Totals { under: List<Int> }
-  claim every count in @under { 0 <= count <= @under[0] }
+pub type Totals { subtrees: Subtrees }
 
+// The sparse form has an entry just for each subtree that has requests.
+type Subtrees = dense(List<Int>) | sparse(Tally)
+
+// A step in a Map takes about as long as this many in a List.
+const map_step_cost = 32
+
+// This takes time for the tree's depth at each of the tally's sites, or for all of the tree's sites
+// if that's quicker.
 pub fn Totals.of(tree: Tree, tally: Tally) -> Totals {
   proved require is_tally_on(tree, tally), count_under(tree, tally, 0) <= Int.max_value()
 
   claim result.is_of(tree, tally)
+
+  if reaches_root_within(tree, tally, tree.size() / map_step_cost) {
+    Totals { subtrees: :sparse(totals_on_paths(tree, tally)) }
+  } else {
+    Totals { subtrees: :dense(totals_everywhere(tree, tally)) }
+  }
+}
+
+// Whether the paths from the tally's sites to the root have at most this many links between them.
+fn reaches_root_within(tree: Tree, tally: Tally, links: Size) -> Bool {
+  proved require is_tally_on(tree, tally)
+
+  var left = links
+  for start, _ in tally {
+    var site = start
+    while site > 0 {
+      invariant site < tree.size()
+      decreases left
+
+      if left == 0 { return false }
+      left -= 1
+      site = tree.parent(site)
+    }
+  }
+
+  true
+}
+
+// Adds each count to the sites on its path to the root.
+fn totals_on_paths(tree: Tree, tally: Tally) -> Tally {
+  proved require is_tally_on(tree, tally), count_under(tree, tally, 0) <= Int.max_value()
+
+  claim is_tally_on(tree, result)
+  claim every at in 0..tree.size() { count_at(result, at) == count_under(tree, tally, at) }
+
+  var under = Tally()
+  for site, count in tally { add_to_path(tree, edit under, site, count) }
+
+  under
+}
+
+fn add_to_path(tree: Tree, edit under: Tally, start: Site, count: Int) {
+  var site = start
+  loop {
+    under.get_or_insert(site, 0) += count
+    if site == 0 { return }
+    site = tree.parent(site)
+  }
+}
+
+// Adds each site's total to its parent's, from the leaves up.
+fn totals_everywhere(tree: Tree, tally: Tally) -> List<Int> {
+  proved require is_tally_on(tree, tally), count_under(tree, tally, 0) <= Int.max_value()
+
+  claim result.size == tree.size()
+  claim every at in 0..tree.size() { result[at] == count_under(tree, tally, at) }
 
   var under = List.filled(tree.size(), 0)
   for site, count in tally {
@@ -146,25 +209,34 @@ pub fn Totals.of(tree: Tree, tally: Tally) -> Totals {
     all_gathered(tree, tally, at)
   }
 
-  // No subtree has more than the whole, so `on_side` can subtract one from it.
-  prove every at in 0..tree.size() { 0 <= under[at] <= under[0] } by {
-    // Each total is a count of part of the tree.
-    part_is_within_whole(tree, tally, at)
-  }
-
-  Totals { under }
+  under
 }
 
 // Returns the count for the sites on `site`'s side of its link to `neighbor`.
 pub fn Totals.on_side(self, site: Site, neighbor: Site) -> Int {
-  proved require max(site, neighbor) < @under.size
+  if site > neighbor { @under(site) } else { @under(0) - @under(neighbor) }
+}
 
-  if site > neighbor { @under[site] } else { @under[0] - @under[neighbor] }
+fn Totals.under(self, site: Site) -> Int {
+  match @subtrees {
+    :dense(counts) => counts[site]
+    :sparse(counts) => counts.get(site) else 0
+  }
+}
+
+// Returns each site whose subtree has requests, or none if that would take a visit to every site.
+pub fn Totals.busy_subtrees(self) -> List<Site>? {
+  :sparse(counts) = @subtrees else return none
+  counts.keys()
 }
 
 pub spec fn Totals.is_of(self, tree: Tree, tally: Tally) -> Bool {
-  @under.size == tree.size()
-    and every site in 0..tree.size() { @under[site] == count_under(tree, tally, site) }
+  match @subtrees {
+    :dense(counts) => counts.size == tree.size()
+      and every site in 0..tree.size() { counts[site] == count_under(tree, tally, site) }
+    :sparse(counts) => is_tally_on(tree, counts)
+      and every site in 0..tree.size() { count_at(counts, site) == count_under(tree, tally, site) }
+  }
 }
 
 // The count for the sites on `site`'s side of its link to `neighbor`.

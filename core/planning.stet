@@ -154,14 +154,21 @@ spec fn are_independent(changes: [Change]) -> Bool {
 
 pub spec fn changes_in(proposals: [Proposal]) -> [Change] { proposals.map(each => each.change) }
 
-// Returns every change that fits the region, and either saves something or has credit.
+// Returns every change that fits the region, and either saves something or has credit. Some may be
+// listed more than once.
 fn busy_savings(period: Period) -> List<Proposal> {
   proved require period.is_valid()
 
   claim has_all_that_matter(result, period)
 
   traffic = Traffic.of(period.region.tree, period.demand, period.terms.rent)
-  possible_changes(period.region)
+  changes = if has_hub(period.region) and traffic.busy_subtrees() is some(busy) {
+    contractions_and_credited(period) + changes_toward(period.region, busy)
+  } else {
+    possible_changes(period.region)
+  }
+
+  changes
     .map(change => Proposal { change, saving: traffic.saving(change) })
     .filter(each => each.saving > 0 or period.credits.amount(each.change) > 0)
 }
@@ -174,9 +181,57 @@ fn idle_savings(period: Period) -> List<Proposal> {
   claim has_all_that_matter(result, period)
 
   proof cost.only_rent_is_saved_when_idle(period.region.tree, period.demand, period.terms.rent)
+  contractions_and_credited(period)
+    .map(change => Proposal { change, saving: rent_saved(change.kind, period.terms.rent) })
+}
+
+fn contractions_and_credited(period: Period) -> List<Change> {
+  proved require period.credits.fit(period.region)
+
+  claim every change: Change {
+    result.has(change)
+      == (change.fits(period.region)
+        and (change.kind == :contract or period.credits.amount(change) > 0))
+  }
+
   others = period.credits.list().map(each => each.change).filter(change => change.kind != :contract)
-  changes = contractions(period.region) + others
-  changes.map(change => Proposal { change, saving: rent_saved(change.kind, period.terms.rent) })
+  contractions(period.region) + others
+}
+
+// Whether the copies have more than a few neighbors each. If not, it's quickest to try them all.
+fn has_hub(region: Region) -> Bool {
+  var room = 4 * region.sites.size
+  for holder in region.sites {
+    room -= region.tree.neighbors(holder).size
+    if room < 0 { return true }
+  }
+
+  false
+}
+
+// Returns the expansions and moves that go down to one of these sites, or up from the topmost copy.
+// This never visits a copy's other neighbors.
+fn changes_toward(region: Region, sites: [Site]) -> List<Change> {
+  proved require every site in sites { site < region.tree.size() }
+
+  claim every change: Change {
+    result.has(change)
+      == (change.fits(region)
+        and change.kind != :contract
+        and (change.site < change.anchor or sites.has(change.site)))
+  }
+
+  tree = region.tree
+  down = sites.map(site => Change { kind: :expand, site, anchor: tree.parent(site) })
+  up = region.sites.keys()
+    .map(anchor => Change { kind: :expand, site: tree.parent(anchor), anchor })
+  expansions = (down + up).filter(each => region.has(each.anchor) and not region.has(each.site))
+  moves = expansions
+    .filter(
+      each => not region.is_pinned(each.anchor) and region.sites.all(site => site == each.anchor)
+    )
+    .map(each => Change { ..each, kind: :move })
+  expansions + moves
 }
 
 // This never visits a site that has no copy.

@@ -219,16 +219,13 @@ fn end_period(edit planner: Planner, world: World, edit objects: List<Truth>) {
 // Makes one call that has to be refused. The model takes no notice of it.
 fn make_bad_call(edit planner: Planner, world: World, edit rng: Rng, object: Truth) {
   site = world.names[rng.below(world.names.size)]
-  total_cost = world.links.sum(link => link.cost)
+  total_cost = world.links.sum(link => link.cost) + world.unused
+  sites = world.names.size + world.unused
   requests = object.reports.sum(report => report.reads + report.writes)
   largest = Int.max_value()
   size_limit = largest / max(total_cost, 1)
-  rent_limit = (largest - requests * total_cost) / world.names.size
-  limit = if total_cost == 0 {
-    largest
-  } else {
-    (largest - object.rent * world.names.size) / total_cost
-  }
+  rent_limit = (largest - requests * total_cost) / sites
+  limit = if total_cost == 0 { largest } else { (largest - object.rent * sites) / total_cost }
 
   room = limit - requests
   match rng.below(10) {
@@ -298,10 +295,10 @@ fn pin(edit planner: Planner, world: World, edit object: Truth, site: Size) -> L
 }
 
 // Makes random calls, with objects that come and go, and whose steps overlap and fail.
-fn expect_to_keep_to_model(seed: u64, has_terms: Bool, has_pins: Bool = false) {
+fn expect_to_keep_to_model(seed: u64, has_terms: Bool, has_pins: Bool = false, unused: Size = 0) {
   // A step is stale once it has been answered, discarded with its change, or taken out by a pin.
   var rng = random.new(seed), stale = List<Step>()
-  world = World.random(edit rng, 7)
+  world = World { ..World.random(edit rng, 7), unused }
   var planner = world.planner(edit rng)
   names = ["a", "b", "c"]
   var objects = names.map(name => add_object(edit planner, world, edit rng, name))
@@ -381,6 +378,11 @@ test "objects whose sizes and rents change keep to the model" (seed: u64) {
 
 test "objects that are pinned and unpinned keep to the model" (seed: u64) {
   expect_to_keep_to_model(seed, has_terms: each(false, true), has_pins: true)
+}
+
+// With this many, some tallies are added up along their paths, and others at every site.
+test "objects on a network with hubs keep to the model" (seed: u64) {
+  expect_to_keep_to_model(seed, has_terms: true, has_pins: true, unused: 32 + Int(seed % 200))
 }
 
 test "under steady demand, copies settle in a region that no other beats" (seed: u64) {

@@ -3,8 +3,14 @@
 import copies { Kind, Link, Planner }
 import random { Rng }
 
-// `paths[a][b]` has the positions in `links` of the links from site a to site b.
-pub data World { names: List<Text>, links: List<Link>, paths: List<List<Set<Size>>> }
+// `paths[a][b]` has the positions in `links` of the links from site a to site b. The planner also
+// gets `unused` leaves, at a cost of 1 each, which never have a request or a copy.
+pub data World {
+  names: List<Text>,
+  links: List<Link>,
+  paths: List<List<Set<Size>>>,
+  unused: Size = 0,
+}
 
 pub data Report { site: Size, reads: Int, writes: Int }
 
@@ -32,6 +38,11 @@ pub fn World.planner(self, edit rng: Rng) -> Planner {
   var names = copy @names, links = copy @links
   rng.shuffle(edit names)
   rng.shuffle(edit links)
+  for leaf in 0..@unused {
+    names.push("unused {leaf}")
+    links.push(Link { a: "unused {leaf}", b: @names[leaf % @names.size], cost: 1 })
+  }
+
   Planner.new(names, links)
 }
 
