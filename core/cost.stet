@@ -71,6 +71,19 @@ pub fn Traffic.saving(self, change: Change) -> Int {
 // Returns each site whose subtree has requests, perhaps twice, or none if that would take a visit
 // to every site. No other site is worth a copy from its parent.
 pub fn Traffic.busy_subtrees(self) -> List<Site>? {
+  claim if result is some(sites) {
+    (every site in sites { site < @tree.size() }) and every demand: Demand {
+      every change: Change {
+        if @is_of(@tree, demand, @rent)
+            and change.kind != :contract
+            and change.site > change.anchor
+            and saving_of(@tree, demand, @rent, change) > 0 {
+          sites.has(change.site)
+        }
+      }
+    }
+  }
+
   (try @reads.busy_subtrees()) + (try @writes.busy_subtrees())
 }
 

@@ -105,6 +105,7 @@ pub spec fn is_tally_on(tree: Tree, tally: Tally) -> Bool {
 
 // A tally that has been added up for every subtree, so that either side of a link takes one lookup.
 pub type Totals { subtrees: Subtrees }
+  claim every site: Site { 0 <= @total_under(site) <= @total_under(0) }
 
 // The sparse form has an entry just for each subtree that has requests.
 type Subtrees = dense(List<Int>) | sparse(Tally)
@@ -118,6 +119,13 @@ pub fn Totals.of(tree: Tree, tally: Tally) -> Totals {
   proved require is_tally_on(tree, tally), count_under(tree, tally, 0) <= Int.max_value()
 
   claim result.is_of(tree, tally)
+
+  // No subtree has more than the whole, so `on_side` can subtract one from it.
+  prove every at in 0..tree.size() {
+    0 <= count_under(tree, tally, at) <= count_under(tree, tally, 0)
+  } by {
+    part_is_within_whole(tree, tally, at)
+  }
 
   if reaches_root_within(tree, tally, tree.size() / map_step_cost) {
     Totals { subtrees: :sparse(totals_on_paths(tree, tally)) }
@@ -154,14 +162,57 @@ fn totals_on_paths(tree: Tree, tally: Tally) -> Tally {
   claim every at in 0..tree.size() { count_at(result, at) == count_under(tree, tally, at) }
 
   var under = Tally()
-  for site, count in tally { add_to_path(tree, edit under, site, count) }
+  prove every at in 0..tree.size() { under_in_first(tree, tally, 0, at) == 0 }
+  for done in 0..tally.size {
+    invariant is_tally_on(tree, under)
+    invariant every at in 0..tree.size() {
+      count_at(under, at) == under_in_first(tree, tally, done, at)
+    }
+
+    prove every at in 0..tree.size() {
+      under_in_first(tree, tally, done + 1, at) <= Int.max_value()
+        and under_in_first(tree, tally, done + 1, at)
+          == under_in_first(tree, tally, done, at)
+            + if tree.is_under(tally.key_at(done), at) { tally.value_at(done) } else { 0 }
+    } by {
+      counts_one_more(tree, tally, done, at)
+    }
+
+    add_to_path(tree, edit under, tally.key_at(done), tally.value_at(done))
+  }
+
+  prove every at in 0..tree.size() {
+    under_in_first(tree, tally, tally.size, at) == count_under(tree, tally, at)
+  } by {
+    all_counted(tree, tally, at)
+  }
 
   under
 }
 
 fn add_to_path(tree: Tree, edit under: Tally, start: Site, count: Int) {
+  proved require is_tally_on(tree, under), start < tree.size(), count > 0
+  proved require every at in 0..tree.size() {
+    if tree.is_under(start, at) { count_at(under, at) + count <= Int.max_value() }
+  }
+
+  claim is_tally_on(tree, under)
+  claim every at in 0..tree.size() {
+    count_at(under, at)
+      == count_at(old under, at) + if tree.is_under(start, at) { count } else { 0 }
+  }
+
   var site = start
   loop {
+    invariant site < tree.size() and is_tally_on(tree, under)
+    invariant every at in 0..=site { tree.is_under(start, at) == tree.is_under(site, at) }
+    invariant every at in 0..tree.size() {
+      count_at(under, at)
+        == count_at(old under, at) + if at > site and tree.is_under(start, at) { count } else { 0 }
+    }
+
+    decreases site
+
     under.get_or_insert(site, 0) += count
     if site == 0 { return }
     site = tree.parent(site)
@@ -214,10 +265,16 @@ fn totals_everywhere(tree: Tree, tally: Tally) -> List<Int> {
 
 // Returns the count for the sites on `site`'s side of its link to `neighbor`.
 pub fn Totals.on_side(self, site: Site, neighbor: Site) -> Int {
+  proved require @covers(max(site, neighbor))
+
   if site > neighbor { @under(site) } else { @under(0) - @under(neighbor) }
 }
 
 fn Totals.under(self, site: Site) -> Int {
+  proved require @covers(site)
+
+  claim result == @total_under(site)
+
   match @subtrees {
     :dense(counts) => counts[site]
     :sparse(counts) => counts.get(site) else 0
@@ -231,11 +288,21 @@ pub fn Totals.busy_subtrees(self) -> List<Site>? {
 }
 
 pub spec fn Totals.is_of(self, tree: Tree, tally: Tally) -> Bool {
+  (every site in 0..tree.size() { @total_under(site) == count_under(tree, tally, site) })
+    and match @subtrees {
+      :dense(counts) => counts.size == tree.size()
+      :sparse(counts) => is_tally_on(tree, counts)
+    }
+}
+
+spec fn Totals.covers(self, site: Site) -> Bool {
+  if @subtrees is :dense(counts) { site < counts.size } else { true }
+}
+
+spec fn Totals.total_under(self, site: Int) -> Int {
   match @subtrees {
-    :dense(counts) => counts.size == tree.size()
-      and every site in 0..tree.size() { counts[site] == count_under(tree, tally, site) }
-    :sparse(counts) => is_tally_on(tree, counts)
-      and every site in 0..tree.size() { count_at(counts, site) == count_under(tree, tally, site) }
+    :dense(counts) => counts.get(site) else 0
+    :sparse(counts) => count_at(counts, site)
   }
 }
 

@@ -1,4 +1,5 @@
-// Why one pass from the leaves to the root gives every subtree's total, and how large that is.
+// Why one pass from the leaves to the root gives every subtree's total, why a walk up from each
+// request does too, and how large that is.
 
 part of demand
 
@@ -130,4 +131,36 @@ proof fn entries_add_up(tree: Tree, tally: Tally, done: Int) {
       site => count_in_first(tally, done, site),
     )
   }
+}
+
+// The part of a subtree's count that's in the tally's first `done` entries.
+spec fn under_in_first(tree: Tree, tally: Tally, done: Int, at: Int) -> Int {
+  opaque
+
+  range_list(0, tree.size())
+    .sum(site => if tree.is_under(site, at) { count_in_first(tally, done, site) } else { 0 })
+}
+
+proof fn counts_one_more(tree: Tree, tally: Tally, done: Int, at: Int) {
+  require is_tally_on(tree, tally), 0 <= done < tally.size
+
+  spec next = tally.keys()[done]
+
+  claim under_in_first(tree, tally, done + 1, at)
+    == under_in_first(tree, tally, done, at)
+      + if tree.is_under(next, at) { count_at(tally, next) } else { 0 }
+  claim under_in_first(tree, tally, done + 1, at) <= count_under(tree, tally, 0)
+
+  sum_differs_at(
+    range_list(0, tree.size()),
+    next,
+    site => if tree.is_under(site, at) { count_in_first(tally, done, site) } else { 0 },
+    site => if tree.is_under(site, at) { count_in_first(tally, done + 1, site) } else { 0 },
+  )
+  prove under_in_first(tree, tally, done + 1, at) <= count_under(tree, tally, at)
+  part_is_within_whole(tree, tally, at)
+}
+
+proof fn all_counted(tree: Tree, tally: Tally, at: Int) {
+  claim under_in_first(tree, tally, tally.size, at) == count_under(tree, tally, at)
 }

@@ -162,15 +162,30 @@ fn busy_savings(period: Period) -> List<Proposal> {
   claim has_all_that_matter(result, period)
 
   traffic = Traffic.of(period.region.tree, period.demand, period.terms.rent)
-  changes = if has_hub(period.region) and traffic.busy_subtrees() is some(busy) {
+  changes_to_price(period, traffic)
+    .map(change => Proposal { change, saving: traffic.saving(change) })
+    .filter(each => each.saving > 0 or period.credits.amount(each.change) > 0)
+}
+
+// An expansion or a move only saves something if there are requests on its side. So at a hub, this
+// looks toward those, and doesn't try every neighbor.
+fn changes_to_price(period: Period, traffic: Traffic) -> List<Change> {
+  proved require period.is_valid()
+  proved require traffic.is_of(period.region.tree, period.demand, period.terms.rent)
+
+  claim every change in result { change.fits(period.region) }
+  claim every change: Change {
+    if change.fits(period.region)
+        and (period.saving(change) > 0 or period.credits.amount(change) > 0) {
+      result.has(change)
+    }
+  }
+
+  if has_hub(period.region) and traffic.busy_subtrees() is some(busy) {
     contractions_and_credited(period) + changes_toward(period.region, busy)
   } else {
     possible_changes(period.region)
   }
-
-  changes
-    .map(change => Proposal { change, saving: traffic.saving(change) })
-    .filter(each => each.saving > 0 or period.credits.amount(each.change) > 0)
 }
 
 // With no requests, only a contraction can save anything, so any other change matters only if it

@@ -11,6 +11,8 @@ pub spec fn are_priced(proposals: [Proposal], period: Period) -> Bool {
 
 // Whether the list is priced, and has every change that saves something or has credit.
 spec fn has_all_that_matter(proposals: [Proposal], period: Period) -> Bool {
+  opaque
+
   are_priced(proposals, period) and every change: Change {
     if change.fits(period.region)
         and (period.saving(change) > 0 or period.credits.amount(change) > 0) {
