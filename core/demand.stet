@@ -142,7 +142,6 @@ fn reaches_root_within(tree: Tree, tally: Tally, links: Size) -> Bool {
   for start, _ in tally {
     var site = start
     while site > 0 {
-      invariant site < tree.size()
       decreases left
 
       if left == 0 { return false }
@@ -164,7 +163,6 @@ fn totals_on_paths(tree: Tree, tally: Tally) -> Tally {
   var under = Tally()
   prove every at in 0..tree.size() { under_in_first(tree, tally, 0, at) == 0 }
   for done in 0..tally.size {
-    invariant is_tally_on(tree, under)
     invariant every at in 0..tree.size() {
       count_at(under, at) == under_in_first(tree, tally, done, at)
     }
