@@ -124,9 +124,23 @@ A plan is made of the due changes, with these exceptions:
 - A lone copy moves only if that saves strictly more than all of its due expansions together. The plan is then that move alone.
 - A contraction is left out if one of the plan's expansions copies from its site. Of a last pair, at most one goes.
 
-**With rent, the copies may stop short of the best region,** since a change looks across only one link. If readers are two links away, a copy there may be worth two rents, while one halfway isn't worth one. Neither is then made.
-
 Copies travel one link in each period. Ending a period takes time in proportion to the sites times the objects that had requests. For 100,000 objects with one read each, that was 0.2 s on 1,000 sites, 1.6 s on 10,000 and 34 s on 200,000. It was about nine times as long when their copies were at the hub of a star. An object with no requests adds almost nothing. If it has rent, or its size was just lowered, it takes time for its own copies, credits and pins, but not for the other sites.
+
+## Putting an object right
+**With rent, the copies may stay far from the best region for good,** since a change looks across only one link. No call warns you of this, so compare the rent that an object pays with what its requests cost.
+
+- **A useful copy may never be made.** If readers are two links away, a copy there may be worth two rents, while one halfway isn't worth one. Neither is then made.
+- **Useless copies may stay.** Only a copy at an end can go, so ends that earn their rent hold every copy between them. Take a line of 100 sites, whose two end links cost 1,000 and the others 1, with a copy at each site, a rent of 500 and one read at each end. Each period costs 50,000, where a lone copy would cost 2,597, and there's never a plan.
+- **A pin can keep the copies from their readers,** since it also stops a move. Let a–b cost 1 and b–c cost 1,000, with a pinned copy at a, a rent of 20 and 10 reads at c. Each period costs 10,030, where copies at all three sites would cost 60. If the pin can go, unpinning lets the copy move.
+
+To put the copies where you want them:
+
+1. Take or give up the object's steps. Note its `size`, `rent` and `pins`, and the sites that you've chosen, somewhere that outlives your program. Those sites have to be connected, and include each pin.
+2. `remove` the object, and **store a save before you touch a copy,** or a restart would bring it back where it used to be.
+3. Make the new copies, and only drop the others once those are complete.
+4. `add` it at its new sites, set its size, rent and pins again, and store a save before the next period ends. If you restart before that save, go on from your note.
+
+It loses its credit and this period's reports, so do this just after a period. Later periods plan for it as for any object, so it may move again.
 
 ## Taking the steps
 - A plan lists all of its steps, so that you can see them. **Only act on the one from `next_step`,** which holds back a drop until its replacement is confirmed.
@@ -206,7 +220,7 @@ A restart between periods then changes no credit. **It can still lose whatever c
 - **Answers to steps.** `start_again` finds out each next step's again. Later steps that you gave up are back, so give them up again.
 - **A change whose next step hadn't happened,** since `start_again` gives that step up. The change keeps its credit, so a later period may propose it again. If the step was a move's drop, both copies stay.
 
-If you remove an object in order to change its copies yourself, store a save before you touch them, or a restart would bring it back where it used to be.
+To change an object's copies yourself, follow "Putting an object right".
 
 **An older save, or a Planner made afresh, can't know of later steps, or tell their answers from its own.** It might drop the only other copy while a drop is under way, or take an old confirmation for its own copy's and release a drop too soon. The same goes for two Planners in use at once. So if the latest save is lost or refused, don't fall back on an older one. Wait until no step is under way and no answer can still arrive, make a new Planner, `add` each object where it really is, and set its size, rent and pins before a period ends. All credit then starts from 0.
 

@@ -699,6 +699,58 @@ test "with rent, the copies may stop short of the best region" {
   planner.wait("c", reads: 4)
 }
 
+// Does what README.md says under "Putting an object right", but for the saves and the data.
+fn Planner.put_right(edit self, sites: [Text]) {
+  (size, rent, pins) = (@size("o"), @rent("o"), @pins("o"))
+  @remove("o")
+  @add("o", sites)
+  @set_size("o", size)
+  @set_rent("o", rent)
+  for site in pins { @pin("o", site) }
+}
+
+// Ends 100 periods with these reads at each of the sites, and expects no plan or credit.
+fn Planner.expect_to_stay(edit self, readers: [Text], reads: Int) {
+  for _ in 0..100 {
+    for site in readers { @report("o", site, reads) }
+    expect @end_period().plans.is_empty() and @credits("o").is_empty()
+  }
+}
+
+test "with rent, useless copies may stay for good, and so does a lone copy in their place" {
+  sites = List.filled_by(100, site => "{site}")
+  links = List.filled_by(99, at => {
+    Link { a: sites[at], b: sites[at + 1], cost: if at == 0 or at == 98 { 1000 } else { 1 } }
+  })
+
+  var planner = Planner.new(sites, links)
+  planner.add("o", sites)
+  planner.set_rent("o", 500)
+  planner.expect_to_stay(["0", "99"], reads: 1)
+
+  planner.put_right(["50"])
+  planner.expect_to_stay(["0", "99"], reads: 1)
+}
+
+test "with rent, a pin may keep the copies from their readers, until they're put there" {
+  links = [Link { a: "a", b: "b", cost: 1 }, Link { a: "b", b: "c", cost: 1000 }]
+  var planner = Planner.new(["a", "b", "c"], links)
+  planner.add("o", ["a"])
+  planner.set_rent("o", 20)
+  planner.pin("o", "a")
+  planner.expect_to_stay(["c"], reads: 10)
+
+  if each(true, false) {
+    planner.put_right(["a", "b", "c"])
+    planner.expect_to_stay(["c"], reads: 10)
+    expect planner.pins("o") == ["a"] and planner.rent("o") == 20
+  } else {
+    planner.unpin("o", "a")
+    planner.report("o", "c", reads: 10)
+    expect planner.planned() == [(:move, :copy_to("b", "a"), 10)]
+  }
+}
+
 test "of an idle pair with rent, the copy that isn't pinned goes" {
   var planner = line_with_terms(["a", "b"], rent: 5), unpinned = copy planner
   expect unpinned.planned() == [(:contract, :drop_at("a"), 5)]
