@@ -19,6 +19,8 @@ None.
 13. A pin is refused, with `drop_is_next`, while that copy's drop is the next step, since the drop may be under way.
 14. If I follow the routine, no restart makes me drop a copy that I've pinned and not unpinned.
 15. If I follow the routine, a restart between periods changes no credit.
+16. When a period ends, an object may take time for its own copies, reports, credits, pins and plan, and for the tree's depth at each of those, but not for all the other sites.
+17. A separate project can release a program that makes any or all of the package's calls.
 
 ## Other rules
 - A plan has its expansions first and then its contractions, each with the largest saving first.

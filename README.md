@@ -124,7 +124,7 @@ A plan is made of the due changes, with these exceptions:
 - A lone copy moves only if that saves strictly more than all of its due expansions together. The plan is then that move alone.
 - A contraction is left out if one of the plan's expansions copies from its site. Of a last pair, at most one goes.
 
-Copies travel one link in each period. Ending a period takes time in proportion to the sites times the objects that had requests. For 100,000 objects with one read each, that was 0.2 s on 1,000 sites, 1.6 s on 10,000 and 34 s on 200,000. It was about nine times as long when their copies were at the hub of a star. An object with no requests adds almost nothing. If it has rent, or its size was just lowered, it takes time for its own copies, credits and pins, but not for the other sites.
+Copies travel one link in each period. When a period ends, an object with requests takes time for its own copies, reports, credits, pins and plan, and for the tree's depth at each report, but not for the other sites. For 100,000 objects with one read each, that was about 0.1 s on 1,000, 10,000 or 200,000 sites, whether they made a star or had two or ten to a parent. **A deep network is slower,** up to one pass over its sites for each such object. With the readers in the far half of a line, it was 0.3 s on 1,000 sites, 2.5 s on 10,000 and 55 s on 200,000. An object with no requests adds almost nothing. If it has rent, or its size was just lowered, it takes time for its own copies, credits and pins, but not for the other sites.
 
 ## Putting an object right
 **With rent, the copies may stay far from the best region for good,** since a change looks across only one link. No call warns you of this, so compare the rent that an object pays with what its requests cost.
@@ -280,7 +280,8 @@ The proofs define cost by the messages that cross each link, and a rent for each
 - That over a whole history of calls, no change is proposed until some run of periods has saved its price.
 - That an object that has never had a pin gets the plans that it did before there were pins, and, if its size and rent have always been 0, before there were those. The model's earlier checks still run on such objects.
 - That under steady demand, with no size, rent or pins, the copies settle in a connected region that no other beats. This is compared with a search of every region, on trees of up to 8 sites.
-- That calls finish on large inputs, and that idle objects take little time. test/large.stet runs one busy object on 200,000 sites, 100,000 busy ones on 1,000 sites, and 100,000 idle ones on 200,000 sites, with rent and without. It also pins 200,000 copies of one object.
+- That calls finish on large inputs, and that objects take no time for other sites. On 200,000 sites, test/large.stet runs one object with requests everywhere, 100,000 with one read each, and 100,000 idle ones, with rent and without. It also pins 200,000 copies of one object. test/unused_sites.stet adds 200,000 sites to random trees, and checks the plans and the time.
+- That another project can release a program that uses the package. Such a release proves some of these claims again, which took about half a minute the first time. test/release.sh releases the first three examples here and a program that makes every call, and slow/release_each_call.sh releases one for each call alone.
 - That a save's size and time don't grow with sites times objects. For 10,000 sites and 100,000 objects, each with two copies and a report, and a tenth with a step and a credit, a save was about 5 MB, and saving and restoring it took 0.1 s.
 
 ## What's checked at run time

@@ -110,11 +110,12 @@ pub type Totals { subtrees: Subtrees }
 // The sparse form has an entry just for each subtree that has requests.
 type Subtrees = dense(List<Int>) | sparse(Tally)
 
-// A step in a Map takes about as long as this many in a List.
-const map_step_cost = 32
+// Paths are only followed if the tree has this many sites for each of their links. A step in a Map
+// is slower than one in a List, and finding that the paths are too long has to cost little.
+const sites_per_step = 32
 
-// This takes time for the tree's depth at each of the tally's sites, or for all of the tree's sites
-// if that's quicker.
+// This takes time for the tree's depth at each of the tally's sites, but never much more than one
+// pass over the whole tree would.
 pub fn Totals.of(tree: Tree, tally: Tally) -> Totals {
   proved require is_tally_on(tree, tally), count_under(tree, tally, 0) <= Int.max_value()
 
@@ -127,7 +128,7 @@ pub fn Totals.of(tree: Tree, tally: Tally) -> Totals {
     part_is_within_whole(tree, tally, at)
   }
 
-  if reaches_root_within(tree, tally, tree.size() / map_step_cost) {
+  if reaches_root_within(tree, tally, tree.size() / sites_per_step) {
     Totals { subtrees: :sparse(totals_on_paths(tree, tally)) }
   } else {
     Totals { subtrees: :dense(totals_everywhere(tree, tally)) }
