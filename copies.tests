@@ -1,40 +1,26 @@
 import codec
-
-// lima -10- miami -20- paris -30- tokyo
-fn four_cities() -> Planner {
-  Planner.new(
-    ["paris", "lima", "miami", "tokyo"],
-    [
-      Link { a: "lima", b: "miami", cost: 10 },
-      Link { a: "miami", b: "paris", cost: 20 },
-      Link { a: "paris", b: "tokyo", cost: 30 },
-    ],
-  )
-}
-
-fn with_logo_at(sites: [Text]) -> Planner {
-  var planner = four_cities()
-  planner.add("logo", sites)
-  planner
+import ./tests/samples {
+  about_to_move, confirm_all, four_cities, line, pair, planned, restarted, step, toward_b, wait,
+  with_o,
 }
 
 test "an object starts on a connected, nonempty set of known sites" {
   var planner = four_cities()
-  expect planner.add("logo", []) fails :no_copies
-  expect planner.add("logo", ["lima", "paris"]) fails :not_connected
-  expect planner.add("logo", ["paris", "oslo"]) fails :unknown_site("oslo")
-  expect planner.copies("logo") fails :unknown_object("logo")
+  expect planner.add("o", []) fails :no_copies
+  expect planner.add("o", ["lima", "paris"]) fails :not_connected
+  expect planner.add("o", ["paris", "oslo"]) fails :unknown_site("oslo")
+  expect planner.copies("o") fails :unknown_object("o")
 
-  planner.add("logo", ["tokyo", "miami", "paris"])
-  expect planner.add("logo", ["lima"]) fails :repeated_object("logo")
-  expect planner.copies("logo") == ["miami", "paris", "tokyo"]
+  planner.add("o", ["tokyo", "miami", "paris"])
+  expect planner.add("o", ["lima"]) fails :repeated_object("o")
+  expect planner.copies("o") == ["miami", "paris", "tokyo"]
 }
 
 test "a removed object is forgotten" {
-  var planner = with_logo_at(["lima"])
-  planner.remove("logo")
-  expect planner.remove("logo") fails :unknown_object("logo")
-  expect planner.report("logo", "lima", reads: 1) fails :unknown_object("logo")
+  var planner = with_o(four_cities(), ["lima"])
+  planner.remove("o")
+  expect planner.remove("o") fails :unknown_object("o")
+  expect planner.report("o", "lima", reads: 1) fails :unknown_object("o")
 }
 
 test "objects are listed in order of name" {
@@ -46,69 +32,63 @@ test "objects are listed in order of name" {
 }
 
 test "a report needs a known site, and counts that keep costs within an Int" {
-  var planner = with_logo_at(["lima"])
+  var planner = with_o(four_cities(), ["lima"])
   limit = Int.max_value() / 60
-  expect planner.report("logo", "oslo", reads: 1) fails :unknown_site("oslo")
-  expect planner.report("logo", "lima", reads: -1, writes: 2) fails :negative_count
-  expect planner.report("logo", "lima", reads: 2, writes: -1) fails :negative_count
-  expect planner.report("logo", "lima", Int.max_value(), Int.max_value()) fails :too_many_requests(
-    _
-  )
+  expect planner.report("o", "oslo", reads: 1) fails :unknown_site("oslo")
+  expect planner.report("o", "lima", reads: -1, writes: 2) fails :negative_count
+  expect planner.report("o", "lima", reads: 2, writes: -1) fails :negative_count
+  expect planner.report("o", "lima", Int.max_value(), Int.max_value()) fails :too_many_requests(_)
 
-  planner.report("logo", "lima", reads: limit - 1)
-  planner.report("logo", "tokyo", writes: 1)
-  expect planner.report("logo", "paris", each(0, 1), 1) fails Problem.too_many_requests(limit)
-}
-
-fn step(period: Int, take action: Action) -> Step { Step { object: "logo", period, action } }
-
-// Ends a period in which the logo should move from Paris to Tokyo.
-fn Planner.plan_move(edit self) -> Review {
-  @report("logo", "tokyo", writes: 5)
-  @end_period()
+  planner.report("o", "lima", reads: limit - 1)
+  planner.report("o", "tokyo", writes: 1)
+  expect planner.report("o", "paris", each(0, 1), 1) fails Problem.too_many_requests(limit)
 }
 
 test "a move is one change, whose steps are confirmed in order" {
-  var planner = with_logo_at(["paris"])
+  var planner = with_o(four_cities(), ["paris"])
   (copying, dropping) = (step(1, :copy_to("tokyo", "paris")), step(1, :drop_at("paris")))
   move = Change { kind: :move, saving: 150, steps: [copying, dropping] }
-  expect planner.plan_move().plans == [Plan { object: "logo", changes: [move] }]
+  planner.report("o", "tokyo", writes: 5)
+  expect planner.end_period().plans == [Plan { object: "o", changes: [move] }]
 
   expect planner.confirm(dropping) fails :not_next_step(_)
-  expect planner.next_step("logo") == copying and planner.copies("logo") == ["paris"]
+  expect planner.next_step("o") == copying and planner.copies("o") == ["paris"]
   planner.confirm(copying)
 
   // A repeated answer isn't taken for the drop's.
   expect planner.confirm(copying) fails :not_next_step(_)
   expect planner.give_up(copying) fails :not_next_step(_)
-  expect planner.next_step("logo") == dropping and planner.copies("logo") == ["paris", "tokyo"]
+  expect planner.next_step("o") == dropping and planner.copies("o") == ["paris", "tokyo"]
   planner.confirm(dropping)
-  expect planner.next_step("logo") is none and planner.copies("logo") == ["tokyo"]
+  expect planner.next_step("o") is none and planner.copies("o") == ["tokyo"]
 }
 
 test "a late answer to an earlier try doesn't confirm this one" {
-  var planner = with_logo_at(["paris"])
-  first_try = planner.plan_move().plans[0].changes[0].steps[0]
+  var planner = with_o(four_cities(), ["paris"])
+  planner.report("o", "tokyo", writes: 5)
+  first_try = planner.end_period().plans[0].changes[0].steps[0]
   planner.give_up(first_try)
   if each(true, false) {
-    planner.remove("logo")
-    planner.add("logo", ["paris"])
+    planner.remove("o")
+    planner.add("o", ["paris"])
   }
 
-  _ = planner.plan_move()
-  expect planner.next_step("logo") == step(2, first_try.action)
+  planner.report("o", "tokyo", writes: 5)
+  _ = planner.end_period()
+  expect planner.next_step("o") == step(2, first_try.action)
   expect planner.confirm(first_try) fails :not_next_step(_)
 }
 
 test "an object with steps left keeps them, and doesn't hold up the others" {
-  var planner = with_logo_at(["paris"])
+  var planner = with_o(four_cities(), ["paris"])
   planner.add("video", ["lima"])
-  copying = planner.plan_move().plans[0].changes[0].steps[0]
-  planner.report("logo", "lima", reads: 99)
+  planner.report("o", "tokyo", writes: 5)
+  copying = planner.end_period().plans[0].changes[0].steps[0]
+  planner.report("o", "lima", reads: 99)
   planner.report("video", "tokyo", reads: 1)
 
   review = planner.end_period()
-  expect review.unfinished == ["logo"] and review.plans.map(plan => plan.object) == ["video"]
+  expect review.unfinished == ["o"] and review.plans.map(plan => plan.object) == ["video"]
   planner.give_up(copying)
 
   // Lima's reads were in a period that's over.
@@ -118,14 +98,15 @@ test "an object with steps left keeps them, and doesn't hold up the others" {
 test "removing an object leaves the others' steps and reports alone" {
   var planner = four_cities()
   planner.add("icon", ["miami"])
-  planner.add("logo", ["paris"])
+  planner.add("o", ["paris"])
   planner.add("video", ["lima"])
-  copying = planner.plan_move().plans[0].changes[0].steps[0]
+  planner.report("o", "tokyo", writes: 5)
+  copying = planner.end_period().plans[0].changes[0].steps[0]
   planner.report("video", "miami", reads: 3)
 
   planner.remove("icon")
   planner.confirm(copying)
-  expect planner.next_step("logo") == step(1, :drop_at("paris"))
+  expect planner.next_step("o") == step(1, :drop_at("paris"))
   expect planner.end_period().plans
     is [Plan { object: "video", changes: [Change { saving: 30, .. }] }]
 }
@@ -140,27 +121,26 @@ test "of two copies that tie, the one nearer to the first site listed goes" {
       Link { a: "c", b: "d", cost: 1 },
     ],
   )
-  planner.add("logo", ["b", "c"])
-  planner.report("logo", "b", writes: 4)
-  planner.report("logo", "c", writes: 4)
+  planner.add("o", ["b", "c"])
+  planner.report("o", "b", writes: 4)
+  planner.report("o", "c", writes: 4)
   expect planner.end_period().plans[0].changes
     == [Change { kind: :contract, saving: 4, steps: [step(1, :drop_at(dropped))] }]
 }
 
 test "names are compared exactly, and a site that's named twice counts once" {
-  var planner = with_logo_at(["lima", "lima"])
-  expect planner.copies("logo") == ["lima"]
-  expect planner.copies(each("Logo", "logo ", "")) fails :unknown_object(_)
-  expect planner.report("logo", each("Lima", "lima ", ""), reads: 1) fails :unknown_site(_)
+  var planner = with_o(four_cities(), ["lima", "lima"])
+  expect planner.copies("o") == ["lima"]
+  expect planner.copies(each("O", "o ", "")) fails :unknown_object(_)
+  expect planner.report("o", each("Lima", "lima ", ""), reads: 1) fails :unknown_site(_)
 }
 
 test "a saving can be as large as an Int" {
-  var planner = Planner.new(["a", "b"], [Link { a: "a", b: "b", cost: 1 }])
-  planner.add("logo", ["a"])
+  var planner = with_o(pair(), ["a"])
   if each(true, false) {
-    planner.report("logo", "b", reads: Int.max_value())
+    planner.report("o", "b", reads: Int.max_value())
   } else {
-    planner.report("logo", "b", writes: Int.max_value())
+    planner.report("o", "b", writes: Int.max_value())
   }
 
   expect planner.end_period().plans[0].changes[0].saving == Int.max_value()
@@ -168,33 +148,16 @@ test "a saving can be as large as an Int" {
 
 test "a network of one site never has a plan" {
   var planner = Planner.new(["a"], [])
-  planner.add("logo", ["a"])
-  planner.report("logo", "a", reads: 5, writes: 5)
+  planner.add("o", ["a"])
+  planner.report("o", "a", reads: 5, writes: 5)
   expect planner.end_period().plans.is_empty()
 }
 
-// a -2- b -3- c, with the object o at these sites.
-fn line_with_o_at(sites: [Text]) -> Planner {
-  var planner = Planner.new(
-    ["a", "b", "c"],
-    [Link { a: "a", b: "b", cost: 2 }, Link { a: "b", b: "c", cost: 3 }],
-  )
-  planner.add("o", sites)
-  planner
-}
-
-fn step_of_o(period: Int, take action: Action) -> Step { Step { object: "o", period, action } }
-
-// Ends a period with 5 writes at b, and returns o's changes.
-fn Planner.plan_for_writes_at_b(edit self) -> List<Change> {
-  @report("o", "b", writes: 5)
-  @end_period().plans[0].changes
-}
-
 test "an object can't be removed until its steps have been answered" {
-  var planner = line_with_o_at(["a", "b"])
-  dropping = step_of_o(1, :drop_at("a"))
-  expect planner.plan_for_writes_at_b()
+  var planner = with_o(line(), ["a", "b"])
+  dropping = step(1, :drop_at("a"))
+  planner.report("o", "b", writes: 5)
+  expect planner.end_period().plans[0].changes
     == [Change { kind: :contract, saving: 10, steps: [dropping] }]
 
   expect planner.remove("o") fails :has_steps_left("o")
@@ -205,47 +168,43 @@ test "an object can't be removed until its steps have been answered" {
   expect planner.copies("o") fails :unknown_object("o")
 }
 
-// Ends the period, and returns the kind, the first action and the saving of each of o's changes.
-fn Planner.planned(edit self) -> List<(Kind, Action, Int)> {
-  @end_period().plans[0].changes.map(each => (each.kind, each.steps[0].action, each.saving))
-}
-
 test "a lone copy moves if that saves more than expanding" {
-  var planner = line_with_o_at(["a"])
+  var planner = with_o(line(), ["a"])
   planner.report("o", "b", reads: 1, writes: 1_000_000)
-  expect planner.planned() == [(:move, :copy_to("b", "a"), 2_000_002)]
+  expect planned(edit planner) == [(:move, :copy_to("b", "a"), 2_000_002)]
 }
 
 test "a lone copy expands on a tie, and one more write makes it move" {
   (writes, kind, saving) = each((4, Kind.expand, 2), (5, Kind.move, 4))
-  var planner = line_with_o_at(["a"])
+  var planner = with_o(line(), ["a"])
   planner.report("o", "a", reads: 4)
   planner.report("o", "b", reads: 1, writes: writes)
-  expect planner.planned() == [(kind, :copy_to("b", "a"), saving)]
+  expect planned(edit planner) == [(kind, :copy_to("b", "a"), saving)]
 }
 
 test "a move that saves less doesn't hold back any expansion" {
-  var planner = line_with_o_at(["b"])
+  var planner = with_o(line(), ["b"])
   planner.report("o", "a", reads: 10)
   planner.report("o", "c", reads: 11, writes: 2)
-  expect planner.planned() == [(:expand, :copy_to("c", "b"), 33), (:expand, :copy_to("a", "b"), 16)]
+  expect planned(edit planner)
+    == [(:expand, :copy_to("c", "b"), 33), (:expand, :copy_to("a", "b"), 16)]
 }
 
-fn restarted(planner: Planner) -> Planner { Planner.restore(planner.save()) }
-
 test "a drop that's under way at a restart still holds back the other copy's" {
-  var planner = line_with_o_at(["a", "b"])
-  _ = planner.plan_for_writes_at_b()
+  var planner = with_o(line(), ["a", "b"])
+  planner.report("o", "b", writes: 5)
+  _ = planner.end_period()
   planner = restarted(planner)
   planner.report("o", "a", writes: 5)
   expect planner.end_period() == Review { plans: [], unfinished: ["o"] }
-  expect planner.next_step("o") == step_of_o(1, :drop_at("a"))
+  expect planner.next_step("o") == step(1, :drop_at("a"))
 }
 
 test "a move goes on across restarts, one step at a time" {
-  var planner = line_with_o_at(["a"])
-  (copying, dropping) = (step_of_o(1, :copy_to("b", "a")), step_of_o(1, :drop_at("a")))
-  expect planner.plan_for_writes_at_b()
+  var planner = with_o(line(), ["a"])
+  (copying, dropping) = (step(1, :copy_to("b", "a")), step(1, :drop_at("a")))
+  planner.report("o", "b", writes: 5)
+  expect planner.end_period().plans[0].changes
     == [Change { kind: :move, saving: 10, steps: [copying, dropping] }]
 
   planner = restarted(planner)
@@ -258,24 +217,18 @@ test "a move goes on across restarts, one step at a time" {
 }
 
 test "a restart keeps the period's reports and its number, so an old answer is refused" {
-  var planner = line_with_o_at(["a"])
-  first_try = planner.plan_for_writes_at_b()[0].steps[0]
+  var planner = about_to_move()
+  first_try = step(1, :copy_to("b", "a"))
   planner.give_up(first_try)
   planner.report("o", "b", writes: 3)
 
   planner = restarted(planner)
   planner.report("o", "b", writes: 2)
-  (copying, dropping) = (step_of_o(2, :copy_to("b", "a")), step_of_o(2, :drop_at("a")))
+  (copying, dropping) = (step(2, :copy_to("b", "a")), step(2, :drop_at("a")))
   expect planner.end_period().plans[0].changes
     == [Change { kind: :move, saving: 10, steps: [copying, dropping] }]
   expect planner.confirm(first_try) fails :not_next_step(_)
   expect planner.next_step("o") == copying
-}
-
-fn about_to_move() -> Planner {
-  var planner = line_with_o_at(["a"])
-  _ = planner.plan_for_writes_at_b()
-  planner
 }
 
 test "a save that's cut short, added to or changed in any byte is refused" {
@@ -308,12 +261,13 @@ test "a save with a matching checksum is refused if its periods are impossible" 
 
 // This has each kind of change, a half-done move, and reads and writes.
 fn with_all_of_form_1() -> Planner {
-  var planner = line_with_o_at(["a"])
+  var planner = with_o(line(), ["a"])
   planner.add("p", ["c"])
   planner.add("q", ["b", "a"])
   planner.report("p", "b", writes: 1)
   planner.report("q", "c", reads: 3, writes: 2)
-  planner.confirm(planner.plan_for_writes_at_b()[0].steps[0])
+  planner.report("o", "b", writes: 5)
+  planner.confirm(planner.end_period().plans[0].changes[0].steps[0])
   planner.add("r", ["b"])
   planner.report("r", "c", reads: 300)
   planner.report("r", "a", writes: 7)
@@ -362,7 +316,7 @@ test "a save in the first form can still be restored" {
   expect planner.objects().all(name => planner.size(name) == 0 and planner.rent(name) == 0)
   expect planner.objects().all(name => planner.credits(name).is_empty())
   expect planner.objects().all(name => planner.pins(name).is_empty())
-  expect planner.copies("o") == ["a", "b"] and planner.next_step("o") == step_of_o(1, :drop_at("a"))
+  expect planner.copies("o") == ["a", "b"] and planner.next_step("o") == step(1, :drop_at("a"))
 
   review = planner.end_period()
   expect review.unfinished == ["o", "p", "q"]
@@ -414,10 +368,10 @@ test "a save in the third form can still be restored" {
 fn Planner.expect_to_work(edit self) {
   for _ in 0..2 {
     for object in @objects.keys() {
-      while @next_step(object) is some(step) {
-        expect @pins(object).all(site => step.action != :drop_at(site))
-        @confirm(step)
-        expect @confirm(step) fails :not_next_step(_)
+      while @next_step(object) is some(next) {
+        expect @pins(object).all(site => next.action != :drop_at(site))
+        @confirm(next)
+        expect @confirm(next) fails :not_next_step(_)
         @add("a new name", @copies(object))
         @remove("a new name")
       }
@@ -444,16 +398,8 @@ test "a changed save whose checksum was made to match is refused, or gives a sou
   expect accepted > contents.size
 }
 
-// Adds o to a new line, with this size and rent.
-fn line_with_terms(sites: [Text], size: Int = 0, rent: Int = 0) -> Planner {
-  var planner = line_with_o_at(sites)
-  planner.set_size("o", size)
-  planner.set_rent("o", rent)
-  planner
-}
-
 test "a size and a rent are 0 until they're set, and outlive a restart but not a removal" {
-  var planner = restarted(line_with_terms(["a"], size: 7, rent: 9))
+  var planner = restarted(with_o(line(), ["a"], size: 7, rent: 9))
   expect planner.size("o") == 7 and planner.rent("o") == 9
 
   planner.remove("o")
@@ -467,7 +413,7 @@ test "a size and a rent are 0 until they're set, and outlive a restart but not a
 }
 
 test "a size, a rent and a report are refused if a cost could pass the largest Int" {
-  var planner = line_with_o_at(["a"])
+  var planner = with_o(line(), ["a"])
   limit = 1_844_674_407_370_955_161
   expect planner.request_limit() == limit
   planner.set_size("o", limit)
@@ -498,162 +444,145 @@ test "with no links, the largest rent leaves room for every request" {
 }
 
 test "an idle object with rent drops the copies at its ends, and keeps its last" {
-  var planner = line_with_terms(["a", "b", "c"], rent: 3)
-  expect planner.planned() == [(:contract, :drop_at("a"), 3), (:contract, :drop_at("c"), 3)]
+  var planner = with_o(line(), ["a", "b", "c"], rent: 3)
+  expect planned(edit planner) == [(:contract, :drop_at("a"), 3), (:contract, :drop_at("c"), 3)]
 
-  planner = line_with_terms(["b", "c"], rent: 3)
-  expect planner.planned() == [(:contract, :drop_at("b"), 3)]
-  planner.confirm_all()
+  planner = with_o(line(), ["b", "c"], rent: 3)
+  expect planned(edit planner) == [(:contract, :drop_at("b"), 3)]
+  confirm_all(edit planner)
   expect planner.end_period().plans.is_empty() and planner.copies("o") == ["c"]
 }
 
-fn Planner.confirm_all(edit self) {
-  while @next_step("o") is some(step) { @confirm(step) }
-}
-
 test "a copy isn't dropped in a plan that expands from it" {
-  var planner = line_with_terms(["a", "b"], rent: 5)
+  var planner = with_o(line(), ["a", "b"], rent: 5)
   planner.report("o", "a", reads: 3)
   planner.report("o", "c", reads: 2)
-  expect planner.planned() == [(:expand, :copy_to("c", "b"), 1)]
+  expect planned(edit planner) == [(:expand, :copy_to("c", "b"), 1)]
 }
 
 test "the other of a pair goes instead, though dropping it saves less" {
-  var planner = line_with_terms(["a", "b"], rent: 20)
+  var planner = with_o(line(), ["a", "b"], rent: 20)
   planner.report("o", "a", reads: 9)
   planner.report("o", "c", reads: 7)
-  expect planner.planned() == [(:expand, :copy_to("c", "b"), 1), (:contract, :drop_at("a"), 2)]
+  expect planned(edit planner) == [(:expand, :copy_to("c", "b"), 1), (:contract, :drop_at("a"), 2)]
 }
 
 test "a lone copy with rent moves only if that saves more than all of its expansions together" {
   rent = each(9, 10, 11)
-  var planner = line_with_terms(["b"], rent: 99)
+  var planner = with_o(line(), ["b"], rent: 99)
   planner.report("o", "a", reads: 10)
   planner.report("o", "c", reads: 4)
   planner.set_rent("o", rent)
   match rent {
-    9 => expect planner.planned()
+    9 => expect planned(edit planner)
       == [(:expand, :copy_to("a", "b"), 11), (:expand, :copy_to("c", "b"), 3)]
-    10 => expect planner.planned()
+    10 => expect planned(edit planner)
       == [(:expand, :copy_to("a", "b"), 10), (:expand, :copy_to("c", "b"), 2)]
-    else => expect planner.planned() == [(:move, :copy_to("a", "b"), 12)]
+    else => expect planned(edit planner) == [(:move, :copy_to("a", "b"), 12)]
   }
 }
 
-// Ends a period with these requests at one site, and expects it to have no plan.
-fn Planner.wait(edit self, site: Str = "a", reads: Int = 0, writes: Int = 0) {
-  @report("o", site, reads, writes)
-  expect @end_period() == Review { plans: [], unfinished: [] }
-}
-
-// The same credit for expanding and for moving from a to b.
-fn toward_b(amount: Int) -> List<Credit> {
-  [Kind.expand, Kind.move].map(kind => Credit { kind, site: "b", neighbor: "a", amount })
-}
-
 test "a change waits until its savings add up to its price" {
-  var planner = line_with_terms(["a"], size: 10)
+  var planner = with_o(line(), ["a"], size: 10)
   for credit in [8, 16] {
-    planner.wait("b", reads: 4)
+    wait(edit planner, "b", reads: 4)
     expect planner.credits("o") == toward_b(credit)
   }
 
   planner.report("o", "b", reads: 4)
-  expect planner.planned() == [(:expand, :copy_to("b", "a"), 8)]
-  planner.confirm_all()
+  expect planned(edit planner) == [(:expand, :copy_to("b", "a"), 8)]
+  confirm_all(edit planner)
   expect planner.credits("o").is_empty()
   expect planner.credits("p") fails :unknown_object("p")
 }
 
 test "a loss wears credit away, but not below 0" {
-  var planner = line_with_terms(["a"], size: 10)
-  planner.wait("b", reads: 4)
-  planner.wait("a", writes: 3)
+  var planner = with_o(line(), ["a"], size: 10)
+  wait(edit planner, "b", reads: 4)
+  wait(edit planner, "a", writes: 3)
   expect planner.credits("o") == toward_b(2)
-  planner.wait("a", writes: 50)
+  wait(edit planner, "a", writes: 50)
   expect planner.credits("o").is_empty()
   planner.report("o", "b", reads: 10)
-  expect planner.planned() == [(:expand, :copy_to("b", "a"), 20)]
+  expect planned(edit planner) == [(:expand, :copy_to("b", "a"), 20)]
 }
 
 test "credit outlasts an unfinished period and a step that's given up" {
-  var planner = line_with_terms(["a"], size: 10)
+  var planner = with_o(line(), ["a"], size: 10)
   planner.report("o", "b", reads: 11)
-  expect planner.planned() == [(:expand, :copy_to("b", "a"), 22)]
+  expect planned(edit planner) == [(:expand, :copy_to("b", "a"), 22)]
   expect planner.credits("o") == toward_b(20)
 
   planner.report("o", "a", writes: 50)
   expect planner.end_period() == Review { plans: [], unfinished: ["o"] }
   expect planner.credits("o") == toward_b(20)
 
-  planner.give_up(step_of_o(1, :copy_to("b", "a")))
-  planner.wait()
+  planner.give_up(step(1, :copy_to("b", "a")))
+  wait(edit planner)
   planner.report("o", "b", reads: 1)
-  expect planner.planned() == [(:expand, :copy_to("b", "a"), 2)]
+  expect planned(edit planner) == [(:expand, :copy_to("b", "a"), 2)]
 }
 
 test "an idle object's copies go once their rent has reached their price" {
-  var planner = line_with_terms(["a", "b", "c"], size: 2, rent: 3)
-  planner.wait()
+  var planner = with_o(line(), ["a", "b", "c"], size: 2, rent: 3)
+  wait(edit planner)
   expect planner.credits("o")
     == ["a", "c"].map(site => Credit { kind: :contract, site, neighbor: "b", amount: 3 })
-  expect planner.planned() == [(:contract, :drop_at("a"), 3), (:contract, :drop_at("c"), 3)]
-  planner.confirm_all()
-  for _ in 0..5 { planner.wait() }
+  expect planned(edit planner) == [(:contract, :drop_at("a"), 3), (:contract, :drop_at("c"), 3)]
+  confirm_all(edit planner)
+  for _ in 0..5 { wait(edit planner) }
   expect planner.copies("o") == ["b"]
 }
 
 test "a move's drop doesn't wait for credit" {
-  var planner = line_with_terms(["a"], size: 10)
+  var planner = with_o(line(), ["a"], size: 10)
   planner.report("o", "b", writes: 10)
-  expect planner.planned() == [(:move, :copy_to("b", "a"), 20)]
-  planner.confirm(step_of_o(1, :copy_to("b", "a")))
-  expect planner.credits("o").is_empty() and planner.next_step("o") == step_of_o(1, :drop_at("a"))
+  expect planned(edit planner) == [(:move, :copy_to("b", "a"), 20)]
+  planner.confirm(step(1, :copy_to("b", "a")))
+  expect planner.credits("o").is_empty() and planner.next_step("o") == step(1, :drop_at("a"))
 }
 
 test "a period with no requests takes rent from an expansion's credit, and none from a move's" {
-  var planner = line_with_terms(["a"], size: 10)
-  planner.wait("b", reads: 4)
+  var planner = with_o(line(), ["a"], size: 10)
+  wait(edit planner, "b", reads: 4)
   planner.set_rent("o", 5)
-  planner.wait()
+  wait(edit planner)
   expect planner.credits("o").map(each => each.amount) == [3, 8]
-  planner.wait()
+  wait(edit planner)
   expect planner.credits("o") == toward_b(8)[1..]
 }
 
 test "a period with no requests lowers a credit to the price at its end" {
   (size, credit) = each((0, 0), (3, 6), (4, 8), (99, 8))
-  var planner = line_with_terms(["a"], size: 10)
-  planner.wait("b", reads: 4)
+  var planner = with_o(line(), ["a"], size: 10)
+  wait(edit planner, "b", reads: 4)
   planner.set_size("o", 1)
   planner.set_size("o", size)
-  planner.wait()
+  wait(edit planner)
   expect planner.credits("o") == toward_b(credit).filter(each => each.amount > 0)
 }
 
 test "a credit and a saving may together pass the largest Int" {
-  var planner = Planner.new(["a", "b"], [Link { a: "a", b: "b", cost: 1 }])
-  planner.add("o", ["a"])
-  planner.set_size("o", Int.max_value())
-  planner.wait("b", reads: Int.max_value() - 1)
+  var planner = with_o(pair(), ["a"], size: Int.max_value())
+  wait(edit planner, "b", reads: Int.max_value() - 1)
   planner.report("o", "b", reads: Int.max_value())
-  expect planner.planned() == [(:expand, :copy_to("b", "a"), Int.max_value())]
+  expect planned(edit planner) == [(:expand, :copy_to("b", "a"), Int.max_value())]
   expect planner.credits("o") == toward_b(Int.max_value())
 }
 
 test "credit outlives a restart and a new size, but not a removal" {
-  var planner = line_with_terms(["a"], size: 10)
-  for _ in 0..2 { planner.wait("b", reads: 4) }
+  var planner = with_o(line(), ["a"], size: 10)
+  for _ in 0..2 { wait(edit planner, "b", reads: 4) }
   planner = restarted(planner)
   expect planner.size("o") == 10 and planner.credits("o") == toward_b(16)
   planner.set_size("o", 5)
   expect planner.credits("o") == toward_b(16)
 
   planner.report("o", "b", reads: 1)
-  expect planner.planned() == [(:expand, :copy_to("b", "a"), 2)]
+  expect planned(edit planner) == [(:expand, :copy_to("b", "a"), 2)]
   expect planner.credits("o") == toward_b(10)
 
-  planner.give_up(step_of_o(3, :copy_to("b", "a")))
+  planner.give_up(step(3, :copy_to("b", "a")))
   planner.remove("o")
   planner.add("p", ["c"])
   planner.add("o", ["a"])
@@ -662,41 +591,41 @@ test "credit outlives a restart and a new size, but not a removal" {
 }
 
 test "a size that was lowered before a restart still lowers an idle object's credit" {
-  var planner = line_with_terms(["a"], size: 10)
-  planner.wait("b", reads: 4)
+  var planner = with_o(line(), ["a"], size: 10)
+  wait(edit planner, "b", reads: 4)
   planner.set_size("o", 3)
   planner = restarted(planner)
-  planner.wait()
+  wait(edit planner)
   expect planner.credits("o") == toward_b(6)
 }
 
 test "a restart doesn't change the order in which credits are saved" {
-  var planner = line_with_terms(each(["a", "b"], ["b", "a"]), size: 10)
+  var planner = with_o(line(), each(["a", "b"], ["b", "a"]), size: 10)
   planner.report("o", "b", writes: 1)
-  planner.wait("c", reads: 4)
+  wait(edit planner, "c", reads: 4)
   expect planner.credits("o").map(each => each.kind) == [:expand, :contract]
 
   // Only the restored one prices this period.
   var restored = restarted(planner)
-  planner.wait()
-  restored.wait()
+  wait(edit planner)
+  wait(edit restored)
   expect restored.save() == planner.save()
 }
 
 test "a save doesn't grow for a credit of 0" {
-  var planner = line_with_terms(["a"], size: 10)
+  var planner = with_o(line(), ["a"], size: 10)
   size = planner.save().size
-  planner.wait("b", reads: 4)
+  wait(edit planner, "b", reads: 4)
   expect planner.save().size > size
-  planner.wait("a", writes: 4)
+  wait(edit planner, "a", writes: 4)
   expect planner.save().size == size
 }
 
 test "with rent, the copies may stop short of the best region" {
   // Copies at b and c together would save 20, for 18 in rent. One at b alone saves 8, for 9.
-  var planner = line_with_terms(["a"], rent: 9)
+  var planner = with_o(line(), ["a"], rent: 9)
   planner.report("o", "a", reads: 10)
-  planner.wait("c", reads: 4)
+  wait(edit planner, "c", reads: 4)
 }
 
 // Does what README.md says under "Putting an object right", but for the saves and the data.
@@ -747,69 +676,69 @@ test "with rent, a pin may keep the copies from their readers, until they're put
   } else {
     planner.unpin("o", "a")
     planner.report("o", "c", reads: 10)
-    expect planner.planned() == [(:move, :copy_to("b", "a"), 10)]
+    expect planned(edit planner) == [(:move, :copy_to("b", "a"), 10)]
   }
 }
 
 test "of an idle pair with rent, the copy that isn't pinned goes" {
-  var planner = line_with_terms(["a", "b"], rent: 5), unpinned = copy planner
-  expect unpinned.planned() == [(:contract, :drop_at("a"), 5)]
+  var planner = with_o(line(), ["a", "b"], rent: 5), unpinned = copy planner
+  expect planned(edit unpinned) == [(:contract, :drop_at("a"), 5)]
 
   planner.pin("o", "a")
-  expect planner.planned() == [(:contract, :drop_at("b"), 5)]
-  planner.confirm_all()
+  expect planned(edit planner) == [(:contract, :drop_at("b"), 5)]
+  confirm_all(edit planner)
   expect planner.copies("o") == ["a"]
-  planner.wait()
+  wait(edit planner)
 }
 
 test "a pinned copy doesn't hold back the other of a busy pair, whose drop saves less" {
-  var planner = line_with_o_at(["a", "b"])
+  var planner = with_o(line(), ["a", "b"])
   planner.pin("o", "a")
   planner.report("o", "a", writes: 1)
   planner.report("o", "b", writes: 9)
-  expect planner.planned() == [(:contract, :drop_at("b"), 2)]
+  expect planned(edit planner) == [(:contract, :drop_at("b"), 2)]
 }
 
 test "a pinned lone copy expands where it would have moved" {
-  var planner = line_with_o_at(["a"])
+  var planner = with_o(line(), ["a"])
   planner.report("o", "b", reads: 1, writes: 10)
   var unpinned = copy planner
-  expect unpinned.planned() == [(:move, :copy_to("b", "a"), 22)]
+  expect planned(edit unpinned) == [(:move, :copy_to("b", "a"), 22)]
 
   planner.pin("o", "a")
-  expect planner.planned() == [(:expand, :copy_to("b", "a"), 2)]
+  expect planned(edit planner) == [(:expand, :copy_to("b", "a"), 2)]
 }
 
 test "a pin forgets a move's credit, which starts from 0 after unpinning" {
-  var planner = line_with_terms(["a"], size: 10)
-  planner.wait("b", reads: 4)
+  var planner = with_o(line(), ["a"], size: 10)
+  wait(edit planner, "b", reads: 4)
   expect planner.credits("o") == toward_b(8)
 
   planner.pin("o", "a")
   expect planner.credits("o") == toward_b(8)[..1]
-  planner.wait("b", reads: 4)
+  wait(edit planner, "b", reads: 4)
   expect planner.credits("o") == toward_b(16)[..1]
 
   planner.unpin("o", "a")
   planner.report("o", "b", reads: 4)
-  expect planner.planned() == [(:expand, :copy_to("b", "a"), 8)]
+  expect planned(edit planner) == [(:expand, :copy_to("b", "a"), 8)]
   expect planner.credits("o") == [toward_b(20)[0], toward_b(8)[1]]
 }
 
 test "a pin forgets the credit for its own copy's drop, and no other's" {
-  var planner = line_with_terms(["a", "b"], size: 10, rent: 3)
-  planner.wait()
+  var planner = with_o(line(), ["a", "b"], size: 10, rent: 3)
+  wait(edit planner)
   planner.pin("o", "a")
   expect planner.credits("o") == [Credit { kind: :contract, site: "b", neighbor: "a", amount: 3 }]
 
-  planner.wait()
+  wait(edit planner)
   planner.unpin("o", "a")
-  planner.wait()
+  wait(edit planner)
   expect planner.credits("o").map(each => (each.site, each.amount)) == [("a", 3), ("b", 9)]
 }
 
 test "only a confirmed copy can be pinned, and pins outlive a restart but not a removal" {
-  var planner = line_with_terms(["a", "b"], rent: 5)
+  var planner = with_o(line(), ["a", "b"], rent: 5)
   expect planner.pin("o", "c") fails :no_copy_at("c")
   expect planner.pin("o", "x") fails :unknown_site("x")
   expect planner.pin("p", "a") fails :unknown_object("p")
@@ -823,7 +752,7 @@ test "only a confirmed copy can be pinned, and pins outlive a restart but not a 
   expect planner.pins("o") == ["a", "b"]
   planner = restarted(planner)
   expect planner.pins("o") == ["a", "b"]
-  planner.wait()
+  wait(edit planner)
 
   planner.remove("o")
   planner.add("o", ["a", "b"])
@@ -835,44 +764,45 @@ test "a copy that's still to be made can't be pinned" {
 }
 
 test "a pin takes a later drop out of the steps, and unpinning doesn't bring it back" {
-  var planner = line_with_o_at(["a", "b", "c"])
+  var planner = with_o(line(), ["a", "b", "c"])
   planner.report("o", "b", writes: 4)
-  expect planner.planned() == [(:contract, :drop_at("c"), 12), (:contract, :drop_at("a"), 8)]
+  expect planned(edit planner) == [(:contract, :drop_at("c"), 12), (:contract, :drop_at("a"), 8)]
 
   planner.pin("o", "a")
   planner.unpin("o", "a")
-  expect planner.next_step("o") == step_of_o(1, :drop_at("c"))
-  planner.confirm(step_of_o(1, :drop_at("c")))
+  expect planner.next_step("o") == step(1, :drop_at("c"))
+  planner.confirm(step(1, :drop_at("c")))
   expect planner.next_step("o") is none
-  expect planner.confirm(step_of_o(1, :drop_at("a"))) fails :not_next_step(_)
+  expect planner.confirm(step(1, :drop_at("a"))) fails :not_next_step(_)
   expect planner.copies("o") == ["a", "b"]
 }
 
 test "a pin takes out a move's drop, and leaves its copy" {
-  var planner = line_with_o_at(["a"])
+  var planner = with_o(line(), ["a"])
   planner.report("o", "b", writes: 10)
-  expect planner.planned() == [(:move, :copy_to("b", "a"), 20)]
+  expect planned(edit planner) == [(:move, :copy_to("b", "a"), 20)]
 
   planner.pin("o", "a")
   if each(true, false) { planner = restarted(planner) }
-  expect planner.next_step("o") == step_of_o(1, :copy_to("b", "a"))
-  planner.confirm(step_of_o(1, :copy_to("b", "a")))
+  expect planner.next_step("o") == step(1, :copy_to("b", "a"))
+  planner.confirm(step(1, :copy_to("b", "a")))
   expect planner.next_step("o") is none and planner.copies("o") == ["a", "b"]
-  planner.wait("b", writes: 10)
+  wait(edit planner, "b", writes: 10)
 
   planner.unpin("o", "a")
   planner.report("o", "b", writes: 10)
-  expect planner.planned() == [(:contract, :drop_at("a"), 20)]
+  expect planned(edit planner) == [(:contract, :drop_at("a"), 20)]
 }
 
 test "a copy can't be pinned while its drop may be under way" {
   // The drop is a contraction, or the second step of a move.
   sites: List<Text> = each(["a", "b"], ["a"])
-  var planner = line_with_o_at(sites)
-  _ = planner.plan_for_writes_at_b()
-  if sites == ["a"] { planner.confirm(step_of_o(1, :copy_to("b", "a"))) }
+  var planner = with_o(line(), sites)
+  planner.report("o", "b", writes: 5)
+  _ = planner.end_period()
+  if sites == ["a"] { planner.confirm(step(1, :copy_to("b", "a"))) }
 
-  (dropping, before) = (step_of_o(1, :drop_at("a")), planner.save())
+  (dropping, before) = (step(1, :drop_at("a")), planner.save())
   expect planner.pin("o", "a") fails Problem.drop_is_next(dropping)
   expect planner.save() == before and planner.pins("o").is_empty()
 
@@ -882,18 +812,18 @@ test "a copy can't be pinned while its drop may be under way" {
     planner.confirm(dropping)
     expect planner.pin("o", "a") fails :no_copy_at("a")
     planner.report("o", "a", writes: 5)
-    expect planner.planned() == [(:move, :copy_to("a", "b"), 10)]
+    expect planned(edit planner) == [(:move, :copy_to("a", "b"), 10)]
   } else {
     planner.give_up(dropping)
     planner.pin("o", "a")
     planner.report("o", "a", writes: 5)
-    expect planner.planned() == [(:contract, :drop_at("b"), 10)]
+    expect planned(edit planner) == [(:contract, :drop_at("b"), 10)]
   }
 }
 
 test "pinning the copy that stays leaves the other's drop alone" {
   var planner = about_to_move()
-  planner.confirm(step_of_o(1, :copy_to("b", "a")))
+  planner.confirm(step(1, :copy_to("b", "a")))
   planner.pin("o", "b")
-  expect planner.next_step("o") == step_of_o(1, :drop_at("a"))
+  expect planner.next_step("o") == step(1, :drop_at("a"))
 }
