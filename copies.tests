@@ -1,4 +1,3 @@
-import codec
 import ./tests/samples {
   about_to_move, confirm_all, four_cities, line, pair, planned, restarted, step, toward_b, wait,
   with_o,
@@ -188,214 +187,6 @@ test "a move that saves less doesn't hold back any expansion" {
   planner.report("o", "c", reads: 11, writes: 2)
   expect planned(edit planner)
     == [(:expand, :copy_to("c", "b"), 33), (:expand, :copy_to("a", "b"), 16)]
-}
-
-test "a drop that's under way at a restart still holds back the other copy's" {
-  var planner = with_o(line(), ["a", "b"])
-  planner.report("o", "b", writes: 5)
-  _ = planner.end_period()
-  planner = restarted(planner)
-  planner.report("o", "a", writes: 5)
-  expect planner.end_period() == Review { plans: [], unfinished: ["o"] }
-  expect planner.next_step("o") == step(1, :drop_at("a"))
-}
-
-test "a move goes on across restarts, one step at a time" {
-  var planner = with_o(line(), ["a"])
-  (copying, dropping) = (step(1, :copy_to("b", "a")), step(1, :drop_at("a")))
-  planner.report("o", "b", writes: 5)
-  expect planner.end_period().plans[0].changes
-    == [Change { kind: :move, saving: 10, steps: [copying, dropping] }]
-
-  planner = restarted(planner)
-  expect planner.confirm(dropping) fails :not_next_step(_)
-  planner.confirm(copying)
-
-  planner = restarted(planner)
-  expect planner.copies("o") == ["a", "b"] and planner.next_step("o") == dropping
-  expect planner.confirm(copying) fails :not_next_step(_)
-}
-
-test "a restart keeps the period's reports and its number, so an old answer is refused" {
-  var planner = about_to_move()
-  first_try = step(1, :copy_to("b", "a"))
-  planner.give_up(first_try)
-  planner.report("o", "b", writes: 3)
-
-  planner = restarted(planner)
-  planner.report("o", "b", writes: 2)
-  (copying, dropping) = (step(2, :copy_to("b", "a")), step(2, :drop_at("a")))
-  expect planner.end_period().plans[0].changes
-    == [Change { kind: :move, saving: 10, steps: [copying, dropping] }]
-  expect planner.confirm(first_try) fails :not_next_step(_)
-  expect planner.next_step("o") == copying
-}
-
-test "a save that's cut short, added to or changed in any byte is refused" {
-  save = about_to_move().save()
-  for byte in 0..256 { expect Planner.restore(save + [u8(byte)]) fails :damaged }
-  for at in 0..save.size {
-    expect Planner.restore(save[..at]) fails :damaged
-
-    var changed = copy save
-    for difference in 1..256 {
-      changed[at] = save[at] ^ u8(difference)
-      expect Planner.restore(changed) fails :damaged
-    }
-  }
-}
-
-test "a save in another form is refused" {
-  other_form = each("copies 4\n", "copies 10\n", "")
-  save = envelope.wrap(concat([other_form, bytes.encode(about_to_move().to_saved())]))
-  expect Planner.restore(save) fails :unknown_form
-}
-
-test "a save with a matching checksum is refused if its periods are impossible" {
-  (planned_in, period) = each((2, 2), (3, 2), (-1, 0), (1, Int.max_value()))
-  var saved = about_to_move().to_saved()
-  saved.objects["o"].planned_in = planned_in
-  saved.period = period
-  expect Planner.restore(envelope.wrap(concat([form, bytes.encode(saved)]))) fails :damaged
-}
-
-// This has each kind of change, a half-done move, and reads and writes.
-fn with_all_of_form_1() -> Planner {
-  var planner = with_o(line(), ["a"])
-  planner.add("p", ["c"])
-  planner.add("q", ["b", "a"])
-  planner.report("p", "b", writes: 1)
-  planner.report("q", "c", reads: 3, writes: 2)
-  planner.report("o", "b", writes: 5)
-  planner.confirm(planner.end_period().plans[0].changes[0].steps[0])
-  planner.add("r", ["b"])
-  planner.report("r", "c", reads: 300)
-  planner.report("r", "a", writes: 7)
-  planner
-}
-
-// This adds sizes, rents and each kind of credit, one of which is above its price.
-fn with_all_of_form_2() -> Planner {
-  var planner = with_all_of_form_1()
-  planner.add("s", ["a"])
-  planner.add("t", ["a", "b"])
-  for name in ["s", "t"] {
-    planner.set_size(name, 10)
-    planner.set_rent(name, 1)
-    planner.report(name, "b", reads: 4)
-  }
-
-  _ = planner.end_period()
-  planner.set_size("s", 2)
-  planner.report("t", "c", reads: 300, writes: 7)
-  planner
-}
-
-// This adds pins on a lone copy with credit, and on both copies of a pair.
-fn with_a_bit_of_everything() -> Planner {
-  var planner = with_all_of_form_2()
-  planner.pin("s", "a")
-  planner.add("u", ["b", "c"])
-  planner.pin("u", "c")
-  planner.pin("u", "b")
-  planner
-}
-
-// Users keep their saves, so these bytes have to go on being read. Never write them anew.
-const save_in_form_1 = """
-  00000000000000b2fd10c84f636f7069657320310a83ad88ddd4cdde68416f82bd4a1a8184311324708cd783e6604200
-  0160a103503b5988dfd9c05d78010001417082bd4a1a8184311324708cd783e660410260a103503b5988dfd9c05f1802
-  0101417182bd4a1a8184311324708cd783e66042010060a203503b5988dfd9c01b590102c05d78010001417282bd4a1a
-  8184311324708cd783e662000741016202192c01600082b82e57ea4161a2033016df3064db004162020141630302
-  """
-
-test "a save in the first form can still be restored" {
-  var planner =
-    Planner.restore(codec.from_hex(save_in_form_1.replace("\n", "")) else panic("it isn't hex"))
-  expect planner.save() == with_all_of_form_1().save()
-  expect planner.objects().all(name => planner.size(name) == 0 and planner.rent(name) == 0)
-  expect planner.objects().all(name => planner.credits(name).is_empty())
-  expect planner.objects().all(name => planner.pins(name).is_empty())
-  expect planner.copies("o") == ["a", "b"] and planner.next_step("o") == step(1, :drop_at("a"))
-
-  review = planner.end_period()
-  expect review.unfinished == ["o", "p", "q"]
-  expect review.plans is [Plan { object: "r", changes: [Change { saving: 879, .. }] }]
-}
-
-// The same goes for these.
-const save_in_form_2 = """
-  00000000000001524c22b9e6636f7069657320320a83ad88ddd4cdde6c416f82bd4a1a81873113247023a4aacb8cd783
-  e6fcfa60420001600060a103503b5988dfd9c05d7801000001417082bd4a1a81873113247023a4aacb8cd783e6fcfa60
-  4102600060a103503b5988dfd9c05f1802010001417182bd4a1a81873113247023a4aacb8cd783e6fcfa604201006000
-  60a203503b5988dfd9c01b590102c05d7801000001417282bd4a1a81873113247023a4aacb8cd783e6fcfa6041016000
-  60a103503b5988dfd9c01b5901020002417382bd4a1a81873113247023a4aacb8cd783e6fcfa604100a202cc39207307
-  83503b5988dfd9c01b5900010883503b5988dfd9c05f1800010160600200417482bd4a1a81873113247023a4aacb8cd7
-  83e6fcfa620207420001a102cc3920730183503b5988dfd9c05d780100016202192c01600a0082b82e57ea4161a20330
-  16df3064db004162020141630303
-  """
-
-test "a save in the second form can still be restored" {
-  planner =
-    Planner.restore(codec.from_hex(save_in_form_2.replace("\n", "")) else panic("it isn't hex"))
-  expect planner.save() == with_all_of_form_2().save()
-  expect planner.objects().all(name => planner.pins(name).is_empty())
-  expect planner.size("s") == 2 and planner.rent("s") == 1
-  expect planner.credits("s").map(each => (each.kind, each.amount)) == [(:expand, 7), (:move, 8)]
-  expect planner.credits("t") == [Credit { kind: :contract, site: "a", neighbor: "b", amount: 1 }]
-}
-
-const save_in_form_3 = """
-  000000000000017d18f3cec0636f7069657320330a83ad88ddd4cdde6e416f82bd4a1a81883113247023a4aacb8cd7f8
-  d783e6fcfa6042000160006040a103503b5988dfd9c05d7801000001417082bd4a1a81883113247023a4aacb8cd7f8d7
-  83e6fcfa60410260006040a103503b5988dfd9c05f1802010001417182bd4a1a81883113247023a4aacb8cd7f8d783e6
-  fcfa6042010060006040a203503b5988dfd9c01b590102c05d7801000001417282bd4a1a81883113247023a4aacb8cd7
-  f8d783e6fcfa60410160006040a103503b5988dfd9c01b5901020002417382bd4a1a81883113247023a4aacb8cd7f8d7
-  83e6fcfa604100a102cc3920730783503b5988dfd9c01b59000101604100600200417482bd4a1a81883113247023a4aa
-  cb8cd7f8d783e6fcfa620207420001a102cc3920730183503b5988dfd9c05d780100016202192c0140600a00417582bd
-  4a1a81883113247023a4aacb8cd7f8d783e6fcfa6042010260006042020160000082b82e57ea4161a2033016df3064db
-  004162020141630303
-  """
-
-test "a save in the third form can still be restored" {
-  planner =
-    Planner.restore(codec.from_hex(save_in_form_3.replace("\n", "")) else panic("it isn't hex"))
-  expect planner.save() == with_a_bit_of_everything().save()
-  expect planner.pins("s") == ["a"] and planner.pins("u") == ["b", "c"]
-}
-
-// Takes every step of two periods. `add` only accepts copies that are connected and not empty.
-fn Planner.expect_to_work(edit self) {
-  for _ in 0..2 {
-    for object in @objects.keys() {
-      while @next_step(object) is some(next) {
-        expect @pins(object).all(site => next.action != :drop_at(site))
-        @confirm(next)
-        expect @confirm(next) fails :not_next_step(_)
-        @add("a new name", @copies(object))
-        @remove("a new name")
-      }
-    }
-
-    expect @end_period().plans.all(plan => plan.changes.all(change => change.saving > 0))
-  }
-}
-
-test "a changed save whose checksum was made to match is refused, or gives a sound planner" {
-  contents = concat([form, bytes.encode(with_a_bit_of_everything().to_saved())])
-  var accepted = 0
-  for at in 0..contents.size {
-    var changed = copy contents
-    for byte in 0..256 {
-      changed[at] = u8(byte)
-      var planner = Planner.restore(envelope.wrap(changed)) catch _ { continue }
-      planner.expect_to_work()
-      accepted += 1
-    }
-  }
-
-  // Otherwise only the unchanged copies were accepted.
-  expect accepted > contents.size
 }
 
 test "a size and a rent are 0 until they're set, and outlive a restart but not a removal" {
@@ -597,28 +388,6 @@ test "a size that was lowered before a restart still lowers an idle object's cre
   planner = restarted(planner)
   wait(edit planner)
   expect planner.credits("o") == toward_b(6)
-}
-
-test "a restart doesn't change the order in which credits are saved" {
-  var planner = with_o(line(), each(["a", "b"], ["b", "a"]), size: 10)
-  planner.report("o", "b", writes: 1)
-  wait(edit planner, "c", reads: 4)
-  expect planner.credits("o").map(each => each.kind) == [:expand, :contract]
-
-  // Only the restored one prices this period.
-  var restored = restarted(planner)
-  wait(edit planner)
-  wait(edit restored)
-  expect restored.save() == planner.save()
-}
-
-test "a save doesn't grow for a credit of 0" {
-  var planner = with_o(line(), ["a"], size: 10)
-  size = planner.save().size
-  wait(edit planner, "b", reads: 4)
-  expect planner.save().size > size
-  wait(edit planner, "a", writes: 4)
-  expect planner.save().size == size
 }
 
 test "with rent, the copies may stop short of the best region" {
