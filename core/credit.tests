@@ -1,4 +1,4 @@
-import ./samples { five_sites, tree_of }
+import ./samples { region_of, tree_of }
 
 const largest = Int.max_value()
 
@@ -29,8 +29,6 @@ fn credited(region: Region, changes: [(Kind, Site, Site)]) -> Credits {
 
   credits
 }
-
-fn region_of(sites: [Site]) -> Region { Region.of(five_sites(), sites) else panic("has a gap") }
 
 test "a second copy ends every move, and its own expansion" {
   lone = region_of([1])

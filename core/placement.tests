@@ -1,9 +1,7 @@
 import ./cost { Kind }
-import ./samples { five_sites }
+import ./samples { five_sites, region_of }
 
-fn held_at(sites: [Site]) -> Placement {
-  Placement.new(Region.of(five_sites(), sites) else panic("has a gap"))
-}
+fn held_at(sites: [Site]) -> Placement { Placement.new(region_of(sites)) }
 
 fn moving_from_1_to_3() -> Placement {
   var placement = held_at([1])

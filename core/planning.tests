@@ -1,13 +1,13 @@
 import ./cost { Kind }
 import ./demand { Demand }
-import ./samples { five_sites }
+import ./samples { region_of }
 import ./terms { Terms }
 
 // Each report is a site, its reads and its writes.
 fn proposed(sites: [Site], reports: [(Site, Int, Int)]) -> List<Proposal> {
   var demand = Demand.new()
   for (site, reads, writes) in reports { demand.add(site, reads, writes) }
-  region = Region.of(five_sites(), sites) else panic("has a gap")
+  region = region_of(sites)
   credits = Credits.new()
   propose(Period { region, demand, terms: Terms {}, credits }).0
 }
@@ -46,10 +46,7 @@ test "a change that only breaks even isn't proposed" {
 
 // Each change is a kind, a site and an anchor.
 fn is_accepted(sites: [Site], changes: [(Kind, Site, Site)]) -> Bool {
-  are_safe(
-    changes.map(((kind, site, anchor)) => Change { kind, site, anchor }),
-    Region.of(five_sites(), sites) else panic("has a gap"),
-  )
+  are_safe(changes.map(((kind, site, anchor)) => Change { kind, site, anchor }), region_of(sites))
 }
 
 test is_accepted {

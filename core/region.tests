@@ -1,6 +1,4 @@
-import ./samples { five_sites }
-
-fn region_of(sites: [Site]) -> Region { Region.of(five_sites(), sites) else panic("has a gap") }
+import ./samples { five_sites, region_of }
 
 expect Region.of(five_sites(), []) is none
 expect Region.of(five_sites(), [3, 4]) is none
