@@ -49,6 +49,25 @@ test "a report needs a known site, and counts that keep costs within an Int" {
   expect planner.report("o", "paris", each(0, 1), 1) fails Problem.too_many_requests(limit)
 }
 
+fn refusal(call: fn() fails Problem) -> Text {
+  call() catch problem { return "{problem}" }
+  "it was accepted"
+}
+
+test "a refusal says in words the first thing that's wrong with the call" {
+  var planner = with_o(line(), ["a"])
+  expect refusal(() => planner.report("p", "x", reads: -1)) == "there's no site called x"
+  expect refusal(() => planner.pin("p", "x")) == "there's no site called x"
+  expect refusal(() => planner.report("p", "a", reads: -1)) == "there's no object called p"
+  expect refusal(() => planner.set_size("p", -1)) == "there's no object called p"
+  expect refusal(() => planner.add("o", [])) == "there's already an object called o"
+  expect refusal(() => planner.report("o", "a", reads: -1))
+    == "a count of reads or writes can't be negative"
+  expect refusal(() => planner.add("p", ["a", "c"]))
+    == "every site between two of an object's copies needs a copy too"
+  expect refusal(() => planner.pin("o", "b")) == "there's no confirmed copy to pin at b"
+}
+
 test "a move is one change, whose steps are confirmed in order" {
   var planner = with_o(four_cities(), ["paris"])
   (copying, dropping) = (step(1, :copy_to("tokyo", "paris")), step(1, :drop_at("paris")))

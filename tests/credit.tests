@@ -1,7 +1,7 @@
 // How a change earns its price, and when its credit is kept, lowered or lost.
 
-import copies { Credit, Review }
-import ./samples { confirm_all, line, pair, planned, restarted, step, toward_b, wait, with_o }
+import copies { Credit, Kind, Review }
+import ./samples { confirm_all, line, pair, planned, restarted, star, step, toward_b, wait, with_o }
 
 test "a change waits until its savings add up to its price" {
   var planner = with_o(line(), ["a"], size: 10)
@@ -26,6 +26,24 @@ test "a loss wears credit away, but not below 0" {
   expect planner.credits("o").is_empty()
   planner.report("o", "b", reads: 10)
   expect planned(edit planner) == [(:expand, :copy_to("b", "a"), 20)]
+}
+
+fn from_hub(kind: Kind, site: Str, amount: Int) -> Credit {
+  Credit { kind, site, neighbor: "hub", amount }
+}
+
+test "at a hub, a change with credit is priced even if its side has no requests" {
+  var planner = with_o(star(), ["hub"], size: 10, rent: 1)
+  wait(edit planner, "1", reads: 4)
+  expect planner.credits("o") == [from_hub(:expand, "1", 3), from_hub(:move, "1", 4)]
+
+  wait(edit planner, "2", reads: 2)
+  expect planner.credits("o") == [
+    from_hub(:expand, "1", 2),
+    from_hub(:expand, "2", 1),
+    from_hub(:move, "1", 2),
+    from_hub(:move, "2", 2),
+  ]
 }
 
 test "credit outlasts an unfinished period and a step that's given up" {
@@ -81,6 +99,20 @@ test "a period with no requests lowers a credit to the price at its end" {
   planner.set_size("o", size)
   wait(edit planner)
   expect planner.credits("o") == toward_b(credit).filter(each => each.amount > 0)
+}
+
+test "a size that's lowered while steps are left lowers the credit in the next priced period" {
+  var planner = with_o(line(), ["a"], size: 10)
+  planner.report("o", "b", reads: 11)
+  expect planned(edit planner) == [(:expand, :copy_to("b", "a"), 22)]
+
+  planner.set_size("o", 3)
+  expect planner.end_period() == Review { plans: [], unfinished: ["o"] }
+  expect planner.credits("o") == toward_b(20)
+
+  planner.give_up(step(1, :copy_to("b", "a")))
+  wait(edit planner)
+  expect planner.credits("o") == toward_b(6)
 }
 
 test "a credit and a saving may together pass the largest Int" {

@@ -1,7 +1,7 @@
 // Which changes a period's requests call for, with no size, rent or pins.
 
-import copies { Change, Kind, Link, Planner }
-import ./samples { line, pair, planned, step, with_o }
+import copies { Action, Change, Kind, Link, Planner }
+import ./samples { line, pair, planned, star, step, with_o }
 
 test "a lone copy moves if that saves more than expanding" {
   var planner = with_o(line(), ["a"])
@@ -23,6 +23,24 @@ test "a move that saves less doesn't hold back any expansion" {
   planner.report("o", "c", reads: 11, writes: 2)
   expect planned(edit planner)
     == [(:expand, :copy_to("c", "b"), 33), (:expand, :copy_to("a", "b"), 16)]
+}
+
+test "a lone copy at a hub can move toward the first site listed" {
+  var planner = with_o(star(listed_first: "1"), ["hub"])
+  planner.report("o", "1", writes: 5)
+  planner.report("o", "2", writes: 2)
+  expect planned(edit planner) == [(:move, :copy_to("1", "hub"), 3)]
+}
+
+test "a hub expands to every leaf that reads, and first to the one that saves most" {
+  var planner = with_o(star(), ["hub"])
+  for leaf in 1..=199 { planner.report("o", "{leaf}", reads: 2) }
+  planner.report("o", "7", writes: 1)
+
+  others = List.filled_by(199, at => at + 1).filter(leaf => leaf != 7)
+  plan = planned(edit planner)
+  expect plan[0] == (:expand, :copy_to("7", "hub"), 2)
+  expect plan[1..] == others.map(leaf => (Kind.expand, Action.copy_to("{leaf}", "hub"), 1))
 }
 
 test "of two copies that tie, the one nearer to the first site listed goes" {

@@ -5,6 +5,7 @@ import io
 import random { Rng }
 import system { FakeDisk }
 import ./model { World }
+import ./samples { line, planned }
 
 // All that you've told the Planner lasts from the moment that this returns.
 fn store(planner: Planner) { io.save("planner.save", planner.save()) }
@@ -120,9 +121,9 @@ fn real_copies(object: Str) -> List<Text> {
   Sites.copies.keys().filter(held => held.0 == object).map(held => held.1).sorted()
 }
 
-fn add(edit planner: Planner, object: Str, site: Str) {
-  _ = Sites.copies.add((object, site))
-  planner.add(object, [site])
+fn add(edit planner: Planner, object: Str, sites: [Text]) {
+  for site in sites { _ = Sites.copies.add((object, site)) }
+  planner.add(object, sites)
 }
 
 // The power fails, and whatever wasn't synced is lost.
@@ -133,9 +134,8 @@ fn restart() -> Planner {
 
 // a -2- b -3- c, with a stored plan to move o from a to b.
 fn about_to_move() -> Planner {
-  links = [Link { a: "a", b: "b", cost: 2 }, Link { a: "b", b: "c", cost: 3 }]
-  var planner = Planner.new(["a", "b", "c"], links)
-  add(edit planner, "o", "a")
+  var planner = line()
+  add(edit planner, "o", ["a"])
   planner.report("o", "b", writes: 10)
   expect planner.end_period().plans[0].changes.map(change => change.kind) == [:move]
   store(planner)
@@ -171,10 +171,39 @@ test "a pin that a restart caught is put back, though its copy's drop is then ne
   expect_a_stays(edit planner)
 }
 
+test "a pin that a restart caught is put back, and no drop of its plan is carried out" {
+  var planner = line()
+  add(edit planner, "o", ["a", "b", "c"])
+  planner.report("o", "b", writes: 4)
+  expect planned(edit planner) == [(:contract, :drop_at("c"), 12), (:contract, :drop_at("a"), 8)]
+  store(planner)
+  planner.pin("o", "a")
+
+  planner = restart()
+  expect planner.next_step("o")?.action == :drop_at("a")
+  put_back_pin(edit planner, "o", "a")
+  expect planner.copies("o") == ["a", "b", "c"] and planner.pins("o") == ["a"]
+  expect planner.next_step("o") is none
+  take_steps(edit planner, planner.objects())
+  expect Sites.carry_out never called
+}
+
+test "a restart before a move's drop leaves both copies, until a later period drops one" {
+  var planner = about_to_move()
+  expect carry_out(copying)
+  planner.confirm(copying)
+  store(planner)
+
+  planner = restart()
+  expect planner.copies("o") == ["a", "b"] and planner.next_step("o") is none
+  planner.report("o", "b", writes: 10)
+  expect planned(edit planner) == [(:contract, :drop_at("a"), 20)]
+}
+
 // README.md's film, whose copy in Tokyo has a price of 300.
 fn with_film() -> Planner {
   var planner = Planner.new(["paris", "tokyo"], [Link { a: "paris", b: "tokyo", cost: 30 }])
-  add(edit planner, "film", "paris")
+  add(edit planner, "film", ["paris"])
   planner.set_size("film", 10)
   planner.set_rent("film", 50)
   store(planner)
@@ -311,7 +340,7 @@ test "wherever a restart comes, the routine keeps every pin and changes no credi
   var planner = world.planner(edit rng)
   objects: List<Text> = ["x", "y"]
   for object in objects {
-    add(edit planner, object, world.names[rng.below(world.names.size)])
+    add(edit planner, object, [world.names[rng.below(world.names.size)]])
     set_terms(edit planner, edit rng, object)
   }
 

@@ -23,6 +23,15 @@ pub fn four_cities() -> Planner {
   )
 }
 
+// A hub, with the leaves 1 to 199 at a cost of 1 each. That's wide enough for a period with few
+// requests to look only toward those.
+pub fn star(listed_first: Str = "hub") -> Planner {
+  leaves = List.filled_by(199, at => "{at + 1}")
+  var sites: List<Text> = [listed_first]
+  sites.append((leaves + ["hub"]).filter(site => site != listed_first))
+  Planner.new(sites, leaves.map(leaf => Link { a: "hub", b: leaf, cost: 1 }))
+}
+
 // Adds o at these sites.
 pub fn with_o(take planner: Planner, sites: [Text], size: Int = 0, rent: Int = 0) -> Planner {
   planner.add("o", sites)
