@@ -69,7 +69,7 @@ pub fn Credits.restore(region: Region, saved: [Credit]) -> Credits? {
     fits = match kind {
       :expand => can_add
       :contract => ends.get(site) == anchor
-      :move => can_add and region.sites.all(holder => holder == anchor)
+      :move => can_add and region.has_only(anchor)
     }
 
     if not fits or each.change.drops_a_pin(region) { return none }
@@ -207,9 +207,7 @@ pub fn Credits.forget_for_pin(edit self, before: Region, site: Site) {
 
 // Only a lone copy can move, so this looks through no other's credits.
 fn Credits.forget_moves(edit self, region: Region, from: Site) {
-  if region.sites.all(holder => holder == from) {
-    @entries.retain((_, credit) => credit.change.kind != :move)
-  }
+  if region.has_only(from) { @entries.retain((_, credit) => credit.change.kind != :move) }
 }
 
 // Whether each change that fits the region has the credit that it had, and no other has any.

@@ -127,9 +127,7 @@ pub fn are_safe(changes: [Change], region: Region) -> Bool {
     if not region.tree.are_neighbors(site, anchor) { return false }
     if not region.has(anchor) or anchor_of.has(anchor) { return false }
     if region.has(site) != (kind == :contract) or change.drops_a_pin(region) { return false }
-    if kind == :move and (changes.size > 1 or region.sites.any(other => other != anchor)) {
-      return false
-    }
+    if kind == :move and (changes.size > 1 or not region.has_only(anchor)) { return false }
   }
 
   // A copy that's to be dropped may only be linked to its anchor.
@@ -242,9 +240,7 @@ fn changes_toward(region: Region, sites: [Site]) -> List<Change> {
     .map(anchor => Change { kind: :expand, site: tree.parent(anchor), anchor })
   expansions = (down + up).filter(each => region.has(each.anchor) and not region.has(each.site))
   moves = expansions
-    .filter(
-      each => not region.is_pinned(each.anchor) and region.sites.all(site => site == each.anchor)
-    )
+    .filter(each => not region.is_pinned(each.anchor) and region.has_only(each.anchor))
     .map(each => Change { ..each, kind: :move })
   expansions + moves
 }
@@ -291,7 +287,7 @@ fn changes_at(region: Region, holder: Site) -> List<Change> {
   var changes = outside.map(site => Change { kind: :expand, site, anchor: holder })
   if region.is_pinned(holder) { return changes }
 
-  if region.sites.all(site => site == holder) {
+  if region.has_only(holder) {
     changes.append(outside.map(site => Change { kind: :move, site, anchor: holder }))
   }
 

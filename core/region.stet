@@ -73,6 +73,12 @@ pub spec fn Region.is_lone(self, site: Site) -> Bool {
   every other in @sites { other == site }
 }
 
+pub fn Region.has_only(self, site: Site) -> Bool {
+  claim result == @is_lone(site)
+
+  @sites.all(holder => holder == site)
+}
+
 // Whether a copy can be made at `site` from the one at its neighbor `anchor`.
 pub spec fn Region.can_add(self, site: Site, anchor: Site) -> Bool {
   @tree.has_link(site, anchor) and @has(anchor) and not @has(site)

@@ -5,6 +5,9 @@ expect Region.of(five_sites(), [3, 4]) is none
 expect Region.of(five_sites(), [2, 1, 3]) is none
 expect region_of([4, 3, 1, 4]).sites == Set<Site>.of([1, 3, 4])
 
+expect region_of([1]).has_only(1)
+expect not region_of(each([3], [1, 3])).has_only(1)
+
 test "only a copy at an end has a sole neighbor" {
   region = region_of([0, 1, 3])
   expect region.sole_neighbor(0) == 1 and region.sole_neighbor(3) == 1
