@@ -115,47 +115,60 @@ pub fn Region.ends(self) -> Map<Site, Site> {
     }
   }
 
-  var neighbor_of = Map<Site, Site>()
-  for site in @sites {
-    invariant every a, b in neighbor_of { @joins(a, b) }
-    invariant every a in @sites {
-      every b in @sites {
-        if @joins(a, b) and not _rest.has(max(a, b)) { neighbor_of.has(a) }
-      }
+  var ends = Map<Site, Site>()
+  neighbors = @neighboring_copies()
+  for at, found in neighbors {
+    invariant every site, anchor in ends { @can_remove(site, anchor) }
+    invariant every done in 0..at {
+      if neighbors[done] is :one(anchor) { ends.get(@sites.key_at(done)) == anchor }
     }
 
-    parent = @tree.parent(site)
-    if site == 0 or not @has(parent) { continue }
-    neighbor_of[site] = parent
-    neighbor_of[parent] = site
+    if found is :one(anchor) { ends[@sites.key_at(at)] = anchor }
   }
 
-  // A copy isn't at an end if it has a neighbor besides the one that was noted.
-  for site in @sites {
-    invariant every a, b in neighbor_of { @joins(a, b) }
-    invariant every a in @sites {
-      every b in @sites {
-        if @can_remove(a, b) { neighbor_of.has(a) }
-      }
-    }
-
-    invariant every a, noted in neighbor_of {
-      every b in @sites {
-        if @joins(a, b) and not _rest.has(max(a, b)) { b == noted }
-      }
-    }
-
-    parent = @tree.parent(site)
-    if site == 0 or not @has(parent) { continue }
-    if neighbor_of.get(site) != parent { neighbor_of.swap_remove(site) }
-    if neighbor_of.get(parent) != site { neighbor_of.swap_remove(parent) }
-  }
-
-  neighbor_of
+  ends
 }
 
-spec fn Region.joins(self, a: Site, b: Site) -> Bool {
-  @tree.has_link(a, b) and @has(a) and @has(b)
+// A copy's neighbors that have a copy too.
+type Neighbors = zero | one(Site) | several
+
+fn Neighbors.add(edit self, site: Site) {
+  self = if self is :zero { :one(site) } else { :several }
+}
+
+// Returns each copy's neighbors, in the order of `sites`. A Map would be several times as slow.
+fn Region.neighboring_copies(self) -> List<Neighbors> {
+  claim result.size == @sites.size
+  claim every at, found in result { found.are_those_of(@sites.key_at(at), self, @sites.size) }
+
+  var neighbors = List.filled(@sites.size, Neighbors.zero)
+  for at in 0..@sites.size {
+    invariant neighbors.size == @sites.size
+    invariant every each, found in neighbors { found.are_those_of(@sites.key_at(each), self, at) }
+
+    site = @sites.key_at(at)
+    if site == 0 { continue }
+    parent = @tree.parent(site)
+    parent_at = @sites.position(parent) else continue
+    neighbors[at].add(parent)
+    neighbors[parent_at].add(site)
+  }
+
+  neighbors
+}
+
+// Whether these are right for `site`, once the first `done` copies are linked to their parents.
+spec fn Neighbors.are_those_of(self, site: Site, region: Region, done: Int) -> Bool {
+  match self {
+    :zero => every other in region.sites { not region.joins(site, other, done) }
+    :one(only) => region.has(only)
+      and every other in region.sites { region.joins(site, other, done) == (other == only) }
+    :several => every other in region.sites { not region.can_remove(site, other) }
+  }
+}
+
+spec fn Region.joins(self, a: Site, b: Site, done: Int) -> Bool {
+  @tree.has_link(a, b) and @sites.position(max(a, b)) is some(at) and at < done
 }
 
 pub fn Region.add(edit self, site: Site) {
