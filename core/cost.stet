@@ -162,12 +162,20 @@ pub spec fn Change.fits(self, region: Region) -> Bool {
   }
 }
 
-pub fn Change.drops_a_pin(self, region: Region) -> Bool {
-  match @kind {
-    :expand => false
-    :contract => region.is_pinned(@site)
-    :move => region.is_pinned(@anchor)
+// Tests a change that came from a save. For a contraction, `ends` has to be `region.ends()`.
+pub fn Change.is_possible(self, region: Region, ends: Map<Site, Site>) -> Bool {
+  proved require if @kind == :contract {
+    (ends.get(@site) == @anchor) == region.can_remove(@site, @anchor)
   }
+
+  claim result == @fits(region)
+
+  if @kind == :contract {
+    return ends.get(@site) == @anchor and not region.is_pinned(@site)
+  }
+
+  if @kind == :move and (region.is_pinned(@anchor) or not region.has_only(@anchor)) { return false }
+  region.tree.are_neighbors(@site, @anchor) and region.has(@anchor) and not region.has(@site)
 }
 
 // Whether making the change to `before` gives `after`.

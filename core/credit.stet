@@ -63,16 +63,7 @@ pub fn Credits.restore(region: Region, saved: [Credit]) -> Credits? {
   for at, each in saved {
     invariant credits.fit(region) and credits.are_listed_in(saved[..at])
 
-    Change { kind, site, anchor } = each.change
-    can_add =
-      region.tree.are_neighbors(site, anchor) and region.has(anchor) and not region.has(site)
-    fits = match kind {
-      :expand => can_add
-      :contract => ends.get(site) == anchor
-      :move => can_add and region.has_only(anchor)
-    }
-
-    if not fits or each.change.drops_a_pin(region) { return none }
+    if not each.change.is_possible(region, ends) { return none }
     if each.amount <= 0 or credits.amount(each.change) > 0 { return none }
     credits.put(proof_only(region), each.change, each.amount)
   }

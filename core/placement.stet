@@ -5,8 +5,9 @@ import ./cost { Change }
 import ./credit { Credit, Credits }
 import ./demand { Demand, Tally, report_adds_to_whole }
 import ./period { Period, idle_period_changes_nothing }
-import ./planning { Proposal, are_priced, are_safe, can_all_be_made, changes_in, propose }
+import ./planning { Proposal, are_priced, changes_in, propose }
 import ./region { Region }
+import ./safety { are_safe, can_all_be_made }
 import ./terms { Terms, most_rent, most_requests }
 import ./tree { Site, Tree }
 

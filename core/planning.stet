@@ -6,6 +6,7 @@ import ./cost { Change, Traffic, rent_saved }
 import ./credit { Credits, next_credit, price }
 import ./period { Period }
 import ./region { Region }
+import ./safety { are_independent, can_all_be_made }
 import ./tree { Site }
 
 pub data Proposal { change: Change, saving: Int }
@@ -100,54 +101,6 @@ fn exceeds_total(saving: Int, proposals: [Proposal]) -> Bool {
   }
 
   true
-}
-
-// Whether the changes can be made in any order, with any of them left out.
-pub spec fn can_all_be_made(changes: [Change], region: Region) -> Bool {
-  (every change in changes { change.fits(region) }) and are_independent(changes)
-}
-
-// Tests `can_all_be_made` for changes that came from outside. It visits each change and each copy,
-// and never a site's neighbors, of which a hub may have thousands.
-pub fn are_safe(changes: [Change], region: Region) -> Bool {
-  claim result == can_all_be_made(changes, region)
-
-  var anchor_of = Map<Site, Site>()
-  for at, change in changes {
-    invariant every each in changes[..at] { anchor_of.get(each.site) == each.anchor }
-    invariant every site, _ in anchor_of { changes[..at].any(each => each.site == site) }
-    invariant changes[..at].all_distinct(each => each.site)
-
-    if anchor_of.has(change.site) { return false }
-    anchor_of[change.site] = change.anchor
-  }
-
-  for change in changes {
-    Change { kind, site, anchor } = change
-    if not region.tree.are_neighbors(site, anchor) { return false }
-    if not region.has(anchor) or anchor_of.has(anchor) { return false }
-    if region.has(site) != (kind == :contract) or change.drops_a_pin(region) { return false }
-    if kind == :move and (changes.size > 1 or not region.has_only(anchor)) { return false }
-  }
-
-  // A copy that's to be dropped may only be linked to its anchor.
-  for site in region.sites {
-    parent = region.tree.parent(site)
-    if site == 0 or not region.has(parent) { continue }
-    if anchor_of.get(site) is some(anchor) and anchor != parent { return false }
-    if anchor_of.get(parent) is some(anchor) and anchor != site { return false }
-  }
-
-  true
-}
-
-// No change touches a site that another relies on, and a move is alone.
-spec fn are_independent(changes: [Change]) -> Bool {
-  every i, a in changes {
-    every j, b in changes {
-      if i != j { a.kind != :move and a.site != b.site and a.site != b.anchor }
-    }
-  }
 }
 
 pub spec fn changes_in(proposals: [Proposal]) -> [Change] { proposals.map(each => each.change) }
@@ -253,7 +206,7 @@ fn contractions(region: Region) -> List<Change> {
 
   region.ends()
     .map((site, anchor) => Change { kind: :contract, site, anchor })
-    .filter(change => not change.drops_a_pin(region))
+    .filter(change => not region.is_pinned(change.site))
 }
 
 fn possible_changes(region: Region) -> List<Change> {
