@@ -15,9 +15,9 @@ import ./core/cost
 import ./core/credit
 import ./core/demand { Demand, can_be_priced }
 import ./core/envelope
+import ./core/listing { Proposal }
 import ./core/network { Network, SavedNetwork, save_decides }
 import ./core/placement { Placement, SavedPlacement, actions_of }
-import ./core/planning { Proposal }
 import ./core/region
 import ./core/terms { Terms, can_be_charged, most_rent, most_requests }
 import ./core/tree

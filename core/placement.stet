@@ -4,8 +4,9 @@
 import ./cost { Change }
 import ./credit { Credit, Credits }
 import ./demand { Demand, Tally, report_adds_to_whole }
+import ./listing { Proposal, are_priced, changes_in }
 import ./period { Period, idle_period_changes_nothing }
-import ./planning { Proposal, are_priced, changes_in, propose }
+import ./planning { propose }
 import ./region { Region }
 import ./safety { are_safe, can_all_be_made }
 import ./terms { Terms, most_rent, most_requests }

@@ -2,25 +2,6 @@
 
 part of planning
 
-// Whether each change fits the region, and shows what it would save.
-pub spec fn are_priced(proposals: [Proposal], period: Period) -> Bool {
-  every each in proposals {
-    each.change.fits(period.region) and each.saving == period.saving(each.change)
-  }
-}
-
-// Whether the list is priced, and has every change that saves something or has credit.
-spec fn has_all_that_matter(proposals: [Proposal], period: Period) -> Bool {
-  opaque
-
-  are_priced(proposals, period) and every change: Change {
-    if change.fits(period.region)
-        and (period.saving(change) > 0 or period.credits.amount(change) > 0) {
-      proposals.any(each => each.change == change)
-    }
-  }
-}
-
 spec fn are_due(proposals: [Proposal], period: Period) -> Bool {
   are_priced(proposals, period)
     and every each in proposals { each.saving > 0 and period.is_due(each.change) }

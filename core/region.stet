@@ -91,20 +91,6 @@ pub spec fn Region.can_remove(self, site: Site, anchor: Site) -> Bool {
   }
 }
 
-// Returns the one neighbor of `site` that has a copy, or none if none or several do.
-pub fn Region.sole_neighbor(self, site: Site) -> Site? {
-  require @has(site)
-
-  claim if result is some(anchor) { @can_remove(site, anchor) }
-  claim every anchor: Site {
-    if @can_remove(site, anchor) { result == anchor }
-  }
-
-  neighbors = @tree.neighbors(site)
-  anchor = try neighbors.first_where(other => @has(other))
-  if neighbors.any(other => other != anchor and @has(other)) { none } else { anchor }
-}
-
 // Returns each copy that has just one neighbor with a copy, and that neighbor. It visits the links
 // between copies, and never a site's other neighbors, of which a hub may have thousands.
 pub fn Region.ends(self) -> Map<Site, Site> {
@@ -116,6 +102,8 @@ pub fn Region.ends(self) -> Map<Site, Site> {
   }
 
   var ends = Map<Site, Site>()
+  if @sites.size == 1 { return ends }
+
   neighbors = @neighboring_copies()
   for at, found in neighbors {
     invariant every site, anchor in ends { @can_remove(site, anchor) }

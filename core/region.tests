@@ -8,13 +8,6 @@ expect region_of([4, 3, 1, 4]).sites == Set<Site>.of([1, 3, 4])
 expect region_of([1]).has_only(1)
 expect not region_of(each([3], [1, 3])).has_only(1)
 
-test "only a copy at an end has a sole neighbor" {
-  region = region_of([0, 1, 3])
-  expect region.sole_neighbor(0) == 1 and region.sole_neighbor(3) == 1
-  expect region.sole_neighbor(1) is none
-  expect region_of([1]).sole_neighbor(1) is none
-}
-
 test "only a copy with one neighboring copy is at an end" {
   expect region_of([0, 1, 3]).ends() == Map<Site, Site>.of_pairs([(0, 1), (3, 1)])
   expect region_of([3, 4, 1, 2, 0]).ends() == Map<Site, Site>.of_pairs([(2, 0), (3, 1), (4, 1)])
