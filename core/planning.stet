@@ -1,12 +1,12 @@
-// Tests each edge of a region against a period's demand, and chooses the changes to make.
+// Chooses a period's plan. listing.stet finds the changes that matter, earning.stet finds which of
+// those are due, and this picks among them.
 
 part planning_proof
 
 import ./cost { Change, Traffic }
-import ./credit { Credits, next_credit, price }
-import ./listing {
-  Proposal, are_priced, changes_in, changes_that_matter, every_expansion, has_all_that_matter,
-}
+import ./credit { Credits }
+import ./earning { are_due, earn_credit, is_all_that_is_due }
+import ./listing { Proposal, are_priced, changes_in, changes_that_matter, every_expansion }
 import ./period { Period }
 import ./safety { are_independent, can_all_be_made }
 import ./tree { Site }
@@ -23,34 +23,6 @@ pub fn propose(period: Period) -> (List<Proposal>, Credits) {
 
   (due, credits) = earn_credit(period, changes_that_matter(period))
   (choose(proof_only(period), due), credits)
-}
-
-// Adds each saving to its change's credit. Returns the changes that are then due, and the credits.
-fn earn_credit(period: Period, priced: [Proposal]) -> (List<Proposal>, Credits) {
-  proved require period.is_valid(), has_all_that_matter(priced, period)
-
-  claim is_all_that_is_due(result.0, period) and period.leaves(result.1)
-
-  var due = List<Proposal>(), credits = Credits.new()
-  for at, each in priced {
-    invariant credits.fit(period.region) and are_due(due, period)
-    invariant every done in priced[..at] {
-      if period.is_due(done.change) { due.has(done) }
-    }
-
-    invariant every other: Change {
-      credits.amount(other)
-        == if priced[..at].any(done => done.change == other) { period.credit(other) } else { 0 }
-    }
-
-    Proposal { change, saving } = each
-    full_price = price(period.region.tree, period.terms.size, change)
-    amount = next_credit(period.credits.amount(change), saving, full_price)
-    if amount > 0 { credits.put(proof_only(period.region), change, amount) }
-    if amount == full_price and saving > 0 { due.push(each) }
-  }
-
-  (due, credits)
 }
 
 // A lone copy moves if that saves more than all of its expansions together.

@@ -2,17 +2,6 @@
 
 part of planning
 
-spec fn are_due(proposals: [Proposal], period: Period) -> Bool {
-  are_priced(proposals, period)
-    and every each in proposals { each.saving > 0 and period.is_due(each.change) }
-}
-
-spec fn is_all_that_is_due(proposals: [Proposal], period: Period) -> Bool {
-  are_due(proposals, period) and every change: Change {
-    if period.is_due(change) { proposals.any(each => each.change == change) }
-  }
-}
-
 // Whether the plan has each due expansion, the best of them first, and each due contraction of a
 // copy that no other change relies on.
 spec fn is_plan_without_moves(plan: [Proposal], period: Period) -> Bool {
