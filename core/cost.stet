@@ -5,9 +5,10 @@
 
 part cost_proof
 
-import ./demand { Demand, Totals, count_on_side, part_is_within_whole }
+import ./demand { Demand, count_on_side, part_is_within_whole }
 import ./region { Region }
 import ./terms { can_be_charged }
+import ./totals { Totals }
 import ./tree { Site, Tree, link_is_within_total }
 
 pub type Kind = expand | contract | move
