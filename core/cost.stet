@@ -8,7 +8,7 @@ part cost_proof
 import ./demand { Demand, count_on_side, part_is_within_whole }
 import ./region { Region }
 import ./terms { can_be_charged }
-import ./totals { Totals }
+import ./totals { SubtreesWithRequests, Totals }
 import ./tree { Site, Tree, link_is_within_total }
 
 pub type Kind = expand | contract | move
@@ -69,10 +69,9 @@ pub fn Traffic.saving(self, change: Change) -> Int {
   fewer_crossings * @tree.link_cost(max(site, anchor)) + rent_saved(kind, @rent)
 }
 
-// Returns each site whose subtree has requests, perhaps twice, or none if that would take a visit
-// to every site. No other site is worth a copy from its parent.
-pub fn Traffic.busy_subtrees(self) -> List<Site>? {
-  claim if result is some(sites) {
+// A site may be listed twice. One that's left out of a list isn't worth a copy from its parent.
+pub fn Traffic.subtrees_with_requests(self) -> SubtreesWithRequests {
+  claim if result is :listed(sites) {
     (every site in sites { site < @tree.size() }) and every demand: Demand {
       every change: Change {
         if @is_of(@tree, demand, @rent)
@@ -85,7 +84,9 @@ pub fn Traffic.busy_subtrees(self) -> List<Site>? {
     }
   }
 
-  (try @reads.busy_subtrees()) + (try @writes.busy_subtrees())
+  :listed(with_reads) = @reads.subtrees_with_requests() else return :too_many_to_list
+  :listed(with_writes) = @writes.subtrees_with_requests() else return :too_many_to_list
+  :listed(with_reads + with_writes)
 }
 
 // In a period with no requests, this is all that a change saves.

@@ -80,7 +80,7 @@ fn changes_to_try(period: Period, traffic: Traffic) -> List<Change> {
   }
 
   region = period.region
-  new_copies = if has_hub(region) and traffic.busy_subtrees() is some(sites) {
+  new_copies = if has_hub(region) and traffic.subtrees_with_requests() is :listed(sites) {
     with_moves(region, expansions_toward(region, sites)) + new_copies_with_credit(period)
   } else {
     with_moves(region, every_expansion(region))

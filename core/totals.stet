@@ -183,10 +183,15 @@ fn Totals.under(self, site: Site) -> Int {
   }
 }
 
-// Returns each site whose subtree has requests, or none if that would take a visit to every site.
-pub fn Totals.busy_subtrees(self) -> List<Site>? {
-  :sparse(counts) = @subtrees else return none
-  counts.keys()
+// The sites whose subtrees have requests. They aren't listed if that would take a visit to every
+// site.
+pub type SubtreesWithRequests = listed(List<Site>) | too_many_to_list
+
+pub fn Totals.subtrees_with_requests(self) -> SubtreesWithRequests {
+  match @subtrees {
+    :dense(_) => :too_many_to_list
+    :sparse(counts) => :listed(counts.keys())
+  }
 }
 
 pub spec fn Totals.is_of(self, tree: Tree, tally: Tally) -> Bool {
