@@ -1,6 +1,8 @@
 // One object: its copies and pins, its size and rent, this period's demand, the credit that each
 // change has earned, and the changes that are still to be made.
 
+part placement_actions, placement_proof, placement_saves
+
 import ./cost { Change }
 import ./credit { Credit, Credits }
 import ./demand { Demand, Tally, report_adds_to_whole }
@@ -11,8 +13,6 @@ import ./region { Region }
 import ./safety { are_safe, can_all_be_made }
 import ./terms { Terms, most_rent, most_requests }
 import ./tree { Site, Tree }
-
-pub type Action = copy_to(site: Site, from: Site) | drop_at(site: Site)
 
 // The region has only the copies that have been confirmed. `has_shrunk` is true if the size
 // may have been lowered since a period was last priced.
@@ -30,19 +30,6 @@ pub type Placement {
   claim @credits.fit(@region)
   claim @has_shrunk or @credits.are_within_prices(@region.tree, @terms.size)
 
-// This leaves out the tree, which all of a network's placements share. A save in an earlier form
-// lacks some of the fields that have defaults.
-pub data SavedPlacement {
-  copies: List<Site>,
-  reads: Tally,
-  writes: Tally,
-  pending: List<Change>,
-  size: Int = 0,
-  rent: Int = 0,
-  credits: List<Credit> = [],
-  pins: List<Site> = [],
-}
-
 pub fn Placement.new(take region: Region) -> Placement {
   claim identical(result.region, old region)
     and result.terms == Terms { size: 0, rent: 0 }
@@ -51,76 +38,6 @@ pub fn Placement.new(take region: Region) -> Placement {
     and result.pending.is_empty()
 
   Placement { region, demand: Demand.new(), pending: Deque() }
-}
-
-pub fn Placement.save(self) -> SavedPlacement {
-  claim @is_saved_as(result)
-
-  SavedPlacement {
-    copies: @region.sites.keys(),
-    reads: @demand.reads,
-    writes: @demand.writes,
-    pending: @pending.map(change => change),
-    size: @terms.size,
-    rent: @terms.rent,
-    credits: @credits.save(),
-    pins: @region.pins.keys(),
-  }
-}
-
-// Returns none unless some placement on this tree would be saved as this.
-pub fn Placement.restore(tree: Frozen<Tree>, total_cost: Int, saved: SavedPlacement) -> Placement? {
-  proved require total_cost == tree.total_cost()
-
-  claim if result is some(placement) {
-    identical(placement.region.tree, tree) and placement.is_saved_as(saved)
-  }
-
-  claim every original: Placement {
-    if identical(original.region.tree, tree) and original.is_saved_as(saved) { result is not none }
-  }
-
-  if saved.copies.any(site => site >= tree.size()) { return none }
-  var region = try Region.of(tree, saved.copies)
-  for at, site in saved.pins {
-    invariant identical(region.tree, tree) and every other: Site {
-      region.has(other) == saved.copies.has(other)
-        and region.is_pinned(other) == saved.pins[..at].has(other)
-    }
-
-    if not region.has(site) { return none }
-    region.pin(site)
-  }
-
-  prove every original: Placement {
-    if identical(original.region.tree, tree) and original.is_saved_as(saved) {
-      every change: Change { change.fits(region) == change.fits(original.region) }
-    }
-  } by {
-    if identical(original.region.tree, tree) and original.is_saved_as(saved) {
-      same_changes_fit(region, original.region)
-    }
-  }
-
-  request_limit = most_requests(tree, total_cost, 0)
-  demand = try Demand.of(tree, saved.reads, saved.writes, request_limit)
-  if not 0 <= saved.size <= request_limit { return none }
-  if not 0 <= saved.rent <= most_rent(tree, total_cost, demand.total) { return none }
-  if not are_safe(saved.pending, region) { return none }
-  terms = Terms { size: saved.size, rent: saved.rent }
-  credits = try Credits.restore(region, saved.credits)
-  has_shrunk = not saved.credits.is_empty()
-  Placement { region, terms, demand, credits, pending: Deque.of(saved.pending), has_shrunk }
-}
-
-pub spec fn Placement.is_saved_as(self, saved: SavedPlacement) -> Bool {
-  (every site: Site { @region.has(site) == saved.copies.has(site) })
-    and (every site: Site { @region.is_pinned(site) == saved.pins.has(site) })
-    and identical(@demand.reads, saved.reads)
-    and identical(@demand.writes, saved.writes)
-    and @pending.items() == saved.pending
-    and @terms == Terms { size: saved.size, rent: saved.rent }
-    and @credits.are_listed_in(saved.credits)
 }
 
 pub fn Placement.set_terms(edit self, terms: Terms) {
@@ -221,37 +138,6 @@ pub spec fn Placement.follows(self, period: Period) -> Bool {
 // All of the actions that are still to come, if each one is confirmed.
 pub spec fn Placement.actions_left(self) -> [Action] { @pending.items().flat_map(needed_for) }
 
-pub spec fn Action.is_on(self, tree: Tree) -> Bool {
-  match self {
-    :copy_to(site, from) => max(site, from) < tree.size()
-    :drop_at(site) => site < tree.size()
-  }
-}
-
-// What it takes to make a change.
-pub spec fn needed_for(change: Change) -> [Action] {
-  match change.kind {
-    :expand => [:copy_to(change.site, change.anchor)]
-    :contract => [:drop_at(change.site)]
-    :move => [:copy_to(change.site, change.anchor), :drop_at(change.anchor)]
-  }
-}
-
-// Returns all of a change's actions, in order.
-pub fn actions_of(change: Change) -> List<Action> {
-  claim result == needed_for(change)
-
-  first = first_action(change)
-  if change.kind == :move { [first, :drop_at(change.anchor)] } else { [first] }
-}
-
-fn first_action(change: Change) -> Action {
-  match change.kind {
-    :expand | :move => :copy_to(change.site, change.anchor)
-    :contract => :drop_at(change.site)
-  }
-}
-
 // Returns the one action that may be taken now.
 pub fn Placement.next_action(self) -> Action? {
   claim (result is none) == @pending.is_empty()
@@ -310,86 +196,4 @@ pub fn Placement.give_up(edit self) {
   claim (old self).actions_left() == needed_for((old @pending)[0]) + @actions_left()
 
   _ = @pending.pop_front()
-}
-
-proof fn same_changes_fit(a: Region, b: Region) {
-  require identical(a.tree, b.tree)
-  require every site: Site {
-    a.has(site) == b.has(site) and a.is_pinned(site) == b.is_pinned(site)
-  }
-
-  claim every change: Change { change.fits(a) == change.fits(b) }
-}
-
-proof fn rest_can_be_made(changes: [Change], before: Region, after: Region) {
-  require changes.size > 0, can_all_be_made(changes, before)
-  require changes[0].kind == :move or changes[0].turns(before, after)
-
-  claim can_all_be_made(changes[1..], after)
-
-  prove every at in 1..changes.size { changes[at].fits(after) } by { cases changes[at].kind }
-}
-
-// Unless the plan is a move, a copy's drop is just the change at its site.
-proof fn pin_takes_out_drop(changes: [Change], region: Region, site: Site) {
-  require can_all_be_made(changes, region), region.has(site)
-
-  claim changes.flat_map(needed_for).filter(action => action != :drop_at(site))
-    == if changes.first() is some(first) and first.kind == :move {
-      needed_for(Change { ..first, kind: :expand })
-    } else {
-      changes.filter(change => change.site != site).flat_map(needed_for)
-    }
-
-  if changes.first() is some(first) and first.kind == :move {
-    // A move is the whole plan.
-    prove changes.flat_map(needed_for) == needed_for(first)
-  } else {
-    drop_is_own_change(changes, site)
-  }
-}
-
-proof fn drop_is_own_change(changes: [Change], site: Site) {
-  require every change in changes {
-    change.kind != :move and (change.site != site or change.kind == :contract)
-  }
-
-  decreases changes.size
-
-  claim changes.flat_map(needed_for).filter(action => action != :drop_at(site))
-    == changes.filter(change => change.site != site).flat_map(needed_for)
-
-  if changes.size > 0 { drop_is_own_change(changes[1..], site) }
-}
-
-pub proof fn no_action_drops_a_pin(changes: [Change], region: Region, site: Site) {
-  require can_all_be_made(changes, region), region.is_pinned(site)
-
-  claim not changes.flat_map(needed_for).has(:drop_at(site))
-}
-
-// Each of a plan's actions is at a different site of the tree.
-pub proof fn actions_differ(changes: [Change], region: Region) {
-  require can_all_be_made(changes, region)
-
-  spec actions = changes.flat_map(needed_for)
-
-  claim every j in 0..actions.size {
-    site_of(actions[j]) < region.tree.size()
-      and every i in 0..j { site_of(actions[i]) != site_of(actions[j]) }
-  }
-
-  if changes.size == 1 { prove actions == needed_for(changes[0]) } else { one_action_each(changes) }
-}
-
-proof fn one_action_each(changes: [Change]) {
-  require every change in changes { change.kind != :move }
-
-  claim changes.flat_map(needed_for) == changes.map(change => needed_for(change)[0])
-}
-
-spec fn site_of(action: Action) -> Site {
-  match action {
-    :copy_to(site, _) | :drop_at(site) => site
-  }
 }
