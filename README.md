@@ -227,7 +227,7 @@ To change an object's copies yourself, follow "Putting an object right".
 `restore` fails with `damaged` for bytes that are empty, cut short, added to or changed, and with `unknown_form` for a save in a form that this version doesn't know. Its checksum is for accidents, and won't stop someone who rewrites a save on purpose. A save from before pins opens with none, and one from before sizes and rents also has every size, rent and credit at 0. Those older versions can't read this one's saves.
 
 ## What's proved
-These are proved of the Planner's own calls, for every network and any order of calls. The claims are in copies.stet and copies_saves.stet, and the terms that they use are in copies_terms.stet and core/period.stet.
+These are proved of the Planner's own calls, for every network and any order of calls. The claims are in copies.stet and copies_saves.stet, and the words that they use are defined in copies_vocabulary.stet and core/period.stet.
 
 **They don't reach across a restart.** A restored Planner knows only what's in its save, so it may ask you to drop a copy that you pinned after the save, or accept a step that you answered after it. The routine under "Starting again" says what to do about that, and isn't proved.
 

@@ -8,7 +8,7 @@ pub module
 
 must only panic explicitly
 
-part copies_proof, copies_saves, copies_terms
+part copies_proof, copies_saves, copies_vocabulary
 
 import bytes { Bytes }
 import ./core/cost
@@ -104,7 +104,7 @@ pub type Planner { network: Network, objects: Map<Text, Object>, period: Int = 1
   // A next step may be under way, so nothing but its answer changes it or its object's copies.
   claim every pub method except [confirm, give_up] {
     every object: Text {
-      if (old self).is_busy(object) {
+      if (old self).is_unfinished(object) {
         @has_same_copies(object, old self)
           and @steps_left(object).first() == (old self).steps_left(object).first()
       }
@@ -113,7 +113,7 @@ pub type Planner { network: Network, objects: Map<Text, Object>, period: Int = 1
   // Only a pin can change the later steps.
   claim every pub method except [confirm, give_up, pin] {
     every object: Text {
-      if (old self).is_busy(object) { @has_same_copies_and_steps(object, old self) }
+      if (old self).is_unfinished(object) { @has_same_copies_and_steps(object, old self) }
     }
   }
   // Pins only come and go when the user asks, so an object starts with none.
@@ -421,9 +421,10 @@ pub fn Planner.end_period(edit self) -> Review {
     @objects.get(name) is some(now) and now.is_after_period(was, before.period)
   }
 
-  claim every name: Text { result.unfinished.has(name) == before.is_busy(name) }
+  claim every name: Text { result.unfinished.has(name) == before.is_unfinished(name) }
   claim every name: Text {
-    result.plans.any(plan => plan.object == name) == (@is_busy(name) and not before.is_busy(name))
+    result.plans.any(plan => plan.object == name)
+      == (@is_unfinished(name) and not before.is_unfinished(name))
   }
 
   claim result.plans.all_distinct(plan => plan.object)
@@ -454,14 +455,14 @@ pub fn Planner.end_period(edit self) -> Review {
     }
 
     invariant every key: Text {
-      review.unfinished.has(key) == (before.is_busy(key) and not _rest.has(key))
+      review.unfinished.has(key) == (before.is_unfinished(key) and not _rest.has(key))
     }
 
     invariant every key: Text {
       review.plans.any(plan => plan.object == key)
         == (@objects.get(key) is some(now)
           and not now.placement.pending.is_empty()
-          and not before.is_busy(key))
+          and not before.is_unfinished(key))
     }
 
     invariant review.plans.all_distinct(plan => plan.object)

@@ -1,5 +1,5 @@
-// One object's period, and the rules for the credit and the plan that it leaves, as terms for
-// claims.
+// One object's period, and the rules for the credit and the plan that it leaves, as vocabulary
+// for claims.
 
 import ./cost { Change, saving_of }
 import ./credit { Credits, price_of }

@@ -14,21 +14,22 @@ import ./safety { are_safe, can_all_be_made }
 import ./terms { Terms, most_rent, most_requests }
 import ./tree { Site, Tree }
 
-// The region has only the copies that have been confirmed. `has_shrunk` is true if the size
-// may have been lowered since a period was last priced.
+// The region has only the copies that have been confirmed. A lower size leaves the credits alone
+// until a period is priced, so until then `may_have_excess_credit` says that one may be above its
+// price.
 pub type Placement {
   pub readonly region: Region,
   pub readonly terms: Terms = Terms {},
   pub readonly demand: Demand,
   pub readonly credits: Credits = Credits.new(),
   pub readonly pending: Deque<Change>,
-  has_shrunk: Bool = false,
+  may_have_excess_credit: Bool = false,
 }
   claim can_all_be_made(@pending.items(), @region)
   claim @demand.is_within(@region.tree)
   claim @terms.allow(@demand.total, @region.tree)
   claim @credits.fit(@region)
-  claim @has_shrunk or @credits.are_within_prices(@region.tree, @terms.size)
+  claim @may_have_excess_credit or @credits.are_within_prices(@region.tree, @terms.size)
 
 pub fn Placement.new(take region: Region) -> Placement {
   claim identical(result.region, old region)
@@ -47,7 +48,7 @@ pub fn Placement.set_terms(edit self, terms: Terms) {
   claim identical(@region, old @region) and identical(@pending, old @pending)
   claim identical(@credits, old @credits)
 
-  if terms.size < @terms.size { @has_shrunk = true }
+  if terms.size < @terms.size { @may_have_excess_credit = true }
   @terms = terms
 }
 
@@ -100,7 +101,7 @@ pub fn Placement.end_period(edit self) -> List<Proposal> {
   }
 
   // An idle object with no rent takes no time, however many copies and credits it has.
-  claim if (old @demand).total == 0 and @terms.rent == 0 and not old @has_shrunk {
+  claim if (old @demand).total == 0 and @terms.rent == 0 and not old @may_have_excess_credit {
     propose never called
   }
 
@@ -108,7 +109,7 @@ pub fn Placement.end_period(edit self) -> List<Proposal> {
   if not @pending.is_empty() { return [] }
 
   period = Period { region: @region, demand, terms: @terms, credits: @credits }
-  if demand.total == 0 and @terms.rent == 0 and not @has_shrunk {
+  if demand.total == 0 and @terms.rent == 0 and not @may_have_excess_credit {
     // Every change saves 0, and no credit is above its price.
     proof idle_period_changes_nothing(period)
     return []
@@ -116,7 +117,7 @@ pub fn Placement.end_period(edit self) -> List<Proposal> {
 
   (proposals, credits) = propose(period)
   @credits = credits
-  @has_shrunk = false
+  @may_have_excess_credit = false
   for at, proposal in proposals {
     invariant @pending.items() == changes_in(proposals[..at])
 

@@ -71,8 +71,18 @@ pub fn Placement.restore(tree: Frozen<Tree>, total_cost: Int, saved: SavedPlacem
   if not are_safe(saved.pending, region) { return none }
   terms = Terms { size: saved.size, rent: saved.rent }
   credits = try Credits.restore(region, saved.credits)
-  has_shrunk = not saved.credits.is_empty()
-  Placement { region, terms, demand, credits, pending: Deque.of(saved.pending), has_shrunk }
+
+  // A save doesn't say whether the size was just lowered, so any credit may be above its price. If
+  // none is, this only costs the pricing of one idle period.
+  may_have_excess_credit = not saved.credits.is_empty()
+  Placement {
+    region,
+    terms,
+    demand,
+    credits,
+    pending: Deque.of(saved.pending),
+    may_have_excess_credit,
+  }
 }
 
 pub spec fn Placement.is_saved_as(self, saved: SavedPlacement) -> Bool {

@@ -111,7 +111,7 @@ fn idle_objects_are_quick(size: Int, children: Int, objects: Int) -> Bool {
     planner.add("{object}", [if object % 2 == 0 { "0" } else { "{object % size}" }])
   }
 
-  // One busy object mustn't make the others slow.
+  // One object with requests mustn't make the others slow.
   planner.report("0", "1", reads: 1)
 
   start = Clock.monotonic()

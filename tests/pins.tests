@@ -69,7 +69,7 @@ test "of an idle pair with rent, the copy that isn't pinned goes" {
   wait(edit planner)
 }
 
-test "a pinned copy doesn't hold back the other of a busy pair, whose drop saves less" {
+test "a pinned copy doesn't hold back the other of a pair, whose drop saves less" {
   var planner = with_o(line(), ["a", "b"])
   planner.pin("o", "a")
   planner.report("o", "a", writes: 1)

@@ -211,11 +211,11 @@ fn with_film() -> Planner {
 }
 
 // Returns the plans of all the periods.
-fn run_film(edit planner: Planner, periods: Int, is_busy: Bool) -> List<Plan> {
+fn run_film(edit planner: Planner, periods: Int, does_tokyo_read: Bool) -> List<Plan> {
   var plans = List<Plan>()
   for _ in 0..periods {
     planner.report("film", "paris", reads: 20)
-    if is_busy { planner.report("film", "tokyo", reads: 5) }
+    if does_tokyo_read { planner.report("film", "tokyo", reads: 5) }
     review = planner.end_period()
     take_steps(edit planner, review.plans.map(plan => plan.object) + review.unfinished)
     plans.extend(review.plans)
@@ -230,11 +230,11 @@ fn toward_tokyo(amount: Int) -> List<Credit> {
 
 test "credit that was earned in periods with no plan outlives a restart" {
   var planner = with_film()
-  expect run_film(edit planner, 2, is_busy: true).is_empty()
+  expect run_film(edit planner, 2, does_tokyo_read: true).is_empty()
 
   planner = restart()
   expect planner.credits("film") == toward_tokyo(200)
-  expect run_film(edit planner, 1, is_busy: true) is [plan]
+  expect run_film(edit planner, 1, does_tokyo_read: true) is [plan]
     and plan.changes is [change]
     and change.kind == :expand
     and change.saving == 100
@@ -243,19 +243,19 @@ test "credit that was earned in periods with no plan outlives a restart" {
 
 test "credit that was worn away doesn't come back in a restart" {
   var planner = with_film()
-  expect run_film(edit planner, 2, is_busy: true).is_empty()
+  expect run_film(edit planner, 2, does_tokyo_read: true).is_empty()
   if each(false, true) { store(planner) }
-  expect run_film(edit planner, 100, is_busy: false).is_empty()
+  expect run_film(edit planner, 100, does_tokyo_read: false).is_empty()
 
   planner = restart()
   expect planner.credits("film").is_empty()
-  expect run_film(edit planner, 1, is_busy: true).is_empty()
+  expect run_film(edit planner, 1, does_tokyo_read: true).is_empty()
   expect planner.credits("film") == toward_tokyo(100)
 }
 
 test "a period that a restart caught goes on, with just the reports that were stored" {
   var planner = with_film()
-  expect run_film(edit planner, 1, is_busy: true).is_empty()
+  expect run_film(edit planner, 1, does_tokyo_read: true).is_empty()
   planner.report("film", "paris", reads: 20)
   planner.report("film", "tokyo", reads: 2)
   store(planner)

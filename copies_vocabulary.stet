@@ -1,4 +1,4 @@
-// The terms that the Planner's claims are written in. None of this is built.
+// The vocabulary that the Planner's claims are written in. None of this is built.
 
 part of copies
 
@@ -126,7 +126,8 @@ spec fn steps_for(
   })
 }
 
-spec fn Planner.is_busy(self, object: Str) -> Bool {
+// Whether the object has steps left.
+spec fn Planner.is_unfinished(self, object: Str) -> Bool {
   @objects.get(object) is some(found) and not found.placement.pending.is_empty()
 }
 
