@@ -1,6 +1,9 @@
+// Makes random calls, and checks each answer against the slow model in model.tests.
+
 import copies { Action, Change, Credit, Kind, Planner, Problem, Step }
 import random { Rng }
 import ./model { Choice, Report, World }
+import ./odds { draw }
 
 // A change is known by its kind, the site that it would change, and that site's neighbor.
 type ChangeKey = (Kind, Size, Size)
@@ -294,6 +297,34 @@ fn pin(edit planner: Planner, world: World, edit object: Truth, site: Size) -> L
   taken_out
 }
 
+type Call =
+  | end_period
+  | report
+  | confirm
+  | give_up
+  | bad_call
+  | remove
+  | stale_answer
+  | set_terms
+  | pin
+  | unpin
+
+fn odds_of_calls(has_terms: Bool, has_pins: Bool) -> List<(Call, Int)> {
+  [
+    // Credit takes several periods to earn, and a pin needs a plan to meet.
+    (:end_period, if has_terms or has_pins { 4 } else { 2 }),
+    (:report, 10),
+    (:confirm, 8),
+    (:give_up, 2),
+    (:bad_call, 2),
+    (:remove, 1),
+    (:stale_answer, 3),
+    (:set_terms, if has_terms { 3 } else { 0 }),
+    (:pin, if has_pins { 4 } else { 0 }),
+    (:unpin, if has_pins { 4 } else { 0 }),
+  ]
+}
+
 // Makes random calls, with objects that come and go, and whose steps overlap and fail.
 fn expect_to_keep_to_model(seed: u64, has_terms: Bool, has_pins: Bool = false, unused: Size = 0) {
   // A step is stale once it has been answered, discarded with its change, or taken out by a pin.
@@ -302,9 +333,10 @@ fn expect_to_keep_to_model(seed: u64, has_terms: Bool, has_pins: Bool = false, u
   var planner = world.planner(edit rng)
   names = ["a", "b", "c"]
   var objects = names.map(name => add_object(edit planner, world, edit rng, name))
+  odds = odds_of_calls(has_terms, has_pins)
   for _ in 0..300 {
-    choice = rng.below(if has_pins { 41 } else if has_terms { 33 } else { 28 })
-    if choice is 0 | 1 | 28 | 29 { end_period(edit planner, world, edit objects) }
+    call = draw(edit rng, odds)
+    if call == :end_period { end_period(edit planner, world, edit objects) }
 
     name = names[rng.below(names.size)]
     at = objects.find_where(each => each.name == name) else {
@@ -317,37 +349,38 @@ fn expect_to_keep_to_model(seed: u64, has_terms: Bool, has_pins: Bool = false, u
     }
 
     edit object = objects[at]
-    match choice {
-      2..=11 => {
+    match call {
+      :report => {
         report = world.random_report(edit rng)
         planner.report(name, world.names[report.site], report.reads, report.writes)
         object.reports.push(report)
       }
-      12..=19 => if object.next_step() is some(step) {
+      :confirm => if object.next_step() is some(step) {
         object.take_step(world, step.action)
         planner.confirm(step)
         stale.push(step)
       }
-      20 | 21 => if object.next_step() is some(step) {
+      :give_up => if object.next_step() is some(step) {
         stale.extend(object.changes[0].steps)
         object.end_change()
         planner.give_up(step)
       }
-      22 | 23 => make_bad_call(edit planner, world, edit rng, object)
-      24 => if object.changes.is_empty() {
+      :bad_call => make_bad_call(edit planner, world, edit rng, object)
+      :remove => if object.changes.is_empty() {
         planner.remove(name)
         _ = objects.remove(at)
       } else {
         expect planner.remove(name) fails Problem.has_steps_left(name)
       }
-      30..=32 => if has_terms { set_terms(edit planner, edit rng, edit object) }
-      33..=36 => stale.extend(pin(edit planner, world, edit object, rng.below(world.names.size)))
-      37..=40 => {
+      :set_terms => set_terms(edit planner, edit rng, edit object)
+      :pin => stale.extend(pin(edit planner, world, edit object, rng.below(world.names.size)))
+      :unpin => {
         site = rng.below(world.names.size)
         planner.unpin(name, world.names[site])
         _ = object.pins.swap_remove(site)
       }
-      else => if rng.choice(stale) is some(step) {
+      // A new period mustn't bring a stale step back, so one is tried after each period too.
+      :stale_answer | :end_period => if rng.choice(stale) is some(step) {
         is_known = objects.any(each => each.name == step.object)
         problem = if is_known { Problem.not_next_step(step) } else { :unknown_object(step.object) }
         expect planner.confirm(step) fails found and found == problem
