@@ -1,10 +1,12 @@
-// Runs README.md's routine for starting again, word for word, on a fake disk and fake sites.
+// Runs README.md's routine for starting again, word for word, on a fake disk and fake sites, and
+// checks that it keeps every pin and credit. restarts.tests covers steps that are still under way.
 
 import copies { Credit, Link, Plan, Planner, Step }
 import io
 import random { Rng }
 import system { FakeDisk }
 import ./model { World }
+import ./odds { draw }
 import ./samples { line, planned }
 
 // All that you've told the Planner lasts from the moment that this returns.
@@ -334,6 +336,17 @@ fn set_terms(edit planner: Planner, edit rng: Rng, object: Str) {
   planner.set_rent(object, rng.below(2) * rng.below(9))
 }
 
+type Event = end_period | leave_plans_waiting | change_pin | set_terms | remove_and_add | restart
+
+const odds_of_events: List<(Event, Int)> = [
+  (:end_period, 3),
+  (:leave_plans_waiting, 2),
+  (:change_pin, 4),
+  (:set_terms, 1),
+  (:remove_and_add, 1),
+  (:restart, 2),
+]
+
 test "wherever a restart comes, the routine keeps every pin and changes no credit" (seed: u64) {
   var rng = random.new(seed)
   world = World.random(edit rng, 5)
@@ -354,30 +367,30 @@ test "wherever a restart comes, the routine keeps every pin and changes no credi
       planner.report(object, world.names[report.site], report.reads, report.writes)
     }
 
-    match rng.below(13) {
-      0..=2 => {
+    match draw(edit rng, odds_of_events) {
+      :end_period => {
         review = planner.end_period()
         settle(edit planner, review.plans.map(plan => plan.object) + review.unfinished)
       }
       // This leaves the plans waiting, and a step unanswered, for a pin to meet.
-      3 | 4 => {
+      :leave_plans_waiting => {
         _ = planner.end_period()
         store(planner)
         if planner.next_step(object) is some(step) { _ = Sites.carry_out(step) }
       }
-      5..=8 => change_pin(edit planner, edit rng, object, site, is_caught: rng.below(2) == 0)
-      9 => {
+      :change_pin => change_pin(edit planner, edit rng, object, site, is_caught: rng.below(2) == 0)
+      :set_terms => {
         set_terms(edit planner, edit rng, object)
         store(planner)
       }
-      10 => if planner.next_step(object) is none {
+      :remove_and_add => if planner.next_step(object) is none {
         planner.remove(object)
         planner.add(object, real_copies(object))
         Sites.pins.retain(pinned => pinned.0 != object)
         set_terms(edit planner, edit rng, object)
         store(planner)
       }
-      else => restart_between_periods(edit planner)
+      :restart => restart_between_periods(edit planner)
     }
 
     for each in objects {
