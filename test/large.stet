@@ -229,21 +229,36 @@ fn large_plan_is_restored_quickly(size: Int) -> Bool {
   Clock.monotonic() - start < 5s and restored.next_step("a") == planner.next_step("a")
 }
 
+// Runs every check, even after one has failed, and names those that did.
 fn main() -> u8 {
-  is_right = star_grows_and_shrinks(200_000)
-    and line_loses_its_ends(200_000)
-    and every_object_moves(1000, 100_000)
-    and reads_at_leaves_are_quick(10_000, 0, 100_000)
-    and [0, 199_999].all(hub => reads_at_leaves_are_quick(200_000, hub, 100_000))
-    and reads_far_down_are_quick(200_000, 100_000)
-    and [1, 4, 200_000].all(children => idle_objects_are_quick(200_000, children, 100_000))
-    and [1, 4, 200_000].all(
-      children => idle_objects_with_rent_are_quick(200_000, children, 100_000)
-    )
-    and star_earns_its_changes(200_000)
-    and star_is_pinned_everywhere(200_000)
-    and large_plan_loses_drops(200_000, 1000)
-    and [1, 4, 10_000].all(children => saves_are_small_and_quick(10_000, children, 100_000, 10_000))
-    and large_plan_is_restored_quickly(200_000)
-  if is_right { 0 } else { 1 }
+  var results = Map<Text, Bool>()
+  results["a star grows and shrinks"] = star_grows_and_shrinks(200_000)
+  results["a line loses its ends"] = line_loses_its_ends(200_000)
+  results["every object moves"] = every_object_moves(1000, 100_000)
+  for (size, hub) in [(10_000, 0), (200_000, 0), (200_000, 199_999)] {
+    results["reads at leaves are quick, on {size} sites with the hub at {hub}"] =
+      reads_at_leaves_are_quick(size, hub, 100_000)
+  }
+
+  results["reads far down are quick"] = reads_far_down_are_quick(200_000, 100_000)
+  for children in [1, 4, 200_000] {
+    results["idle objects are quick, with {children} sites to a parent"] =
+      idle_objects_are_quick(200_000, children, 100_000)
+    results["idle objects with rent are quick, with {children} sites to a parent"] =
+      idle_objects_with_rent_are_quick(200_000, children, 100_000)
+  }
+
+  results["a star earns its changes"] = star_earns_its_changes(200_000)
+  results["a star is pinned everywhere"] = star_is_pinned_everywhere(200_000)
+  results["a large plan loses drops"] = large_plan_loses_drops(200_000, 1000)
+  for children in [1, 4, 10_000] {
+    results["saves are small and quick, with {children} sites to a parent"] =
+      saves_are_small_and_quick(10_000, children, 100_000, 10_000)
+  }
+
+  results["a large plan is restored quickly"] = large_plan_is_restored_quickly(200_000)
+
+  failures = results.filter((_, has_passed) => not has_passed).keys()
+  for title in failures { Console.print("FAILED: {title}") }
+  if failures.is_empty() { 0 } else { 1 }
 }
