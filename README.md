@@ -286,3 +286,15 @@ The proofs define cost by the messages that cross each link, and a rent for each
 
 ## What's checked at run time
 The count of periods would panic if it passed the largest Int. The proofs also don't cover running out of memory, or of room in a List or a Map.
+
+## Working on the package
+`.ci/run` proves the claims and runs the tests.
+
+| Where | What's there |
+|-|-|
+| copies*.stet | The Planner, which is all that a user imports. |
+| core/ | The workings, which know sites by number. Start at placement.stet, which is one object, and planning.stet, which chooses its plan. A file whose name ends in `_proof` has its module's lemmas. |
+| NAME.tests | The tests of NAME.stet beside it, which can see its private names. |
+| tests/ | The tests that only make a user's calls, with a file for each topic, and their helpers. `stet test` runs them in a sandbox, with simulated time. |
+| test/ | Scripts, which need a real clock or other programs. Stet only looks for scripts in a folder of this name, and `stet test --scripts` runs them. |
+| slow/ | A script that takes too long for `.ci/run`. Run it by hand after you change a claim or a proof. |

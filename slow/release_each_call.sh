@@ -2,7 +2,7 @@
 # A release only proves what its program reaches, so one call alone may fail where all of them
 # together pass. This releases a program for each. Run it from the package's folder.
 
-. tests/importer.sh
+. test/importer.sh
 
 calls | {
   status=0

@@ -2,7 +2,7 @@
 # Releases README.md's examples, and a program that makes every call, each in a project that has
 # just added the package.
 
-. tests/importer.sh
+. test/importer.sh
 
 # A new call has to be added to the list.
 for name in $(sed -n 's/^pub fn Planner\.\([a-z_]*\).*/\1/p' copies*.stet); do

@@ -1,5 +1,6 @@
 # Helpers for scripts that release a program as a user would, in a project of its own. A release
 # proves the package's claims afresh there, so the package's own proof doesn't show that it will.
+# This file has no #! line, so Stet doesn't run it as a script.
 
 set -eu
 
