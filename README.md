@@ -1,7 +1,16 @@
 # copies
-A Stet package that decides which sites of a tree network should hold each object. You report the reads and writes that each site sees. After each period it says where to make and drop copies, and how much that saves. It only decides, and you move the data.
+This Stet package decides which sites of a tree network should hold a copy of each object. More copies make reading cheaper and writing dearer, and the right balance shifts with demand. The package only decides, and your program moves the data.
 
-Add it to a project with `stet add PATH_TO_THIS_FOLDER local/copies`.
+You give a **Planner** your sites, the cost of each link between them, and where each object's copies are now. Then you repeat three things:
+
+1. You report the reads and writes that begin at each site during a **period**, which lasts as long as you like.
+2. You end the period, and get a **plan** for each object whose copies should change. A plan is a list of **changes**, each of which adds, drops or moves one copy, and says how much it would have saved in that period.
+3. You carry out each change's **steps**, which make or drop a copy, and tell the Planner how each one went.
+
+An object always has a copy, and its copies always form one connected **region** of the tree.
+
+## A first program
+Make a project with `stet new app tool empty`, and in its folder run `stet add PATH_TO_THIS_FOLDER local/copies`. Put this in src/main.stet, and run `stet run`.
 
 ```stet
 import local/copies { Link, Planner }
@@ -35,23 +44,21 @@ fn carry_out(step: copies.Step) -> Bool {
   true
 }
 ```
-This prints `expand saves 1140`, `copy from paris to tokyo` and `paris, tokyo`. demo/main.stet follows an object through five periods. If your program may restart, follow the routine under "Starting again" too.
+It prints:
+```text
+expand saves 1140
+copy from paris to tokyo
+paris, tokyo
+```
+A copy in Tokyo spares 40 reads the link that costs 30, but 2 writes then have to cross it, so it saves 38 × 30 = 1,140. demo/main.stet follows an object through five periods. **If your program may restart, follow the routine under "Starting again" too.**
 
-| Call | What it does |
-|-|-|
-| `Planner.new(sites, links)` | Takes the network, which has to be a tree. Each link costs a whole number, at least 1. |
-| `add(object, sites)`, `remove(object)` | Starts or stops looking after an object. Its copies have to be connected. An object with steps left can't be removed. |
-| `objects()` | Returns the objects' names, in order. |
-| `set_size(object, size)`, `set_rent(object, rent)` | Says what an object costs to ship and to keep. `size(object)` and `rent(object)` return those, which are 0 at first. |
-| `pin(object, site)`, `unpin(object, site)` | Keeps a confirmed copy where it is, or lets it go again. `pins(object)` returns the pinned sites, in order of name. There are none at first. |
-| `credits(object)` | Returns each change whose credit is above 0, with that `amount`: expansions, then contractions, then moves, each in order of `site`. That's the site that would get a copy, or lose one in a contraction, and `neighbor` is the other end of its link. |
-| `report(object, site, reads, writes)` | Adds to the requests that began at a site in this period. |
-| `end_period()` | Returns `plans`, each with an object's changes in order, and `unfinished`, the objects that still have earlier steps. |
-| `next_step(object)` | Returns the one step that's safe to take now. |
-| `confirm(step)`, `give_up(step)` | Says that the step is done, or that it didn't happen. |
-| `copies(object)` | Returns the sites that hold the object, going by the steps that you've confirmed. |
-| `save()`, `Planner.restore(bytes)` | Turns a Planner into bytes for you to store, and back into one that answers every call as it would have. |
-| `request_limit()` | Returns the most requests that an object may have in a period, and the largest size. That's the largest Int divided by the links' total cost, so that savings are exact. |
+## Taking the steps
+A plan lists all of its steps so that you can see them, but **only act on the one from `next_step`,** which holds back a drop until its replacement is confirmed. Answer it with `confirm` if it's done, or with `give_up` if it didn't happen. Different objects' steps can be under way at the same time.
+
+- If you can't tell whether a step happened, try it again until you know. A drop that you give up has to have left its copy whole.
+- Giving up a step ends its change, and the plan's other changes go ahead with the same savings. To turn a plan down, give up its steps.
+- A move is one change, with a copy and then a drop. If you give up the drop, both copies stay, which may cost more until a later period drops one.
+- An object with steps left is **unfinished**. If a period ends then, the object loses that period's reports and gets no new plan. `remove` refuses it with `has_steps_left`.
 
 ## Size and rent
 Until you say otherwise, making and keeping a copy are free. An object's **size** says that sending it over a link costs as much as that many requests. Its **rent** is what each copy costs per period, at any site.
@@ -79,7 +86,7 @@ fn main() {
 ```
 This prints `3: expand` and `9: contract`. Shipping the film costs 10 × 30 = 300. A copy in Tokyo saves 5 × 30 − 50 = 100 a period, so it takes three periods to earn that. Once Tokyo stops reading, the copy stays until its rent adds up to the 300 that getting it back would cost.
 
-You can set either number at any time, and a period is priced with those in force at its end. Neither may be negative, and a size may be at most `request_limit()`. A rent or a report is also refused if the object's requests times the links' total cost, plus its rent times the number of sites, would then pass the largest Int.
+You can set either number at any time, and a period is priced with those in force at its end. Neither may be negative, and a size may be at most `request_limit()`. A rent or a report is also refused if the object's requests times the links' total cost, plus its rent times the number of sites, would then pass the largest Int. Before you use rent, read "Putting an object right".
 
 ## Pins
 **Pin** a copy that has to stay whatever the demand, such as the one at an object's home. An object may have several pins, at any size and rent.
@@ -101,16 +108,12 @@ fn main() {
 ```
 This prints `paris`. Without the pin, it's the copy in Tokyo that stays.
 
-- Dropping or moving a pinned copy isn't a possible change, so it holds back no other. Pinning forgets its credit, which starts from 0 after unpinning.
-- A pin takes the copy's drop out of the object's steps, and unpinning doesn't bring it back. The other steps stay, in order. So does a move's copy, though the move's saving no longer applies, and you may give it up.
+- Only a confirmed copy can be pinned, and any other site is refused with `no_copy_at`.
 - **A pin is refused with `drop_is_next` while that copy's drop is the next step,** since the drop may be under way. If you haven't begun it, give it up and then pin. If you have, answer it first.
-- A pin or an unpin only outlives a restart once you've stored a save (see "Starting again").
-- A pin where there's no confirmed copy is refused with `no_copy_at`. Pinning a pinned copy, or unpinning a site with no pin, does nothing. Removing an object forgets its pins.
-
-A new pin takes time for the object's steps that are left, which was 0.5 ms for 200,000 of them, and for a lone copy's credits.
+- A pin takes any later drop of that copy out of the object's steps, and unpinning doesn't bring it back. The other steps stay, in order. So does a move's copy, though the move's saving no longer applies, and you may give it up.
 
 ## How it decides
-A read pays for the links to the nearest copy. A write pays once for each link that it needs to reach every copy. Every copy pays rent. Each change works across one link:
+A read pays for the links to the nearest copy. A write pays once for each link that it needs to reach every copy. Every copy pays rent. Each change works across one link, so copies travel one link in each period.
 
 | Change | Steps | What it saves in a period |
 |-|-|-|
@@ -118,36 +121,15 @@ A read pays for the links to the nearest copy. A write pays once for each link t
 | `contract` | Drop a copy at an end of the region | The link's cost times the writes from the other side less the reads from its own side, plus one rent. |
 | `move` | Copy a lone copy to a neighbor, then drop the original | The link's cost times the requests from the neighbor's side less the rest. |
 
-Shipping isn't part of a saving. Instead, each possible change has a **price**, which is the size times its link's cost, and a **credit**, which starts at 0. When a period ends, its saving is added to its credit, which is then kept between 0 and the price. The change is **due** if its credit equals its price, and it saves more than 0 in this period. It loses its credit as soon as a confirmed step or a pin makes it impossible.
+Shipping isn't part of a saving. Instead, each possible change has a **price**, which is the size times its link's cost, and a **credit**, which starts at 0. When a period ends, and the object isn't unfinished, the change's saving is added to its credit, which is then kept between 0 and the price. The change is **due** if its credit equals its price, and it saves more than 0 in this period. A move's drop never waits for credit of its own.
+
+A change loses its credit as soon as a confirmed step or a pin makes it impossible. Dropping or moving a pinned copy isn't possible, so it holds back no other change, and its credit starts from 0 after unpinning.
 
 A plan is made of the due changes, with these exceptions:
 - A lone copy moves only if that saves strictly more than all of its due expansions together. The plan is then that move alone.
 - A contraction is left out if one of the plan's expansions copies from its site. Of a last pair, at most one goes.
 
-Copies travel one link in each period. When a period ends, an object with requests takes time for its own copies, reports, credits, pins and plan, and for the tree's depth at each report, but not for the other sites. For 100,000 objects with one read each, that was about 0.1 s on 1,000, 10,000 or 200,000 sites, whether they made a star or had two or ten to a parent. **A deep network is slower,** up to one pass over its sites for each such object. With the readers in the far half of a line, it was 0.3 s on 1,000 sites, 2.5 s on 10,000 and 55 s on 200,000. An object with no requests adds almost nothing. If it has rent, or its size was just lowered, it takes time for its own copies, credits and pins, but not for the other sites.
-
-## Putting an object right
-**With rent, the copies may stay far from the best region for good,** since a change looks across only one link. No call warns you of this, so compare the rent that an object pays with what its requests cost.
-
-- **A useful copy may never be made.** If readers are two links away, a copy there may be worth two rents, while one halfway isn't worth one. Neither is then made.
-- **Useless copies may stay.** Only a copy at an end can go, so ends that earn their rent hold every copy between them. Take a line of 100 sites, whose two end links cost 1,000 and the others 1, with a copy at each site, a rent of 500 and one read at each end. Each period costs 50,000, where a lone copy would cost 2,597, and there's never a plan.
-- **A pin can keep the copies from their readers,** since it also stops a move. Let a–b cost 1 and b–c cost 1,000, with a pinned copy at a, a rent of 20 and 10 reads at c. Each period costs 10,030, where copies at all three sites would cost 60. If the pin can go, unpinning lets the copy move.
-
-To put the copies where you want them:
-
-1. Take or give up the object's steps. Note its `size`, `rent` and `pins`, and the sites that you've chosen, somewhere that outlives your program. Those sites have to be connected, and include each pin.
-2. `remove` the object, and **store a save before you touch a copy,** or a restart would bring it back where it used to be.
-3. Make the new copies, and only drop the others once those are complete.
-4. `add` it at its new sites, set its size, rent and pins again, and store a save before the next period ends. If you restart before that save, go on from your note.
-
-It loses its credit and this period's reports, so do this just after a period. Later periods plan for it as for any object, so it may move again.
-
-## Taking the steps
-- A plan lists all of its steps, so that you can see them. **Only act on the one from `next_step`,** which holds back a drop until its replacement is confirmed.
-- Giving up a step ends its change, and the plan's other changes go ahead with the same savings. The change keeps its credit. If you give up a move's drop, both copies stay, which may cost more until a later period drops one. A move's drop never waits for credit.
-- If you can't tell whether a step happened, try it again until you know. A drop that you give up has to have left its copy whole.
-- While an object has steps left, it gets no new plan, a period's end leaves its credit alone, and `remove` refuses it with `has_steps_left`. To turn a plan down, give up its steps.
-- Different objects' steps can be under way at the same time.
+NOTES.md has the finer rules, such as the order of a plan's changes.
 
 ## Starting again
 A Planner is a plain value in memory, and a step can outlive it. So store its saves, where they would survive a power loss, and follow this routine:
@@ -212,24 +194,67 @@ fn put_back_pin(edit planner: Planner, object: Str, site: Str) {
   pin(edit planner, object, site)
 }
 ```
-A restart between periods then changes no credit. **It can still lose whatever came after the latest stored save:**
+You write `carry_out` and `has_happened`. With this routine, a restart between periods changes no credit. **It can still lose whatever came after the latest stored save:**
 
-- **Reports.** The period is priced without them, unless you make them again. Those in the save are kept, and would count twice.
-- **The end of a period,** if it's caught before its save is stored. Its plans, and what it did to the credits, are lost, and that period goes on.
-- **Any `add`, `remove`, `set_size`, `set_rent`, `pin` or `unpin`.** Make those calls again in order, with `put_back_pin` for a pin, before you take any step. Until then, the credit that a removal or a pin forgot is back.
-- **Answers to steps.** `start_again` finds out each next step's again. Later steps that you gave up are back, so give them up again.
-- **A change whose next step hadn't happened,** since `start_again` gives that step up. The change keeps its credit, so a later period may propose it again. If the step was a move's drop, both copies stay.
-
-To change an object's copies yourself, follow "Putting an object right".
+- **Reports may be lost.** The period is priced without them, unless you make them again. Those in the save are kept, and would count twice.
+- **The end of a period may be lost,** with its plans and what it did to the credits. That period then goes on.
+- **Any `add`, `remove`, `set_size`, `set_rent`, `pin` or `unpin` may be lost.** Make those calls again in order, with `put_back_pin` for a pin, before you take any step. Until then, the credit that a removal or a pin forgot is back.
+- **Answers to steps may be lost.** `start_again` finds out each next step's again. Later steps that you gave up are back, so give them up again.
+- **A change is lost if its next step hadn't happened,** since `start_again` gives that step up. The change keeps its credit, so a later period may propose it again. If the step was a move's drop, both copies stay.
 
 **An older save, or a Planner made afresh, can't know of later steps, or tell their answers from its own.** It might drop the only other copy while a drop is under way, or take an old confirmation for its own copy's and release a drop too soon. The same goes for two Planners in use at once. So if the latest save is lost or refused, don't fall back on an older one. Wait until no step is under way and no answer can still arrive, make a new Planner, `add` each object where it really is, and set its size, rent and pins before a period ends. All credit then starts from 0.
 
 `restore` fails with `damaged` for bytes that are empty, cut short, added to or changed, and with `unknown_form` for a save in a form that this version doesn't know. Its checksum is for accidents, and won't stop someone who rewrites a save on purpose. A save from before pins opens with none, and one from before sizes and rents also has every size, rent and credit at 0. Those older versions can't read this one's saves.
 
-## What's proved
-These are proved of the Planner's own calls, for every network and any order of calls. The claims are in copies.stet and copies_saves.stet, and the words that they use are defined in copies_vocabulary.stet and core/period.stet.
+## Putting an object right
+**With rent, the copies may stay far from the best region for good,** since a change looks across only one link. No call warns you of this, so compare the rent that an object pays with what its requests cost.
 
-**They don't reach across a restart.** A restored Planner knows only what's in its save, so it may ask you to drop a copy that you pinned after the save, or accept a step that you answered after it. The routine under "Starting again" says what to do about that, and isn't proved.
+- **A useful copy may never be made.** If readers are two links away, a copy there may be worth two rents, while one halfway isn't worth one. Neither is then made.
+- **Useless copies may stay.** Only a copy at an end can go, so ends that earn their rent hold every copy between them. Take a line of 100 sites, whose two end links cost 1,000 and the others 1, with a copy at each site, a rent of 500 and one read at each end. Each period costs 50,000, where a lone copy would cost 2,597, and there's never a plan.
+- **A pin can keep the copies from their readers,** since it also stops a move. Let a–b cost 1 and b–c cost 1,000, with a pinned copy at a, a rent of 20 and 10 reads at c. Each period costs 10,030, where copies at all three sites would cost 60. If the pin can go, unpinning lets the copy move.
+
+To put the copies where you want them, for this or any other reason:
+
+1. Take or give up the object's steps. Note its `size`, `rent` and `pins`, and the sites that you've chosen, somewhere that outlives your program. Those sites have to be connected, and include each pin.
+2. `remove` the object, and **store a save before you touch a copy,** or a restart would bring it back where it used to be.
+3. Make the new copies, and only drop the others once those are complete.
+4. `add` it at its new sites, set its size, rent and pins again, and store a save before the next period ends. If you restart before that save, go on from your note.
+
+It loses its credit and this period's reports, so do this just after a period. Later periods plan for it as for any object, so it may move again.
+
+## How long it takes
+- **Ending a period** takes time for each object's own copies, reports, credits, pins and plan, and for the tree's depth at each report, but not for the other sites. For 100,000 objects with one read each, that was about 0.1 s on 1,000, 10,000 or 200,000 sites, whether they made a star or had two or ten to a parent.
+- **A deep network is slower,** up to one pass over its sites for each object with requests. With those readers in the far half of a line, it was 0.3 s on 1,000 sites, 2.5 s on 10,000 and 55 s on 200,000.
+- **An object with no requests adds almost nothing.** If it has rent, or its size was just lowered, it takes time only for its own copies, credits and pins.
+- **A save's size and time don't grow with sites times objects.** For 10,000 sites and 100,000 objects, each with two copies and a report, and a tenth with a step and a credit, a save was about 5 MB, and saving and restoring it took 0.1 s.
+- **A wide plan is slow under the routine,** which stores a whole save for each step of the longest plan. For one object that expands to every leaf of a star of 10,000 sites, that took 1.6 s without the disk.
+- **A new pin** takes time for the object's steps that are left, which was 0.5 ms for 200,000 of them, and for a lone copy's credits.
+- **Releasing your program** proves some of the package's claims again, which took about half a minute the first time.
+
+## The calls
+| Call | What it does |
+|-|-|
+| `Planner.new(sites, links)` | It makes a Planner with just those sites, links and costs, and no objects. They have to form a tree, and each link costs a whole number, at least 1. |
+| `add(object, sites)` | It succeeds just if the name is new, and the sites are known, connected and not empty. The object then has those copies, a size and a rent of 0, and no pins, credit, reports or steps. |
+| `remove(object)` | It succeeds just if the object is known and has no steps left. It forgets the object, with its size, rent, pins, credit and reports. |
+| `report(object, site, reads, writes)` | It succeeds just if the object and site are known, and the counts aren't negative and stay within the limits. It adds those reads and writes at that site, and changes nothing else. |
+| `end_period()` | It clears every object's reports, and changes no copies, sizes or rents. In its result, `unfinished` has just the objects with steps left, which keep those steps and their credit. Each other object has at most one of the `plans`, whose steps are the ones that `next_step` will return. |
+| `next_step(object)` | It returns the first of the steps that are left, if there is one. |
+| `confirm(step)` | It accepts the next step and no other, records just that copy or drop, and leaves the later steps. A change that's no longer possible loses its credit, and the others keep theirs. |
+| `give_up(step)` | It accepts the next step and no other, changes no copies or credit, and discards just the rest of that change. So if a move's copy fails, its drop never comes. |
+| `set_size(object, size)`, `set_rent(object, rent)` | Each succeeds just if the object is known and the number is within its limits. It sets that number, which `size(object)` or `rent(object)` then returns, and leaves the other number, copies, reports, steps and credit alone. |
+| `pin(object, site)` | It succeeds just if the site has a confirmed copy whose drop isn't the next step. It adds that pin, takes out just that drop, and forgets just the credit for dropping or moving that copy. It leaves the other pins, copies, size, rent and reports alone, and does nothing if the copy was pinned. |
+| `unpin(object, site)` | It succeeds just if the object and site are known. It takes away that pin, if there is one, and changes nothing else. |
+| `objects()` | It returns each object's name once, in order. |
+| `copies(object)`, `pins(object)` | They return just the sites with a confirmed copy, or just the pinned ones, in order of name. |
+| `credits(object)` | It returns just the changes whose credit is above 0, each with that `amount`. Expansions come first, then contractions and then moves, each in order of `site`. That's the site that would get a copy, or lose one in a contraction, and `neighbor` is the other end of its link. |
+| `save()`, `Planner.restore(bytes)` | Saving returns bytes for you to store, and changes nothing. Restoring them succeeds, up to period 2^62. It gives the same network and period, and the same objects in the same order, each with the same copies, pins, size, rent, credits, reports and steps. A save that's cut short, added to or changed in any one byte is refused. |
+| `request_limit()` | It returns the most requests that an object may have in a period. That's the most whose cost would fit in an Int if each crossed every link, so savings are exact. |
+
+## What's proved
+The table of calls is proved, apart from the details that "What's only tested" names. So are the rules below, for every network and any order of calls. The claims are in copies.stet and copies_saves.stet, and their vocabulary is in copies_vocabulary.stet and core/period.stet.
+
+**The proofs don't reach across a restart.** A restored Planner knows only what's in its save, so it may ask you to drop a copy that you pinned after the save, or accept a step that you answered after it.
 
 - An object always has a copy, and every site between two of its copies has one too, even between steps.
 - The next step is a drop only if a neighbor has a confirmed copy, and the rest stay connected. It's a copy only if its source is a neighbor that has one.
@@ -238,54 +263,30 @@ These are proved of the Planner's own calls, for every network and any order of 
 - When a period ends, an object with no steps left gets just the credits that "How it decides" gives it. No other call raises a credit.
 - An object with no steps left gets a plan if any of its changes is due. The plan has only due changes, and leaves one out only for the reasons under "How it decides". Its first change saves at least as much as any due expansion.
 - A move is proposed only if it saves more than all of the due expansions together. If a due move does, the plan is a move that saves at least as much.
-- A change isn't due until it would have saved its price over some run of the latest priced periods. That's proved one period at a time, supposing that its earlier credit was earned in the same way. Over a whole history, it's only tested.
+- A change isn't due until it would have saved its price over some run of the latest priced periods. That's proved only one period at a time, supposing that its earlier credit was earned in the same way.
 - A step that has been confirmed, given up or discarded is never accepted again by that Planner, even if its object is removed and added back.
 - While an object has steps left, only `confirm` and `give_up` change its next step or its copies. Only they and `pin` change its later steps.
 - A call that's refused changes nothing, and a call about one object changes no other.
 - Whatever bytes `restore` is given, a Planner that it returns keeps these rules from then on, because `restore` checks the save on every call. It can't check the past, such as whether a saved credit was earned or a saved step saves anything.
 - Whatever has been reported or set, every cost, saving and price fits in an Int.
-- No index, sum or other check in the package's own code can panic, apart from the count of periods (see below).
+- No index, sum or other check in the package's own code can panic, apart from the count of periods, which would if it passed the largest Int.
 
-| Call | What's proved of it |
-|-|-|
-| `Planner.new` | If it succeeds, its tree has just the sites, links and costs that you gave, and no objects. |
-| `add` | It succeeds just if the name is new, and the sites are known, connected and not empty. The object then has those copies, a size and a rent of 0, and no pins, credit, requests or steps. |
-| `remove` | It succeeds just if the object is known and has no steps left, and forgets it. |
-| `objects` | It returns each object's name once, in order. |
-| `set_size`, `set_rent` | Each succeeds just if the object is known and the number is within its limits. It sets that number, which `size` or `rent` then returns, and leaves the other number, copies, reports, steps and credit alone. |
-| `pin` | It succeeds just if the site has a confirmed copy whose drop isn't the next step. It adds that pin, takes out just that drop, and forgets just the credit for dropping or moving that copy. It leaves the other pins, copies, size, rent and reports alone, and does nothing if the copy was pinned. |
-| `unpin` | It succeeds just if the object and site are known. It takes away that pin, if there is one, and changes nothing else. |
-| `pins` | It returns just the pinned sites, in order of name. |
-| `credits` | It returns just the changes whose credit is above 0, each with that credit. |
-| `report` | It succeeds just if the object and site are known, and the counts aren't negative and stay within the limits. It adds those reads and writes at that site, and changes nothing else. |
-| `end_period` | It clears every object's requests, and changes no copies, sizes or rents. `unfinished` has just the objects with steps left, and they keep those steps and their credit. Each other object has at most one plan, whose steps are the ones that will be released. |
-| `next_step` | It returns the first of the steps that are left. |
-| `confirm` | It accepts the next step and no other, makes just that copy or drop, and leaves the later steps. A change that's no longer possible loses its credit, and the others keep theirs. |
-| `give_up` | It accepts the next step and no other, changes no copies or credit, and discards just the rest of that change. So if a move's copy fails, its drop is never released. |
-| `copies` | It returns just the sites with a confirmed copy, in order of name. |
-| `save`, `restore` | Saving changes nothing. Restoring a save succeeds, up to period 2^62. It gives the same network and period, and the same objects in the same order, each with the same copies, pins, size, rent, credits, reports and steps. A save that's cut short, added to or changed in any one byte is refused. |
-| `request_limit` | It's the most requests whose cost would fit in an Int, if each crossed every link. |
-
-The proofs define cost by the messages that cross each link, and a rent for each copy (core/cost.stet). They believe what you say about each step, suppose that nothing else makes or drops a copy, and take Stet's own library to work as it says.
+The proofs define cost by the messages that cross each link, and a rent for each copy (core/cost.stet). They believe what you say about each step, suppose that nothing else makes or drops a copy, and take Stet's own library to work as it says. They don't cover running out of memory, or of room in a List or a Map.
 
 ## What's only tested
-- That the cost by links equals the cost of following each request along its path. tests/ compares the package with such a model, on random trees where objects come and go, sizes, rents and pins change, calls are refused, and steps overlap, fail and are answered twice.
-- That the routine under "Starting again" loses no last copy, and drops none too soon. tests/restarts.tests follows it through random restarts, pins and removals, while steps are under way, fail and are answered late.
-- That the routine keeps every pin, and that a restart between periods changes no credit. tests/routine.tests runs its code word for word, while the disk and the steps fail and the power is cut.
-- That a restored Planner, which holds the same things, also answers each later call the same way.
-- That a save in another form is refused, and that those in today's form and the two before it can be read. That a save doesn't grow for a credit of 0.
-- That `Planner.new` accepts every valid tree, and refuses a site or a link that's listed twice.
-- Which error a refused call gives, that `copies`, `pins` and `credits` list nothing twice, and the order of `credits`.
-- The order of a plan's changes, which of a last pair goes, and how other ties are broken.
-- That over a whole history of calls, no change is proposed until some run of periods has saved its price.
-- That an object that has never had a pin gets the plans that it did before there were pins, and, if its size and rent have always been 0, before there were those. The model's earlier checks still run on such objects.
-- That under steady demand, with no size, rent or pins, the copies settle in a connected region that no other beats. This is compared with a search of every region, on trees of up to 8 sites.
-- That calls finish on large inputs, and that objects take no time for other sites. On 200,000 sites, test/large.stet runs one object with requests everywhere, 100,000 with one read each, and 100,000 idle ones, with rent and without. It also pins 200,000 copies of one object. test/unused_sites.stet adds 200,000 sites to random trees, and checks the plans and the time.
-- That another project can release a program that uses the package. Such a release proves some of these claims again, which took about half a minute the first time. test/release.sh releases the first three examples here and a program that makes every call, and slow/release_each_call.sh releases one for each call alone.
-- That a save's size and time don't grow with sites times objects. For 10,000 sites and 100,000 objects, each with two copies and a report, and a tenth with a step and a credit, a save was about 5 MB, and saving and restoring it took 0.1 s.
-
-## What's checked at run time
-The count of periods would panic if it passed the largest Int. The proofs also don't cover running out of memory, or of room in a List or a Map.
+- The cost by links equals the cost of following each request along its path. tests/against_model.tests compares the package with such a model, on random trees where objects come and go, sizes, rents and pins change, calls are refused, and steps overlap, fail and are answered twice.
+- No restart loses a last copy or drops one too soon, so long as you act on a step only once a save in which it's next has been stored. tests/restarts.tests stores saves at random, among restarts, pins and removals, while steps are under way, fail and are answered late.
+- The routine under "Starting again" keeps every pin, and a restart between periods changes no credit. tests/routine.tests runs its code word for word, while the disk and the steps fail and the power is cut.
+- A restored Planner answers each later call as the saved one would have.
+- Saves in today's form and the two before it can be read, and one in another form is refused. A save doesn't grow for a credit of 0.
+- `Planner.new` accepts every valid tree, and refuses a site or a link that's listed twice.
+- A refused call gives the right error. `copies`, `pins` and `credits` list nothing twice, and `credits` is in order.
+- A plan's changes are in order, the right one of a last pair goes, and other ties are broken as they should be.
+- Over a whole history of calls, no change is proposed until some run of periods has saved its price.
+- An object that has never had a pin gets the plans that it did before there were pins, and, if its size and rent have always been 0, before there were those. The model's earlier checks still run on such objects.
+- Under steady demand, with no size, rent or pins, the copies settle in a region that no other beats. This is compared with a search of every region, on trees of up to 8 sites.
+- Calls finish on large inputs, saves stay small, and objects take no time for other sites. On 200,000 sites, test/large.stet runs one object with requests everywhere, 100,000 with one read each, and 100,000 idle ones, with rent and without. It also pins 200,000 copies of one object. test/unused_sites.stet adds 200,000 sites to random trees, and checks the plans and the time.
+- Another project can release a program that uses the package. test/release.sh releases the first three examples here and a program that makes every call, and slow/release_each_call.sh releases one for each call alone.
 
 ## Working on the package
 `.ci/run` proves the claims and runs the tests.
