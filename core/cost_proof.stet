@@ -210,7 +210,10 @@ proof fn saving_fits(tree: Tree, demand: Demand, rent: Int, change: Change) {
 }
 
 pub proof fn only_rent_is_saved_when_idle(tree: Tree, demand: Demand, rent: Int) {
-  require demand.is_within(tree), demand.total == 0, rent >= 0
+  require demand.is_within(tree), demand.total == 0
+
+  // `rent_saved` is ordinary code, so an importer's release has to know that the rent fits an Int.
+  require 0 <= rent <= Int.max_value()
 
   claim every change: Change {
     saving_of(tree, demand, rent, change) == rent_saved(change.kind, rent)
